@@ -1,0 +1,82 @@
+// A test's repeating pattern, and the bursts that it expands to. Times are in milliseconds since
+// the start of 1970.
+import ./spectrum { Band, Channel, Hz, WidthHz, shares_spectrum }
+
+pub const last_ms = 253_402_300_799_999  // RFC 3339 ends with the year 9999.
+pub const max_period_ms = 366 * 24 * spectrum.hour_ms
+
+pub type TimeMs = Int where 0 <= it <= last_ms
+pub type LengthMs = Int where 1 <= it <= max_period_ms
+pub type BurstCount = Int where 1 <= it <= 1_000_000
+pub type Hops = List<Hz> where 1 <= it.size <= 1000
+
+// `count` bursts, of which one begins every `period_ms`. Each is centered on the next of the hops,
+// and after the last hop comes the first again.
+pub data Pattern {
+  start: TimeMs,
+  burst_ms: LengthMs,
+  period_ms: LengthMs,
+  count: BurstCount,
+  width_hz: WidthHz,
+  hops_hz: Hops,
+} where burst_ms <= period_ms, start + (count - 1) * period_ms + burst_ms <= last_ms
+
+// When the last burst ends.
+pub fn Pattern.end(self) -> TimeMs { @start + (@count - 1) * @period_ms + @burst_ms }
+
+// The milliseconds from `start` up to `end`.
+pub data Burst { start: TimeMs, end: TimeMs } where start < end
+
+// Bursts are numbered from 0.
+pub fn Pattern.burst(self, number: Int) -> Burst {
+  require 0 <= number < @count
+  claim result.start == @start + number * @period_ms and result.end == result.start + @burst_ms
+
+  start = @start + number * @period_ms
+  Burst { start, end: start + @burst_ms }
+}
+
+pub fn Pattern.channel(self, number: Int) -> Channel {
+  require 0 <= number
+  claim result.center_hz == @hops_hz[number % @hops_hz.size] and result.width_hz == @width_hz
+
+  Channel { center_hz: @hops_hz[number % @hops_hz.size], width_hz: @width_hz }
+}
+
+// Those of the pattern's first `n` bursts that count in the band.
+pub spec fn first_in_band(pattern: Pattern, band: Band, n: Int) -> [Burst] {
+  if not 0 < n <= pattern.count { return [] }
+  earlier = first_in_band(pattern, band, n - 1)
+  if shares_spectrum(pattern.channel(n - 1), band) {
+    earlier + [pattern.burst(n - 1)]
+  } else {
+    earlier
+  }
+}
+
+pub spec fn all_in_band(patterns: [Pattern], band: Band) -> [Burst] {
+  patterns.flat_map(pattern => first_in_band(pattern, band, pattern.count))
+}
+
+fn Pattern.add_bursts_in(self, band: Band, edit bursts: List<Burst>) {
+  claim bursts == old bursts + first_in_band(self, band, @count)
+
+  if not @hops_hz.any(center_hz => Channel { center_hz, width_hz: @width_hz }.overlaps(band)) {
+    return
+  }
+
+  for number in 0..@count {
+    invariant bursts == old bursts + first_in_band(self, band, number)
+
+    if @channel(number).overlaps(band) { bursts.push(@burst(number)) }
+  }
+}
+
+// Returns each burst whose channel overlaps the band, whole.
+pub fn bursts_in(patterns: [Pattern], band: Band) -> List<Burst> {
+  claim result == all_in_band(patterns, band)
+
+  var bursts = List<Burst>()
+  for pattern in patterns { pattern.add_bursts_in(band, edit bursts) }
+  bursts
+}
