@@ -1,6 +1,6 @@
 // A test's repeating pattern, and the bursts that it expands to. Times are in milliseconds since
 // the start of 1970.
-import ./spectrum { Band, Channel, Hz, WidthHz, shares_spectrum }
+import ./spectrum { Band, Channel, Hz, WidthHz, lies_in, shares_spectrum }
 
 pub const last_ms = 253_402_300_799_999  // RFC 3339 ends with the year 9999.
 pub const max_period_ms = 366 * 24 * spectrum.hour_ms
@@ -61,14 +61,17 @@ pub spec fn all_in_band(patterns: [Pattern], band: Band) -> [Burst] {
 fn Pattern.add_bursts_in(self, band: Band, edit bursts: List<Burst>) {
   claim bursts == old bursts + first_in_band(self, band, @count)
 
-  if not @hops_hz.any(center_hz => Channel { center_hz, width_hz: @width_hz }.overlaps(band)) {
-    return
-  }
+  // A pattern may hop over many bands, so each hop is compared with this one only once.
+  is_in_band = @hops_hz.map(center_hz => Channel { center_hz, width_hz: @width_hz }.overlaps(band))
+  if not is_in_band.has(true) { return }
 
+  var hop = 0
   for number in 0..@count {
+    invariant hop == number % is_in_band.size
     invariant bursts == old bursts + first_in_band(self, band, number)
 
-    if @channel(number).overlaps(band) { bursts.push(@burst(number)) }
+    if is_in_band[hop] { bursts.push(@burst(number)) }
+    hop = if hop + 1 == is_in_band.size { 0 } else { hop + 1 }
   }
 }
 
@@ -79,4 +82,36 @@ pub fn bursts_in(patterns: [Pattern], band: Band) -> List<Burst> {
   var bursts = List<Burst>()
   for pattern in patterns { pattern.add_bursts_in(band, edit bursts) }
   bursts
+}
+
+// How many of the hops are reached before the bursts run out.
+fn Pattern.hops_used(self) -> Int { min(@hops_hz.size, @count) }
+
+// Returns a channel of the pattern's that isn't wholly inside the bands, if it has one.
+pub fn Pattern.channel_outside(self, bands: [Band]) -> Channel? {
+  claim (result is none) == every number in 0..@count { lies_in(@channel(number), bands) }
+
+  for hop in 0..@hops_used() {
+    if not @channel(hop).is_inside(bands) { return @channel(hop) }
+  }
+
+  prove every number in 0..@count { lies_in(@channel(number), bands) } by {
+    spec hop = number % @hops_hz.size
+    prove hop < @hops_used() and @channel(number) == @channel(hop)
+    prove lies_in(@channel(hop), bands)
+  }
+
+  none
+}
+
+// The number of bursts, with each counted again for every further band that it's in.
+pub fn Pattern.counted_bursts(self, bands: [Band]) -> Int {
+  var total = 0
+  for hop in 0..@hops_used() {
+    channel = @channel(hop)
+    total += (@count - hop).ceil_div(@hops_hz.size)
+      * max(1, bands.count(band => channel.overlaps(band)))
+  }
+
+  total
 }

@@ -27,3 +27,9 @@ test "a hop that's never reached counts nowhere" {
 }
 
 test "two tests at the same time both count" { expect bursts_in([hopper, hopper], upper).size == 6 }
+
+test "a burst in two bands counts twice toward the quota, and one in no band counts once" {
+  expect hopper.counted_bursts([lower, upper]) == 7
+  expect hopper.counted_bursts([]) == 5
+  expect Pattern { ..hopper, count: 1 }.counted_bursts([lower, upper]) == 1
+}

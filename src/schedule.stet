@@ -1,0 +1,107 @@
+// The one check that every test, proposal and change of a band has to pass.
+import ./airtime { Window, is_pending }
+import ./pattern { LengthMs, Pattern, TimeMs, all_in_band }
+import ./spectrum { Band, Channel, hour_ms, lies_in }
+
+// These quotas bound the work of one check. A burst is counted once for each band that it's in.
+pub const max_bands = 100
+pub const max_tests = 1000
+pub const max_bursts = 2_000_000
+
+// The bands, and the tests that count against them as of `now`.
+pub data Schedule {
+  bands: List<Band>,
+  patterns: List<Pattern>,
+  now: TimeMs,
+  window_ms: LengthMs = hour_ms,  // Only tests shorten it.
+}
+
+// A band has no busiest window if nothing is still to be sent in it.
+pub data Load { band: Band, busiest: Window? }
+
+pub type Refusal = over_limit(List<Load>) | outside_bands(Channel) | over_quota | start_passed
+pub type Verdict = fits(List<Load>) | refused(Refusal)
+
+// No window in which something is still to be sent is over the band's limit.
+pub spec fn Schedule.keeps_limit(self, band: Band) -> Bool {
+  bursts = all_in_band(@patterns, band)
+  every at: Int {
+    if is_pending(bursts, @now, at, @window_ms) {
+      airtime.airtime(bursts, at, at + @window_ms) <= band.limit_ms
+    }
+  }
+}
+
+// Each test that hasn't ended uses only frequencies that have a limit.
+pub spec fn Schedule.stays_in_bands(self) -> Bool {
+  every test in @patterns {
+    if test.end() > @now {
+      every number in 0..test.count { lies_in(test.channel(number), @bands) }
+    }
+  }
+}
+
+pub spec fn Schedule.is_permitted(self) -> Bool {
+  @stays_in_bands() and every band in @bands { @keeps_limit(band) }
+}
+
+pub fn Load.is_over(self) -> Bool {
+  @busiest is some(window) and window.airtime_ms > @band.limit_ms
+}
+
+fn Schedule.load(self, band: Band) -> Load {
+  claim result.band == band
+  claim result.busiest == airtime.busiest(pattern.bursts_in(@patterns, band), @now, @window_ms)
+  claim result.is_over() == not @keeps_limit(band)
+
+  Load { band, busiest: airtime.busiest(pattern.bursts_in(@patterns, band), @now, @window_ms) }
+}
+
+pub fn Schedule.loads(self) -> List<Load> {
+  claim result.size == @bands.size and every i, band in @bands { result[i] == @load(band) }
+  claim result.any(load => load.is_over()) == not every band in @bands { @keeps_limit(band) }
+
+  @bands.map(band => @load(band))
+}
+
+fn Schedule.channel_outside_bands(self) -> Channel? {
+  claim (result is none) == @stays_in_bands()
+
+  for test in @patterns {
+    if test.end() > @now and test.channel_outside(@bands) is some(channel) { return channel }
+  }
+
+  none
+}
+
+fn Schedule.is_within_quotas(self) -> Bool {
+  @bands.size <= max_bands
+    and @patterns.size <= max_tests
+    and @patterns.sum(test => test.counted_bursts(@bands)) <= max_bursts
+}
+
+pub fn Schedule.check(self) -> Verdict {
+  claim (result is :fits(_)) == (@is_within_quotas() and @is_permitted())
+  claim if result is :fits(loads) | :refused(:over_limit(loads)) { loads == @loads() }
+
+  if not @is_within_quotas() { return :refused(:over_quota) }
+  if @channel_outside_bands() is some(channel) { return :refused(:outside_bands(channel)) }
+
+  loads = @loads()
+  if loads.any(load => load.is_over()) { :refused(:over_limit(loads)) } else { :fits(loads) }
+}
+
+pub fn Schedule.adding(self, test: Pattern) -> Schedule {
+  claim result.patterns == @patterns + [test]
+  claim result.bands == @bands and result.now == @now and result.window_ms == @window_ms
+
+  Schedule { ..self, patterns: @patterns + [test] }
+}
+
+// Decides whether one more test may be approved.
+pub fn Schedule.check_test(self, test: Pattern) -> Verdict {
+  claim (result is :fits(_))
+    == (test.start >= @now and @adding(test).is_within_quotas() and @adding(test).is_permitted())
+
+  if test.start < @now { :refused(:start_passed) } else { @adding(test).check() }
+}
