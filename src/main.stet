@@ -12,10 +12,12 @@ import server/saved_state
 import ./accounts
 import ./band_routes
 import ./state { database, officer_role }
+import ./test_routes
 
 fn add_routes(edit router: http.Router<Text>) {
   accounts.add_routes(edit router)
   band_routes.add_routes(edit router)
+  test_routes.add_routes(edit router)
   router.health("/healthz", () => true)
 }
 

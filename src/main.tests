@@ -1,5 +1,6 @@
 // These tests run the real server on a simulated network, disk and clock.
 import json
+import tasks
 import server/scenarios { Reply, TestClient, anonymous, as_user }
 
 // Olga is the compliance officer. The clock starts just after 2027-03-01T09:00:00Z.
@@ -68,5 +69,119 @@ test "the officer can't shut herself out" with scenarios {
     olga = log_in("olga")
     expect olga.delete("/members/{olga.get("/members").text_at("members.0.id")}").status() == 403
     expect olga.delete("/members/nobody").status() == 404
+  })
+}
+
+// Sets up two neighboring bands, of 36 s and 3.6 s an hour, and returns Olga and the engineer Ann.
+fn open_lab() -> (TestClient, TestClient) {
+  olga = log_in("olga")
+  expect put_band(olga, "g1", 868_000_000, 868_600_000, 36_000).status() == 200
+  expect put_band(olga, "g2", 868_600_000, 869_200_000, 3600).status() == 200
+  (olga, add_engineer(olga, "ann"))
+}
+
+// A test of one-second bursts that starts at `time` on the first day. By default it's in g1 alone.
+fn bursts(
+  time: Str,
+  count: Int,
+  period_ms: Int = 10_000,
+  hops_hz: List<Int> = [868_300_000],
+) -> Text {
+  json.object()
+    .put("name", "range walk")
+    .put("start", "2027-03-01T{time}Z")
+    .put("burst_ms", 1000)
+    .put("period_ms", period_ms)
+    .put("count", count)
+    .put("width_hz", 125_000)
+    .put("hops_hz", hops_hz)
+    .finish()
+}
+
+test "a limit holds in an hour that straddles the top of the hour" with scenarios {
+  with_server(() => {
+    (_, ann) = open_lab()
+    approved = ann.post("/tests", bursts("10:50:00", 20))
+    expect approved.status() == 201 and approved.int_at("bands.0.busiest_hour.airtime_ms") == 20_000
+    expect approved.json_at("bands.1.busiest_hour") == "null"
+    expect ann.get("/tests/{approved.text_at("id")}").json_at("test") == bursts("10:50:00", 20)
+
+    refused = ann.post("/tests", bursts("11:05:00", 17))
+    expect refused.status() == 409 and refused.text_at("error") == "over_limit"
+    expect refused.json_at("bands.0.busiest_hour")
+      == `{"start":"2027-03-01T10:07:41.000Z","end":"2027-03-01T11:07:41.000Z","airtime_ms":37000}`
+
+    expect ann.post("/tests", bursts("11:05:00", 16)).status() == 201
+    first_page = ann.get("/tests?limit=1")
+    expect first_page.int_at("tests.0.test.count") == 16
+    expect ann.get("/tests?from={first_page.text_at("next")}").int_at("tests.0.test.count") == 20
+    expect anonymous().get("/tests").status() == 401
+  })
+}
+
+test "a burst across two bands counts whole in both" with scenarios {
+  with_server(() => {
+    (_, ann) = open_lab()
+    approved = ann.post("/tests", bursts("10:00:00", 6, hops_hz: [868_300_000, 868_550_000]))
+    expect approved.int_at("bands.0.busiest_hour.airtime_ms") == 6000
+    expect approved.int_at("bands.1.busiest_hour.airtime_ms") == 3000
+
+    refused = ann.post("/tests", bursts("10:30:00", 1, hops_hz: [868_550_000]))
+    expect refused.text_at("message") == "An hour would be over the limit in g2."
+  })
+}
+
+test "a test that makes no sense, is late or has no band isn't saved" with scenarios {
+  with_server(() => {
+    (_, ann) = open_lab()
+    for body in [
+      bursts("10:00:00", 0),
+      bursts("10:00:00", 2, period_ms: 999),
+      bursts("10:00:00", 2, hops_hz: []),
+      bursts("10:00:00.0000001", 2),
+      bursts("10:00:00", 1_000_000, period_ms: 31_622_400_000),
+      bursts("10:00:00", 2).replace("2027", "1969"),
+      bursts("10:00:00", 2).replace(`"burst_ms":1000`, `"burst_ms":0.5`),
+    ] {
+      expect ann.post("/tests", body).status() == 400
+    }
+
+    expect ann.post("/tests", bursts("08:59:59", 2)).text_at("error") == "start_passed"
+    expect ann.post("/tests", bursts("10:00:00", 2, hops_hz: [868_050_000])).text_at("error")
+      == "outside_bands"
+    expect ann.get("/tests").int_at("tests.size") == 0
+  })
+}
+
+test "of tests that are submitted at once, only those that fit together are approved"
+    with scenarios {
+  with_server(() => {
+    (_, ann) = open_lab()
+    statuses = simulate(
+      only: [],
+      () => tasks.map_index(4, _ => ann.post("/tests", bursts("10:00:00", 15)).status()),
+    )
+    expect statuses.sorted() == [201, 201, 409, 409]
+  })
+}
+
+// The three just fit together, so a retry that was counted twice would be refused.
+fn submit_third(client: TestClient, i: Int) -> Reply {
+  client.with_header("idempotency-key", "key-{i}").post("/tests", bursts("23:00:00", 12))
+}
+
+test "whatever fails, an approval is kept and a retry isn't counted twice" with scenarios {
+  with_server(() => {
+    (_, ann) = open_lab()
+    replies = simulate(() => tasks.map_index(3, i => submit_third(ann, i)))
+
+    saved = ann.get("/tests")
+    for reply in replies {
+      if reply.end is :status(201) { expect saved.contains(reply.text_at("id")) }
+    }
+
+    expect tasks.map_index(3, i => submit_third(ann, i)).all(reply => reply.status() == 201)
+    expect ann.get("/tests").int_at("tests.size") == 3
+    expect ann.post("/tests", bursts("23:00:00", 1)).status() == 409
   })
 }

@@ -1,24 +1,68 @@
 // The stored data, and the rules that it follows.
 import server/saved_state { Tx }
 import server/store
-import ./spectrum { Band }
+import ./pattern { Pattern, TimeMs }
+import ./schedule { Schedule, Verdict }
+import ./spectrum { Band, hour_ms }
 
 // The role of a compliance officer. Every other member is an engineer.
 pub const officer_role = 1
 
-pub type State { pub bands: store.Table<Text, Band> = store.Table() }
+pub type TestName = Text where 1 <= it.char_count() <= 200
+
+// Only tests that were approved are stored.
+pub data RadioTest { name: TestName, pattern: Pattern, engineer_id: Text, approved_at: Moment }
+
+data TestIndexes { end: store.Index<Int> }
+
+TestIndexes is store.Indexes<Text, RadioTest> {
+  fn add_keys(edit self, _id: Text, test: RadioTest) { @end.add(test.pattern.end()) }
+}
+
+// Other modules can't edit the tests, so the methods below, which check the airtime, are the only
+// way in. A rule in `rules` would run that check twice, while every other writer waits.
+pub type State {
+  pub bands: store.Table<Text, Band> = store.Table(),
+  pub readonly tests: store.Table<Text, RadioTest, store.InMemory, TestIndexes> = store.Table(),
+}
+
 pub State is store.Tables
 
 pub const database = saved_state.Database<State>.new()
+
+pub fn State.schedule(self, now: Moment) -> Schedule {
+  // A test that ended over an hour ago shares no window with anything that's still to be sent.
+  recent = @tests.all_by(it => it.end).after(now.ms() - hour_ms).values()
+  Schedule {
+    bands: @bands.all().values(),
+    patterns: recent.map(test => test.pattern),
+    now: TimeMs(now.ms()),
+  }
+}
+
+// Saves the test if it fits.
+pub fn State.approve(edit self, id: Str, take test: RadioTest) -> Verdict {
+  verdict = @schedule(test.approved_at).check_test(test.pattern)
+  if verdict is :fits(_) { @tests.insert(id, test) }
+  verdict
+}
 
 pub State is saved_state.Stored {
   keeps_members = true
 
   fn rules(before: State, after: State, edit tx: Tx) {
-    State { bands } = after  // A new table won't compile until it's listed here.
+    State { bands, tests } = after  // A new table won't compile until it's listed here.
     is_officer = tx.role >= officer_role
 
     only_officers = bands.all_changes(before.bands, (_, _, _) => is_officer)
     tx.guard_rule("only an officer changes a band", only_officers)
+
+    truly_signed = tests.all_changes(before.tests, (_, was, now) => {
+      was is not none or (now?.engineer_id == tx.user_id and now?.approved_at == tx.now)
+    })
+
+    tx.guard_rule("a new test says who submitted it, and when", truly_signed)
+
+    tx.guard_rule("an approved test is never changed", tests.all_old_rows(before.tests, _ => false))
   }
 }

@@ -3,10 +3,28 @@
 
 const band = Band { name: "g1", low_hz: 100, high_hz: 200, limit_ms: 1000 }
 
+// Ten bursts of 100 ms, a second apart.
+const ten_bursts = Pattern {
+  start: 1000,
+  burst_ms: 100,
+  period_ms: 1000,
+  count: 10,
+  width_hz: 2,
+  hops_hz: [150],
+}
+
+const anns = RadioTest {
+  name: "range",
+  pattern: ten_bursts,
+  engineer_id: "ann",
+  approved_at: Moment.epoch(),
+}
+
 // Returns whether the rules let `user_id` make this edit. Only Olga is an officer.
 fn is_allowed(user_id: Str, make_edit: fn(edit State)) -> Bool {
   var before = State {}
   before.bands.put(band.name, band)
+  before.tests.put("t1", anns)
 
   role = if user_id == "olga" { officer_role } else { 0 }
   var after = copy before, tx = saved_state.fake_tx(user_id, Moment.epoch(), role)
@@ -22,4 +40,31 @@ test "only an officer changes a band" {
   expect is_allowed(user_id, state => state.bands.put("g2", band)) == is_officer
   expect is_allowed(user_id, state => state.bands.put("g1", Band { ..band, limit_ms: 2000 }))
     == is_officer
+}
+
+test "a new test says who submitted it, and when" {
+  expect is_allowed("ann", state => state.tests.put("t2", anns))
+  expect not is_allowed("bo", state => state.tests.put("t2", anns))
+  later = RadioTest { ..anns, approved_at: Moment.from_ms(1) }
+  expect not is_allowed("ann", state => state.tests.put("t2", later))
+}
+
+test "an approved test is never changed" {
+  user_id = each("olga", "ann")
+  shorter = RadioTest { ..anns, pattern: Pattern { ..ten_bursts, count: 1 } }
+  expect not is_allowed(user_id, state => state.tests.put("t1", shorter))
+  expect not is_allowed(user_id, state => state.tests.remove("t1"))
+}
+
+test "a test that has ended counts until it's out of the last window" {
+  var state = State {}
+  state.bands.put(band.name, Band { ..band, limit_ms: 1 })
+  state.tests.put("t1", anns)
+
+  // Ann's last millisecond is the first of an hour whose last is `start`.
+  start = TimeMs(ten_bursts.end() + hour_ms - 2)
+  blip = Pattern { ..ten_bursts, start, burst_ms: 1, count: 1 }
+  expect state.schedule(Moment.from_ms(start)).check_test(blip) is :refused(:over_limit(_))
+  expect state.schedule(Moment.from_ms(start)).check_test(Pattern { ..blip, start: start + 1 })
+    is :fits(_)
 }

@@ -1,0 +1,57 @@
+// How a verdict is written as JSON.
+import json { Json }
+import server/http { Response }
+import ./schedule { Load, Refusal, max_bands, max_bursts, max_tests }
+import ./spectrum { hour_ms }
+
+pub data HourView is Json { start: Moment, end: Moment, airtime_ms: Int }
+
+pub data BandView {
+  name: Text,
+  low_hz: Int,
+  high_hz: Int,
+  limit_ms: Int,
+  busiest_hour: HourView?,
+  over_limit: Bool,
+}
+
+pub BandView is Json { writes_null = true }
+
+pub fn band_view(load: Load) -> BandView {
+  BandView {
+    name: load.band.name,
+    low_hz: load.band.low_hz,
+    high_hz: load.band.high_hz,
+    limit_ms: load.band.limit_ms,
+    busiest_hour: load.busiest.map(window => HourView {
+      start: Moment.from_ms(window.start),
+      end: Moment.from_ms(window.start + hour_ms),
+      airtime_ms: window.airtime_ms,
+    }),
+    over_limit: load.is_over(),
+  }
+}
+
+// It begins as the library's errors do.
+data RefusalView is Json { error: Text, message: Text, bands: List<BandView>? = none }
+
+fn refusal_view(refusal: Refusal) -> RefusalView {
+  match refusal {
+    :over_limit(loads) => RefusalView {
+      error: "over_limit",
+      message: "An hour would be over the limit in {loads.filter(load => load.is_over()).map(load => load.band.name).join(", ")}.",
+      bands: loads.map(band_view),
+    }
+    :outside_bands(channel) => RefusalView {
+      error: "outside_bands",
+      message: "Part of the {channel.width_hz} Hz channel at {channel.center_hz} Hz would be in no band.",
+    }
+    :over_quota => RefusalView {
+      error: "over_quota",
+      message: "The schedule holds {max_bands} bands, {max_tests} tests and {max_bursts} bursts at most.",
+    }
+    :start_passed => RefusalView { error: "start_passed", message: "The start is in the past." }
+  }
+}
+
+pub fn refused(refusal: Refusal) -> Response { http.json(409, json.encode(refusal_view(refusal))) }

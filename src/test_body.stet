@@ -1,0 +1,43 @@
+// A test as an engineer writes it.
+import error
+import json { Json }
+import time { Timestamp }
+import ./pattern { BurstCount, Hops, LengthMs, Pattern, TimeMs, last_ms }
+import ./spectrum { WidthHz }
+import ./state { TestName }
+
+pub data TestBody is Json {
+  name: TestName,
+  start: Timestamp,
+  burst_ms: LengthMs,
+  period_ms: LengthMs,
+  count: BurstCount,
+  width_hz: WidthHz,
+  hops_hz: Hops,
+}
+
+// Fails with 400 if the fields don't make a pattern.
+pub fn TestBody.pattern(self) -> Pattern {
+  TestBody { burst_ms, period_ms, count, width_hz, hops_hz, .. } = self
+  start = error.check_field("start", TimeMs.of(@start.moment().ms()), "must be in 1970 or later")
+  error.check(Timestamp.of(Moment.from_ms(start)) == @start, "start has to be a whole millisecond.")
+  error.check(burst_ms <= period_ms, "burst_ms can't be longer than period_ms.")
+  error.check(
+    start + (count - 1) * period_ms + burst_ms <= last_ms,
+    "The test has to end before the year 10000.",
+  )
+  Pattern { start, burst_ms, period_ms, count, width_hz, hops_hz }
+}
+
+pub fn TestBody.of(name: TestName, pattern: Pattern) -> TestBody {
+  Pattern { start, burst_ms, period_ms, count, width_hz, hops_hz } = pattern
+  TestBody {
+    name,
+    start: Timestamp.of(Moment.from_ms(start)),
+    burst_ms,
+    period_ms,
+    count,
+    width_hz,
+    hops_hz,
+  }
+}

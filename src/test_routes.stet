@@ -1,0 +1,70 @@
+// The routes for radio tests. The airtime is everyone's, so every member sees every test.
+import error
+import format
+import json { Json }
+import server/http { Request, Response, SignedIn }
+import server/verbs { Verbs }
+import ./replies { BandView }
+import ./state { RadioTest, database }
+import ./test_body { TestBody }
+
+pub fn add_routes(edit router: http.Router<Text>) {
+  router.write("POST /tests", submit)
+  router.read("GET /tests", list)
+  router.read("GET /tests/:id", show)
+}
+
+data TestView is Json {
+  id: Text,
+  test: TestBody,
+  end: Moment,
+  engineer_id: Text,
+  approved_at: Moment,
+}
+
+fn test_view(id: Str, test: RadioTest) -> TestView {
+  TestView {
+    id,
+    test: TestBody.of(test.name, test.pattern),
+    end: Moment.from_ms(test.pattern.end()),
+    engineer_id: test.engineer_id,
+    approved_at: test.approved_at,
+  }
+}
+
+data Approval is Json { approved: format.Flat<TestView>, bands: List<BandView> }
+
+fn submit(caller: SignedIn<Text>, request: Request, body: TestBody) -> Response {
+  pattern = body.pattern()
+  database.write(request, caller, (state, tx) => {
+    id = tx.new_id()
+    test = RadioTest { name: body.name, pattern, engineer_id: tx.user_id, approved_at: tx.now }
+    match state.approve(id, test) {
+      :fits(loads) => http.json_of(201, Approval {
+        approved: format.Flat(test_view(id, test)),
+        bands: loads.map(replies.band_view),
+      })
+      :refused(refusal) => replies.refused(refusal)
+    }
+  })
+}
+
+type PageSize = Int where 1 <= it <= 200
+data Wanted is http.Query { from: Text = "", limit: PageSize = 50 }
+
+data TestPage { tests: List<TestView>, next: Text? }
+TestPage is Json { writes_null = true }
+
+// The newest come first.
+fn list(_: SignedIn<Text>, request: Request, wanted: Wanted) -> TestPage {
+  database.read(request, state => {
+    page = state.tests.all()
+      .reversed()
+      .page(wanted.from, wanted.limit, (id, test) => test_view(id, test))
+    TestPage { tests: page.items, next: page.next }
+  })
+}
+
+fn show(_: SignedIn<Text>, id: Str) -> TestView {
+  test_view(id, error.found(database.state().tests.get(id)))
+}
