@@ -1,7 +1,7 @@
 // These tests run the real server on a simulated network, disk and clock.
 import json
 import tasks
-import server/scenarios { Reply, TestClient, anonymous, as_user }
+import server/scenarios { Reply, TestClient, anonymous, as_user, move_clock }
 
 // Olga is the compliance officer. The clock starts just after 2027-03-01T09:00:00Z.
 fn with_server(scene: fn()) {
@@ -183,5 +183,38 @@ test "whatever fails, an approval is kept and a retry isn't counted twice" with 
     expect tasks.map_index(3, i => submit_third(ann, i)).all(reply => reply.status() == 201)
     expect ann.get("/tests").int_at("tests.size") == 3
     expect ann.post("/tests", bursts("23:00:00", 1)).status() == 409
+  })
+}
+
+fn cancel(client: TestClient, approved: Reply) -> Reply {
+  client.post("/tests/{approved.text_at("id")}/cancel", "")
+}
+
+test "canceling frees the bursts to come, but not those that were sent" with scenarios {
+  with_server(() => {
+    (_, ann) = open_lab()
+    approved = ann.post("/tests", bursts("09:10:00", 36, period_ms: 60_000))
+    move_clock(19m + 30s)
+    expect cancel(ann, approved).int_at("canceled.bursts_begun") == 10
+
+    move_clock(5m)
+    expect cancel(ann, approved).text_at("error") == "already_canceled"
+    expect ann.post("/tests", bursts("09:30:00", 27)).status() == 409
+    expect ann.post("/tests", bursts("09:30:00", 26)).status() == 201
+  })
+}
+
+test "an officer may cancel anyone's test until it ends, and an engineer only their own"
+    with scenarios {
+  with_server(() => {
+    (olga, ann) = open_lab()
+    first = ann.post("/tests", bursts("10:00:00", 36))
+    expect cancel(add_engineer(olga, "bo"), first).status() == 403
+    expect cancel(olga, first).int_at("canceled.bursts_begun") == 0
+
+    second = ann.post("/tests", bursts("10:00:00", 36))
+    move_clock(2h)
+    expect cancel(olga, second).text_at("error") == "ended"
+    expect olga.post("/tests/nothing/cancel", "").status() == 404
   })
 }

@@ -43,6 +43,20 @@ pub fn Pattern.channel(self, number: Int) -> Channel {
   Channel { center_hz: @hops_hz[number % @hops_hz.size], width_hz: @width_hz }
 }
 
+// Returns the pattern without the bursts that begin after `time`, or none if they all do.
+pub fn Pattern.begun_by(self, time: Int) -> Pattern? {
+  claim if result is some(kept) {
+    kept.count <= @count and kept == Pattern { ..self, count: kept.count }
+  }
+
+  claim every number in 0..@count {
+    (result is some(kept) and number < kept.count) == (@burst(number).start <= time)
+  }
+
+  if time < @start { return none }
+  Pattern { ..self, count: min(@count, (time - @start) / @period_ms + 1) }
+}
+
 // Those of the pattern's first `n` bursts that count in the band.
 pub spec fn first_in_band(pattern: Pattern, band: Band, n: Int) -> [Burst] {
   if not 0 < n <= pattern.count { return [] }

@@ -33,3 +33,10 @@ test "a burst in two bands counts twice toward the quota, and one in no band cou
   expect hopper.counted_bursts([]) == 5
   expect Pattern { ..hopper, count: 1 }.counted_bursts([lower, upper]) == 1
 }
+
+test "a burst that has begun is kept whole" {
+  expect hopper.begun_by(999) is none
+  expect hopper.begun_by(1000)?.end() == 1007
+  expect hopper.begun_by(1019)?.end() == 1017
+  expect hopper.begun_by(last_ms) == hopper
+}

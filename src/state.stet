@@ -1,4 +1,5 @@
 // The stored data, and the rules that it follows.
+import error
 import server/saved_state { Tx }
 import server/store
 import ./pattern { Pattern, TimeMs }
@@ -11,12 +12,31 @@ pub const officer_role = 1
 pub type TestName = Text where 1 <= it.char_count() <= 200
 
 // Only tests that were approved are stored.
-pub data RadioTest { name: TestName, pattern: Pattern, engineer_id: Text, approved_at: Moment }
+pub data RadioTest {
+  name: TestName,
+  pattern: Pattern,
+  engineer_id: Text,
+  approved_at: Moment,
+  canceled: Cancellation? = none,
+}
+
+pub data Cancellation { by: Text, at: Moment }
+
+// The part of the test that counts. Canceling it frees only the bursts that hadn't begun.
+pub fn RadioTest.counted(self) -> Pattern? {
+  if @canceled is some(canceled) { @pattern.begun_by(canceled.at.ms()) } else { @pattern }
+}
+
+pub fn RadioTest.may_be_canceled_by(self, user_id: Str, role: Int) -> Bool {
+  user_id == @engineer_id or role >= officer_role
+}
 
 data TestIndexes { end: store.Index<Int> }
 
 TestIndexes is store.Indexes<Text, RadioTest> {
-  fn add_keys(edit self, _id: Text, test: RadioTest) { @end.add(test.pattern.end()) }
+  fn add_keys(edit self, _id: Text, test: RadioTest) {
+    if test.counted() is some(counted) { @end.add(counted.end()) }
+  }
 }
 
 // Other modules can't edit the tests, so the methods below, which check the airtime, are the only
@@ -35,7 +55,7 @@ pub fn State.schedule(self, now: Moment) -> Schedule {
   recent = @tests.all_by(it => it.end).after(now.ms() - hour_ms).values()
   Schedule {
     bands: @bands.all().values(),
-    patterns: recent.map(test => test.pattern),
+    patterns: recent.filter_map(test => test.counted()),
     now: TimeMs(now.ms()),
   }
 }
@@ -45,6 +65,21 @@ pub fn State.approve(edit self, id: Str, take test: RadioTest) -> Verdict {
   verdict = @schedule(test.approved_at).check_test(test.pattern)
   if verdict is :fits(_) { @tests.insert(id, test) }
   verdict
+}
+
+// This needs no check, since it only takes airtime away.
+pub fn State.cancel(edit self, tx: Tx, id: Str) -> RadioTest {
+  var test = error.found(@tests.get(id))
+  if not test.may_be_canceled_by(tx.user_id, tx.role) { fail error.forbidden() }
+  if test.canceled is not none {
+    fail error.conflict("The test is already canceled.", code: "already_canceled")
+  }
+
+  if test.pattern.end() <= tx.now.ms() { fail error.conflict("The test has ended.", code: "ended") }
+
+  test.canceled = Cancellation { by: tx.user_id, at: tx.now }
+  @tests.put(id, test)
+  test
 }
 
 pub State is saved_state.Stored {
@@ -63,6 +98,16 @@ pub State is saved_state.Stored {
 
     tx.guard_rule("a new test says who submitted it, and when", truly_signed)
 
-    tx.guard_rule("an approved test is never changed", tests.all_old_rows(before.tests, _ => false))
+    only_canceled = tests.all_changes(before.tests, (_, was, now) => {
+      approved = was else return true
+      approved.canceled is none
+        and now == RadioTest { ..approved, canceled: Cancellation { by: tx.user_id, at: tx.now } }
+    })
+
+    tx.guard_rule("an approved test changes only by being canceled, once, as of now", only_canceled)
+
+    by_right =
+      tests.all_old_rows(before.tests, test => test.may_be_canceled_by(tx.user_id, tx.role))
+    tx.guard_rule("only an officer or its engineer cancels a test", by_right)
   }
 }

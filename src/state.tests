@@ -24,6 +24,7 @@ const anns = RadioTest {
 fn is_allowed(user_id: Str, make_edit: fn(edit State)) -> Bool {
   var before = State {}
   before.bands.put(band.name, band)
+  before.tests.put("t0", canceled("olga"))
   before.tests.put("t1", anns)
 
   role = if user_id == "olga" { officer_role } else { 0 }
@@ -49,11 +50,28 @@ test "a new test says who submitted it, and when" {
   expect not is_allowed("ann", state => state.tests.put("t2", later))
 }
 
-test "an approved test is never changed" {
+test "an approved test is never edited or removed" {
   user_id = each("olga", "ann")
   shorter = RadioTest { ..anns, pattern: Pattern { ..ten_bursts, count: 1 } }
   expect not is_allowed(user_id, state => state.tests.put("t1", shorter))
   expect not is_allowed(user_id, state => state.tests.remove("t1"))
+}
+
+fn canceled(by: Str, at_ms: TimeMs = 0) -> RadioTest {
+  RadioTest { ..anns, canceled: Cancellation { by, at: Moment.from_ms(at_ms) } }
+}
+
+test "only an officer or its engineer cancels a test" {
+  user_id = each("olga", "ann", "bo", "")
+  expect is_allowed(user_id, state => state.tests.put("t1", canceled(user_id)))
+    == (user_id == "olga" or user_id == "ann")
+}
+
+test "a cancellation says who made it and when, and is final" {
+  expect not is_allowed("ann", state => state.tests.put("t1", canceled("olga")))
+  expect not is_allowed("ann", state => state.tests.put("t1", canceled("ann", at_ms: 1)))
+  expect not is_allowed("ann", state => state.tests.put("t0", anns))
+  expect not is_allowed("ann", state => state.tests.put("t0", canceled("ann")))
 }
 
 test "a test that has ended counts until it's out of the last window" {

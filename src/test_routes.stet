@@ -12,6 +12,7 @@ pub fn add_routes(edit router: http.Router<Text>) {
   router.write("POST /tests", submit)
   router.read("GET /tests", list)
   router.read("GET /tests/:id", show)
+  router.write("POST /tests/:id/cancel", cancel)
 }
 
 data TestView is Json {
@@ -20,7 +21,10 @@ data TestView is Json {
   end: Moment,
   engineer_id: Text,
   approved_at: Moment,
+  canceled: CancellationView?,
 }
+
+data CancellationView is Json { by: Text, at: Moment, bursts_begun: Int }
 
 fn test_view(id: Str, test: RadioTest) -> TestView {
   TestView {
@@ -29,6 +33,11 @@ fn test_view(id: Str, test: RadioTest) -> TestView {
     end: Moment.from_ms(test.pattern.end()),
     engineer_id: test.engineer_id,
     approved_at: test.approved_at,
+    canceled: test.canceled.map(canceled => CancellationView {
+      by: canceled.by,
+      at: canceled.at,
+      bursts_begun: test.counted()?.count else 0,
+    }),
   }
 }
 
@@ -67,4 +76,12 @@ fn list(_: SignedIn<Text>, request: Request, wanted: Wanted) -> TestPage {
 
 fn show(_: SignedIn<Text>, id: Str) -> TestView {
   test_view(id, error.found(database.state().tests.get(id)))
+}
+
+fn cancel(caller: SignedIn<Text>, request: Request, id: Str) -> Response {
+  database.write(
+    request,
+    caller,
+    (state, tx) => http.json_of(200, test_view(id, state.cancel(tx, id))),
+  )
 }
