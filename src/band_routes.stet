@@ -1,17 +1,30 @@
 // The routes for bands and their limits.
 import error
 import json { Json }
-import server/http { Request, Response, Staff }
+import server/http { Request, Response, SignedIn, Staff }
 import server/verbs { Verbs }
+import ./replies { BandView }
 import ./spectrum { Band, Hz, LimitMs }
 import ./state { database }
 
-pub fn add_routes(edit router: http.Router<Text>) { router.write("PUT /bands/:name", put) }
+pub fn add_routes(edit router: http.Router<Text>) {
+  router.read("GET /bands", list)
+  router.write("PUT /bands/:name", put)
+  router.write("DELETE /bands/:name", remove)
+}
+
+data BandList is Json { bands: List<BandView> }
+
+fn list(_: SignedIn<Text>, request: Request) -> BandList {
+  now = Clock.now()
+  database.read(request, state => BandList {
+    bands: state.schedule(now).loads().map(replies.band_view),
+  })
+}
 
 const name_bytes = ascii_set_where(c => c is 'a'..='z' | '0'..='9' | '-' | '_' | '.')
 
 data BandBody is Json { low_hz: Hz, high_hz: Hz, limit_ms: LimitMs }
-data BandView is Json { name: Text, low_hz: Hz, high_hz: Hz, limit_ms: LimitMs }
 
 fn put(caller: Staff<Text>, request: Request, name: Str, body: BandBody) -> Response {
   error.check(
@@ -22,8 +35,23 @@ fn put(caller: Staff<Text>, request: Request, name: Str, body: BandBody) -> Resp
   BandBody { low_hz, high_hz, limit_ms } = body
   error.check(low_hz < high_hz, "low_hz has to be below high_hz.")
 
-  database.write(request, caller, (state, _) => {
-    state.bands.put(name, Band { name, low_hz, high_hz, limit_ms })
-    http.json_of(200, BandView { name, low_hz, high_hz, limit_ms })
+  database.write(request, caller, (state, tx) => {
+    match state.put_band(Band { name, low_hz, high_hz, limit_ms }, tx.now) {
+      :fits(loads) => {
+        load = loads.first_where(load => load.band.name == name) else panic("every band has a load")
+        http.json_of(200, replies.band_view(load))
+      }
+      :refused(refusal) => replies.refused(refusal)
+    }
+  })
+}
+
+fn remove(caller: Staff<Text>, request: Request, name: Str) -> Response {
+  database.write(request, caller, (state, tx) => {
+    if not state.bands.has(name) { fail error.not_found() }
+    match state.remove_band(name, tx.now) {
+      :fits(_) => http.empty(204)
+      :refused(refusal) => replies.refused(refusal)
+    }
   })
 }

@@ -44,6 +44,7 @@ test "an engineer can't change a limit or an account" with scenarios {
     olga = log_in("olga")
     ann = add_engineer(olga, "ann")
     expect put_band(ann, "g1", 100, 200, 36_000).status() == 403
+    expect ann.delete("/bands/g1").status() == 403
     expect ann.post("/members", credentials("bo")).status() == 403
     expect ann.get("/members").status() == 403
     expect ann.delete("/members/{olga.get("/members").text_at("members.0.id")}").status() == 403
@@ -216,5 +217,59 @@ test "an officer may cancel anyone's test until it ends, and an engineer only th
     move_clock(2h)
     expect cancel(olga, second).text_at("error") == "ended"
     expect olga.post("/tests/nothing/cancel", "").status() == 404
+  })
+}
+
+test "a band can't be changed so that an approved test no longer fits" with scenarios {
+  with_server(() => {
+    (olga, ann) = open_lab()
+    approved = ann.post("/tests", bursts("10:00:00", 20))
+    expect put_band(olga, "g1", 868_000_000, 868_600_000, 19_999).text_at("error") == "over_limit"
+    expect put_band(olga, "inner", 868_290_000, 868_310_000, 19_999).text_at("error")
+      == "over_limit"
+    expect put_band(olga, "g1", 868_250_000, 868_600_000, 36_000).text_at("error")
+      == "outside_bands"
+    expect olga.delete("/bands/g1").text_at("error") == "outside_bands"
+    expect ann.get("/bands").int_at("bands.size") == 2
+      and ann.get("/bands").int_at("bands.0.limit_ms") == 36_000
+
+    expect put_band(olga, "g1", 868_000_000, 868_600_000, 20_000).int_at("busiest_hour.airtime_ms")
+      == 20_000
+    expect olga.get("/tests?pending=true").text_at("tests.0.id") == approved.text_at("id")
+    expect cancel(olga, approved).status() == 200
+    expect olga.get("/tests?pending=true").int_at("tests.size") == 0
+    expect olga.delete("/bands/g1").status() == 204
+    expect olga.delete("/bands/g1").status() == 404
+  })
+}
+
+test "what's been sent doesn't block a lower limit, but counts against it" with scenarios {
+  with_server(() => {
+    (olga, ann) = open_lab()
+    expect ann.post("/tests", bursts("09:10:00", 30)).status() == 201
+    move_clock(20m)
+
+    // Not even removing the band makes it forget.
+    expect olga.delete("/bands/g1").status() == 204
+    expect put_band(olga, "g1", 868_000_000, 868_600_000, 10_000).status() == 200
+    expect ann.post("/tests", bursts("10:00:00", 1)).int_at("bands.0.busiest_hour.airtime_ms")
+      == 31_000
+    expect ann.post("/tests", bursts("10:15:00", 1)).status() == 201
+  })
+}
+
+test "when a limit is lowered as a test is submitted, only one of them goes through"
+    with scenarios {
+  with_server(() => {
+    (olga, ann) = open_lab()
+    statuses = simulate(only: [], () => tasks.map_index(2, i => {
+      if i == 0 {
+        put_band(olga, "g1", 868_000_000, 868_600_000, 10_000).status()
+      } else {
+        ann.post("/tests", bursts("10:00:00", 20)).status()
+      }
+    }))
+
+    expect statuses == [200, 409] or statuses == [409, 201]
   })
 }

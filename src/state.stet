@@ -31,7 +31,7 @@ pub fn RadioTest.may_be_canceled_by(self, user_id: Str, role: Int) -> Bool {
   user_id == @engineer_id or role >= officer_role
 }
 
-data TestIndexes { end: store.Index<Int> }
+pub data TestIndexes { end: store.Index<Int> }
 
 TestIndexes is store.Indexes<Text, RadioTest> {
   fn add_keys(edit self, _id: Text, test: RadioTest) {
@@ -39,10 +39,10 @@ TestIndexes is store.Indexes<Text, RadioTest> {
   }
 }
 
-// Other modules can't edit the tests, so the methods below, which check the airtime, are the only
-// way in. A rule in `rules` would run that check twice, while every other writer waits.
+// Other modules can't edit the tables, so the methods below, which check the airtime, are the only
+// way in. A rule in `rules` would run that check a second time, while every other writer waits.
 pub type State {
-  pub bands: store.Table<Text, Band> = store.Table(),
+  pub readonly bands: store.Table<Text, Band> = store.Table(),
   pub readonly tests: store.Table<Text, RadioTest, store.InMemory, TestIndexes> = store.Table(),
 }
 
@@ -64,6 +64,27 @@ pub fn State.schedule(self, now: Moment) -> Schedule {
 pub fn State.approve(edit self, id: Str, take test: RadioTest) -> Verdict {
   verdict = @schedule(test.approved_at).check_test(test.pattern)
   if verdict is :fits(_) { @tests.insert(id, test) }
+  verdict
+}
+
+// Adds or replaces the band, if the approved tests would still fit.
+pub fn State.put_band(edit self, take band: Band, now: Moment) -> Verdict {
+  var changed = @schedule(now)
+  changed.bands.retain(other => other.name != band.name)
+  changed.bands.push(band)
+
+  verdict = changed.check()
+  if verdict is :fits(_) { @bands.put(band.name, band) }
+  verdict
+}
+
+// Removes the band, if the approved tests can do without it.
+pub fn State.remove_band(edit self, name: Str, now: Moment) -> Verdict {
+  var changed = @schedule(now)
+  changed.bands.retain(other => other.name != name)
+
+  verdict = changed.check()
+  if verdict is :fits(_) { @bands.remove(name) }
   verdict
 }
 

@@ -59,17 +59,27 @@ fn submit(caller: SignedIn<Text>, request: Request, body: TestBody) -> Response 
 }
 
 type PageSize = Int where 1 <= it <= 200
-data Wanted is http.Query { from: Text = "", limit: PageSize = 50 }
+data Wanted is http.Query { from: Text = "", limit: PageSize = 50, pending: Bool = false }
 
 data TestPage { tests: List<TestView>, next: Text? }
 TestPage is Json { writes_null = true }
 
-// The newest come first.
+// The newest come first. With `pending`, it's just the tests that still have something to send, in
+// the order that they end.
 fn list(_: SignedIn<Text>, request: Request, wanted: Wanted) -> TestPage {
+  now = Clock.now()
   database.read(request, state => {
-    page = state.tests.all()
-      .reversed()
-      .page(wanted.from, wanted.limit, (id, test) => test_view(id, test))
+    page = if wanted.pending {
+      state.tests
+        .all_by(it => it.end)
+        .after(now.ms())
+        .page(wanted.from, wanted.limit, (id, test) => test_view(id, test))
+    } else {
+      state.tests.all()
+        .reversed()
+        .page(wanted.from, wanted.limit, (id, test) => test_view(id, test))
+    }
+
     TestPage { tests: page.items, next: page.next }
   })
 }
