@@ -1,0 +1,91 @@
+// A window's airtime as the window slides. The search for a proposal builds one curve for the
+// approved tests and one for the new test, and then moves the two against each other.
+import ./airtime { Sweep, Window }
+import ./pattern { Burst, LengthMs }
+
+// The airtime runs in a straight line from each corner to the next, and is 0 from the last one on.
+// There's at least one corner, and no two have the same start.
+pub type Curve { corners: List<Window> }
+
+// The curve of the windows that begin at `from` or later.
+pub fn Curve.new(bursts: [Burst], from: Int, window_ms: LengthMs) -> Curve {
+  var sweep = Sweep(bursts, from, window_ms), corners: List<Window> = [sweep.window]
+  while sweep.advance() {
+    if sweep.window.start > corners[corners.size - 1].start { corners.push(sweep.window) }
+  }
+
+  Curve { corners }
+}
+
+pub fn Curve.size(self) -> Int { @corners.size }
+
+// The index of the last corner that isn't after `at`.
+fn Curve.corner_for(self, at: Int) -> Int {
+  @corners.partition_point(corner => corner.start <= at) - 1
+}
+
+// The change for each millisecond after this corner. It's whole, since it's a count of bursts.
+fn Curve.rate(self, index: Int) -> Int {
+  corner = @corners[index]
+  next = @corners.get(index + 1) else return 0
+  (next.airtime_ms - corner.airtime_ms) / (next.start - corner.start)
+}
+
+fn Curve.airtime_at(self, index: Int, at: Int) -> Int {
+  corner = @corners[index]
+  if at == corner.start {
+    corner.airtime_ms
+  } else {
+    corner.airtime_ms + @rate(index) * (at - corner.start)
+  }
+}
+
+// Returns the first window after `at` that has at most `level_ms`. The one at `at` has more.
+pub fn Curve.next_at_most(self, at: Int, level_ms: Size) -> Int {
+  var index = @corner_for(at)
+  while @corners[index + 1].airtime_ms > level_ms { index += 1 }
+  corner = @corners[index]
+  corner.start + (corner.airtime_ms - level_ms).ceil_div(-@rate(index))
+}
+
+// Returns the last window before `at` that has at most `level_ms`. The one at `at` has more. A
+// window from before the curve begins is taken to be empty.
+pub fn Curve.last_at_most(self, at: Int, level_ms: Size) -> Int {
+  index = @corners[..@corner_for(at) + 1].find_last_where(corner => corner.airtime_ms <= level_ms)
+    else return @corners[0].start - 1
+  corner = @corners[index]
+  corner.start + (level_ms - corner.airtime_ms) / @rate(index)
+}
+
+// A window, and what the approved tests and the new one each put in it.
+pub data Peak { start: Int, approved_ms: Int, test_ms: Int }
+
+pub fn Peak.total_ms(self) -> Int { @approved_ms + @test_ms }
+
+// Returns the busiest window along the test's curve, once that's moved `delay_ms` later. The
+// approved curve mustn't begin after it.
+pub fn peak(approved: Curve, test: Curve, delay_ms: Int) -> Peak {
+  var at = test.corners[0].start + delay_ms
+  var approved_index = approved.corner_for(at)
+  var test_index = 0
+  var best = Peak { start: at, approved_ms: 0, test_ms: 0 }
+  loop {
+    here = Peak {
+      start: at,
+      approved_ms: approved.airtime_at(approved_index, at),
+      test_ms: test.airtime_at(test_index, at - delay_ms),
+    }
+
+    if here.total_ms() > best.total_ms() { best = here }
+
+    // Go on to whichever curve's corner comes first.
+    test_corner = (test.corners.get(test_index + 1) else return best).start + delay_ms
+    at = test_corner
+    if approved.corners.get(approved_index + 1) is some(corner) and corner.start <= at {
+      at = corner.start
+      approved_index += 1
+    }
+
+    if at == test_corner { test_index += 1 }
+  }
+}
