@@ -19,6 +19,10 @@ pub fn Curve.new(bursts: [Burst], from: Int, window_ms: LengthMs) -> Curve {
 
 pub fn Curve.size(self) -> Int { @corners.size }
 
+pub fn Curve.highest(self) -> Int {
+  @corners.max_by(corner => corner.airtime_ms)?.airtime_ms else panic("a curve has a corner")
+}
+
 // The index of the last corner that isn't after `at`.
 fn Curve.corner_for(self, at: Int) -> Int {
   @corners.partition_point(corner => corner.start <= at) - 1

@@ -43,6 +43,28 @@ pub fn Pattern.channel(self, number: Int) -> Channel {
   Channel { center_hz: @hops_hz[number % @hops_hz.size], width_hz: @width_hz }
 }
 
+// The same bursts on the same channels, no sooner and no faster.
+pub spec fn is_retiming(changed: Pattern, original: Pattern) -> Bool {
+  changed.start >= original.start
+    and changed.period_ms >= original.period_ms
+    and changed.burst_ms == original.burst_ms
+    and changed.count == original.count
+    and changed.width_hz == original.width_hz
+    and changed.hops_hz == original.hops_hz
+}
+
+// Returns none if the period is too long, or the pattern would run past the end of the calendar.
+pub fn Pattern.retimed(self, start: Int, period_ms: Int) -> Pattern? {
+  require start >= @start, period_ms >= @period_ms
+  claim if result is some(changed) { is_retiming(changed, self) }
+
+  if period_ms > max_period_ms or start > last_ms - (@count - 1) * period_ms - @burst_ms {
+    return none
+  }
+
+  Pattern { ..self, start, period_ms }
+}
+
 // Returns the pattern without the bursts that begin after `time`, or none if they all do.
 pub fn Pattern.begun_by(self, time: Int) -> Pattern? {
   claim if result is some(kept) {
