@@ -1,36 +1,52 @@
 // Alternatives to a test that's over a limit. The searches here aren't proved, so whatever they
 // find is put through the schedule's own check before it's offered.
 import ./curve { Curve }
-import ./pattern { Pattern, is_retiming }
+import ./pattern { Burst, Pattern, is_retiming }
 import ./schedule { Schedule }
 
 // How many corners of curves a search may visit before it settles for a rougher answer.
 const usual_effort = 50_000_000
 
-// A band that the test uses.
-data Contest { limit_ms: Size, approved: Curve, test: Curve }
+// A band that the test uses, with the test's bursts in it as they were submitted.
+data Contest { limit_ms: Size, approved: Curve, bursts: List<Burst> }
 
-fn contests(schedule: Schedule, test: Pattern) -> List<Contest> {
+data Search { test: Pattern, bands: List<Contest>, window_ms: pattern.LengthMs, effort: Int }
+
+fn Search.new(schedule: Schedule, test: Pattern, effort: Int = usual_effort) -> Search {
+  claim result.test == test
+
   alone = [test]
-  schedule.bands.filter_map(band => {
+  bands = schedule.bands.filter_map(band => {
     bursts = pattern.bursts_in(alone, band)
-    from = (try bursts.first()).start + 1 - schedule.window_ms  // the first window that it's in
-    Contest {
-      limit_ms: band.limit_ms,
-      approved: Curve(pattern.bursts_in(schedule.patterns, band), from, schedule.window_ms),
-      test: Curve(bursts, from, schedule.window_ms),
-    }
+    if bursts.is_empty() { return none }
+
+    from = test.start + 1 - schedule.window_ms
+    approved = Curve(pattern.bursts_in(schedule.patterns, band), from, schedule.window_ms)
+    Contest { limit_ms: band.limit_ms, approved, bursts }
   })
+
+  Search { test, bands, window_ms: schedule.window_ms, effort }
 }
 
-fn corner_count(bands: [Contest]) -> Int {
-  bands.sum(band => band.approved.size() + band.test.size())
+// How many starts or periods the effort pays for. A burst makes up to four corners.
+fn Search.tries(self) -> Int {
+  @effort / (1 + @bands.sum(band => band.approved.size() + 4 * band.bursts.size))
+}
+
+// The test's own curve in a band, at this period, from the first window that it's in.
+fn Search.curve(self, band: Contest, period_ms: Int) -> Curve {
+  bursts = band.bursts.map(burst => {
+    start = @test.start + (burst.start - @test.start) / @test.period_ms * period_ms
+    Burst { start, end: start + @test.burst_ms }
+  })
+
+  Curve(bursts, bursts[0].start + 1 - @window_ms, @window_ms)
 }
 
 // Returns 0 if the test fits this band after `delay_ms`, and otherwise a further wait before which
 // it can't. The test has to fit the band when it has it to itself.
-fn Contest.least_wait(self, delay_ms: Int) -> Int {
-  peak = curve.peak(@approved, @test, delay_ms)
+fn Contest.least_wait(self, test: Curve, delay_ms: Int) -> Int {
+  peak = curve.peak(@approved, test, delay_ms)
   if peak.total_ms() <= @limit_ms { return 0 }
 
   // This part of the test has to get past the approved airtime that leaves it no room.
@@ -39,36 +55,89 @@ fn Contest.least_wait(self, delay_ms: Int) -> Int {
 
   // And this window has to be left with a quiet enough part of the test, or with none of it.
   part = peak.start - delay_ms
-  for_window = part - @test.last_at_most(part, max(@limit_ms - peak.approved_ms, 0))
+  for_window = part - test.last_at_most(part, max(@limit_ms - peak.approved_ms, 0))
   max(for_part, for_window)
 }
 
-// Returns the test with the earliest start that fits. Once the effort is spent, the steps double,
-// so the start still fits but may not be the earliest.
-fn later_start(schedule: Schedule, test: Pattern, effort: Int) -> Pattern? {
-  claim if result is some(later) { is_retiming(later, test) }
+// Returns the test at this period, with the earliest start that fits. Once the effort is spent, the
+// steps double, so the start still fits but may not be the earliest.
+fn Search.later_start(self, period_ms: Int) -> Pattern? {
+  claim if result is some(later) { is_retiming(later, @test) }
 
-  bands = contests(schedule, test)
-  if bands.any(band => band.test.highest() > band.limit_ms) { return none }
+  curves = @bands.map(band => @curve(band, period_ms))
+  for i, band in @bands {
+    if curves[i].highest() > band.limit_ms { return none }
+  }
 
-  var delay_ms = 0, least_step = 1, effort_left = effort
+  var delay_ms = 0, least_step = 1, tries_left = @tries()
   loop {
-    delayed = try test.retimed(test.start + delay_ms, test.period_ms)
-    wait = try bands.map(band => band.least_wait(delay_ms)).max()
+    delayed = try @test.retimed(@test.start + delay_ms, period_ms)
+    var wait = 0
+    for i, band in @bands { wait = max(wait, band.least_wait(curves[i], delay_ms)) }
     if wait == 0 { return delayed }
 
     delay_ms += max(wait, least_step)
-    effort_left -= corner_count(bands)
-    if effort_left <= 0 { least_step *= 2 }
+    if tries_left > 0 { tries_left -= 1 } else { least_step *= 2 }
   }
 }
 
-// Returns alternatives to a test that was refused for being over a limit.
-pub fn propose(schedule: Schedule, test: Pattern, effort: Int = usual_effort) -> List<Pattern> {
+// Doubles the period until it fits every band, and then closes in on where it began to.
+fn Search.period_where(self, fits: fn(Contest, Curve) -> Bool) -> Int? {
+  var too_short = @test.period_ms - 1, enough = Int(@test.period_ms)
+  while not @bands.all(band => fits(band, @curve(band, enough))) {
+    if enough == @test.longest_period_ms() { return none }
+    too_short = enough
+    enough = min(2 * enough, @test.longest_period_ms())
+  }
+
+  // Seven tries come within one percent.
+  for _ in 0..max(@tries(), 7) {
+    if enough - too_short == 1 { break }
+    middle = (too_short + enough) / 2
+    if @bands.all(band => fits(band, @curve(band, middle))) {
+      enough = middle
+    } else {
+      too_short = middle
+    }
+  }
+
+  enough
+}
+
+// Returns the test with the same start and a longer period. A slower test can run into others that
+// a faster one misses, so this may pass over a period that fits.
+fn Search.slower_repetition(self) -> Pattern? {
+  claim if result is some(slower) { is_retiming(slower, @test) }
+
+  period_ms = try @period_where(
+    (band, test) => curve.peak(band.approved, test, 0).total_ms() <= band.limit_ms
+  )
+  @test.retimed(@test.start, period_ms)
+}
+
+// Slows the test until it would fit an empty schedule, and then finds it a start.
+fn Search.later_and_slower(self) -> Pattern? {
+  claim if result is some(both) { is_retiming(both, @test) }
+
+  @later_start(try @period_where((band, test) => test.highest() <= band.limit_ms))
+}
+
+// Returns alternatives to a test that was refused for being over a limit. It changes both the start
+// and the period only if it finds that neither does alone.
+pub fn propose(schedule: Schedule, test: Pattern) -> List<Pattern> {
   claim every proposal in result { schedule.check_test(proposal) is :fits(_) }
   claim every proposal in result { is_retiming(proposal, test) }
 
+  search = Search(schedule, test)
+  if search.bands.any(band => min(test.burst_ms, schedule.window_ms) > band.limit_ms) { return [] }
+
   var found = List<Pattern>()
-  if later_start(schedule, test, effort) is some(later) { found.push(later) }
+  if search.later_start(test.period_ms) is some(later) { found.push(later) }
+
+  // No period moves the first burst.
+  first_fits = schedule.check_test(Pattern { ..test, count: 1 }) is :fits(_)
+  if first_fits and search.slower_repetition() is some(slower) { found.push(slower) }
+  if found.is_empty() and search.later_and_slower() is some(both) { found.push(both) }
+
   found.filter(proposal => schedule.check_test(proposal) is :fits(_))
 }

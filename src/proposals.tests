@@ -1,4 +1,5 @@
-import ./small_lab { Limit, SmallTest, Start, empty_lab, plainly_fits, window_ms }
+import random
+import ./small_lab { Hop, Limit, SmallTest, Start, empty_lab, plainly_fits, window_ms }
 import ./spectrum { Band, hour_ms }
 
 // A test that's refused, and the laboratory that refuses it. The tests before it were approved
@@ -34,15 +35,33 @@ test "the later start is the earliest that fits" (dispute: Dispute) {
     expected = later
   }
 
-  expect later_start(lab, test, usual_effort) == expected
+  expect Search(lab, test).later_start(test.period_ms) == expected
 }
 
 test "with no effort to spend, it still finds a start that fits" (dispute: Dispute) {
   (lab, test) = dispute.set_up() else return
-  match later_start(lab, test, 0) {
+  match Search(lab, test, effort: 0).later_start(test.period_ms) {
     some(later) => expect plainly_fits(lab, later)
     none => expect not fits_alone(lab, test)
   }
+}
+
+test "a slower repetition fits, and wouldn't if it were a millisecond faster" (dispute: Dispute) {
+  (lab, test) = dispute.set_up() else return
+  match Search(lab, test).slower_repetition() {
+    some(slower) => {
+      expect slower.start == test.start and plainly_fits(lab, slower)
+      expect not plainly_fits(lab, Pattern { ..slower, period_ms: slower.period_ms - 1 })
+    }
+    none => expect not plainly_fits(lab, Pattern { ..test, period_ms: 1000 })
+  }
+}
+
+test "there's a proposal unless a single burst is over a limit" (dispute: Dispute) {
+  (lab, test) = dispute.set_up() else return
+  proposals = propose(lab, test)
+  expect proposals.is_empty() == not fits_alone(lab, Pattern { ..test, period_ms: 1000 })
+  expect proposals.all(proposal => plainly_fits(lab, proposal))
 }
 
 fn lab_with_limit(limit_ms: spectrum.LimitMs, patterns: List<Pattern>) -> Schedule {
@@ -63,10 +82,68 @@ test "a gap between approved tests is used if it's just wide enough" {
   second_start = each(2 * hour_ms, 2 * hour_ms - 1)
   lab = lab_with_limit(1000, [blip, Pattern { ..blip, start: second_start }])
   expected = if second_start == 2 * hour_ms { hour_ms } else { second_start + hour_ms }
-  expect later_start(lab, blip, usual_effort)?.start == expected
+  expect Search(lab, blip).later_start(blip.period_ms)?.start == expected
 }
 
 test "nothing is proposed past the end of the calendar" {
   last = Pattern { ..blip, start: pattern.last_ms - 1000 }
   expect propose(lab_with_limit(1000, [last]), last).is_empty()
+}
+
+test "a test that's too dense for any start, and can't begin on time, is both slowed and moved" {
+  proposals = propose(lab_with_limit(1000, [blip]), Pattern { ..blip, count: 2 })
+  expect proposals == [Pattern { ..blip, count: 2, start: hour_ms, period_ms: hour_ms }]
+}
+
+test "a test isn't slowed past the end of the calendar" {
+  spare_ms = each(0, -1)
+  test = Pattern { ..blip, count: 2, start: pattern.last_ms - hour_ms - 1000 - spare_ms }
+  expected: List<Int> = if spare_ms == 0 { [hour_ms] } else { [] }
+  expect propose(lab_with_limit(1000, []), test).map(slower => Int(slower.period_ms)) == expected
+}
+
+fn random_test(edit rng: random.Rng) -> SmallTest {
+  SmallTest {
+    start: rng.below(61),
+    burst_ms: 1 + rng.below(4),
+    gap_ms: rng.below(16),
+    count: 1 + rng.below(6),
+    hop: Hop.all[rng.below(3)],
+    more_hops: List.filled_by(rng.below(3), _ => Hop.all[rng.below(3)]),
+  }
+}
+
+// Generated laboratories are often empty or have no room at all, so this tries busy ones too, and
+// makes sure that each kind of proposal comes up.
+test "in a busy laboratory, every proposal fits and a later start is the earliest" {
+  var rng = random.new(1), later_count = 0, slower_count = 0, both_count = 0
+  for _ in 0..400 {
+    dispute = Dispute {
+      lower_limit: 4 + rng.below(10),
+      upper_limit: 4 + rng.below(10),
+      earlier: List.filled_by(6, _ => random_test(edit rng)),
+      now: rng.below(40),
+      test: random_test(edit rng),
+    }
+
+    (lab, test) = dispute.set_up() else continue
+    proposals = propose(lab, test)
+    expect not proposals.is_empty()
+    for proposal in proposals {
+      expect plainly_fits(lab, proposal)
+      for start in test.start..proposal.start {
+        expect not plainly_fits(lab, Pattern { ..proposal, start })
+      }
+
+      if proposal.period_ms == test.period_ms {
+        later_count += 1
+      } else if proposal.start == test.start {
+        slower_count += 1
+      } else {
+        both_count += 1
+      }
+    }
+  }
+
+  expect later_count >= 20 and slower_count >= 20 and both_count >= 20
 }
