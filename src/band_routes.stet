@@ -3,7 +3,7 @@ import error
 import json { Json }
 import server/http { Request, Response, SignedIn, Staff }
 import server/verbs { Verbs }
-import ./replies { BandView }
+import ./replies { BandList }
 import ./spectrum { Band, Hz, LimitMs }
 import ./state { database }
 
@@ -13,13 +13,9 @@ pub fn add_routes(edit router: http.Router<Text>) {
   router.write("DELETE /bands/:name", remove)
 }
 
-data BandList is Json { bands: List<BandView> }
-
 fn list(_: SignedIn<Text>, request: Request) -> BandList {
   now = Clock.now()
-  database.read(request, state => BandList {
-    bands: state.schedule(now).loads().map(replies.band_view),
-  })
+  database.read(request, state => replies.band_list(state.schedule(now).loads()))
 }
 
 const name_bytes = ascii_set_where(c => c is 'a'..='z' | '0'..='9' | '-' | '_' | '.')

@@ -273,3 +273,80 @@ test "when a limit is lowered as a test is submitted, only one of them goes thro
     expect statuses == [200, 409] or statuses == [409, 201]
   })
 }
+
+test "each proposal is approved when it's submitted as it stands" with scenarios {
+  chosen = each(0, 1)
+  with_server(() => {
+    (_, ann) = open_lab()
+    expect ann.post("/tests", bursts("10:50:00", 20)).status() == 201
+
+    refused = ann.post("/tests", bursts("11:05:00", 17))
+    expect refused.int_at("proposals.size") == 2
+    expect refused.text_at("proposals.0.kind") == "later_start"
+    expect refused.json_at("proposals.0.test") == bursts("11:47:20", 17)
+    expect refused.text_at("proposals.1.kind") == "slower_repetition"
+    expect refused.json_at("proposals.1.test") == bursts("11:05:00", 17, period_ms: 168_750)
+
+    move_clock(2h)
+    approved = ann.post("/tests", refused.json_at("proposals.{chosen}.test"))
+    expect approved.status() == 201 and approved.int_at("bands.0.busiest_hour.airtime_ms") == 36_000
+  })
+}
+
+test "a test may need both changes, and nothing helps a burst that's too long" with scenarios {
+  with_server(() => {
+    (_, ann) = open_lab()
+    expect ann.post("/tests", bursts("10:00:00", 36)).status() == 201
+
+    too_long =
+      bursts("10:10:00", 1, period_ms: 40_000).replace(`"burst_ms":1000`, `"burst_ms":36001`)
+    expect ann.post("/tests", too_long).json_at("proposals") == "[]"
+
+    refused = ann.post("/tests", bursts("10:10:00", 50))
+    expect refused.int_at("proposals.size") == 1
+      and refused.text_at("proposals.0.kind") == "later_and_slower"
+    expect refused.json_at("proposals.0.test") == bursts("11:00:00", 50, period_ms: 100_000)
+    expect ann.post("/tests", refused.json_at("proposals.0.test")).status() == 201
+  })
+}
+
+test "a check answers as a submission would, and saves nothing" with scenarios {
+  with_server(() => {
+    (_, ann) = open_lab()
+    checked = ann.post("/checks", bursts("10:00:00", 36))
+    expect checked.status() == 200 and ann.get("/tests").int_at("tests.size") == 0
+    expect checked.json_at("bands") == ann.post("/tests", bursts("10:00:00", 36)).json_at("bands")
+
+    body = bursts("10:30:00", 1)
+    expect ann.post("/checks", body).status() == 409
+    expect ann.post("/checks", body).body == ann.post("/tests", body).body
+  })
+}
+
+test "a test that's submitted as room is made is either approved or given a proposal"
+    with scenarios {
+  with_server(() => {
+    (_, ann) = open_lab()
+    first = ann.post("/tests", bursts("10:00:00", 36))
+    replies = simulate(only: [], () => tasks.map_index(2, i => {
+      if i == 0 {
+        ann.with_header("idempotency-key", "k").post("/tests", bursts("10:30:00", 1))
+      } else {
+        cancel(ann, first)
+      }
+    }))
+
+    is_approved = replies[0].status() == 201
+    expect is_approved or replies[0].int_at("proposals.size") == 1
+    expect ann.get("/tests?pending=true").int_at("tests.size") == if is_approved { 1 } else { 0 }
+  })
+}
+
+test "an idempotency key that was used for another test is refused" with scenarios {
+  with_server(() => {
+    keyed = open_lab().1.with_header("idempotency-key", "k")
+    expect keyed.post("/tests", bursts("10:00:00", 37)).text_at("error") == "over_limit"
+    expect keyed.post("/tests", bursts("10:00:00", 1)).status() == 201
+    expect keyed.post("/tests", bursts("10:00:00", 2)).text_at("error") == "key_reused"
+  })
+}

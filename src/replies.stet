@@ -1,8 +1,11 @@
 // How a verdict is written as JSON.
 import json { Json }
 import server/http { Response }
+import ./pattern { Pattern }
 import ./schedule { Load, Refusal, max_bands, max_bursts, max_tests }
 import ./spectrum { hour_ms }
+import ./state { TestName }
+import ./test_body { TestBody }
 
 pub data HourView is Json { start: Moment, end: Moment, airtime_ms: Int }
 
@@ -32,8 +35,32 @@ pub fn band_view(load: Load) -> BandView {
   }
 }
 
+pub data BandList is Json { bands: List<BandView> }
+
+pub fn band_list(loads: [Load]) -> BandList { BandList { bands: loads.map(band_view) } }
+
+type ProposalKind = later_start | slower_repetition | later_and_slower
+
+// `test` can be submitted just as it is.
+data ProposalView is Json { kind: ProposalKind, test: TestBody }
+
+fn proposal_view(name: TestName, asked: Pattern, proposal: Pattern) -> ProposalView {
+  kind: ProposalKind = match (proposal.start > asked.start, proposal.period_ms > asked.period_ms) {
+    (_, false) => :later_start
+    (false, true) => :slower_repetition
+    (true, true) => :later_and_slower
+  }
+
+  ProposalView { kind, test: TestBody.of(name, proposal) }
+}
+
 // It begins as the library's errors do.
-data RefusalView is Json { error: Text, message: Text, bands: List<BandView>? = none }
+data RefusalView is Json {
+  error: Text,
+  message: Text,
+  bands: List<BandView>? = none,
+  proposals: List<ProposalView>? = none,
+}
 
 fn refusal_view(refusal: Refusal) -> RefusalView {
   match refusal {
@@ -55,3 +82,14 @@ fn refusal_view(refusal: Refusal) -> RefusalView {
 }
 
 pub fn refused(refusal: Refusal) -> Response { http.json(409, json.encode(refusal_view(refusal))) }
+
+pub fn refused_with_proposals(
+  loads: [Load],
+  name: TestName,
+  asked: Pattern,
+  proposals: [Pattern],
+) -> Response {
+  var view = refusal_view(:over_limit(copy loads))
+  view.proposals = proposals.map(proposal => proposal_view(name, asked, proposal))
+  http.json(409, json.encode(view))
+}

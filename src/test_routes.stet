@@ -4,12 +4,19 @@ import format
 import json { Json }
 import server/http { Request, Response, SignedIn }
 import server/verbs { Verbs }
+import ./pattern { Pattern }
+import ./proposals
 import ./replies { BandView }
-import ./state { RadioTest, database }
+import ./state { RadioTest, TestName, database }
 import ./test_body { TestBody }
 
 pub fn add_routes(edit router: http.Router<Text>) {
-  router.write("POST /tests", submit)
+  // These have room to search the largest schedule that the quotas allow.
+  router.with(http.Options { cpu: 30s, memory: 1 << 30, time_limit: 60s }, group => {
+    group.write("POST /tests", submit)
+    group.read("POST /checks", check_only)
+  })
+
   router.read("GET /tests", list)
   router.read("GET /tests/:id", show)
   router.write("POST /tests/:id/cancel", cancel)
@@ -43,16 +50,59 @@ fn test_view(id: Str, test: RadioTest) -> TestView {
 
 data Approval is Json { approved: format.Flat<TestView>, bands: List<BandView> }
 
+// Checking and saving are one change, so two tests can't both take the same airtime. The search for
+// proposals can take seconds, so it's left until after the change, when no writer is waiting for
+// it.
 fn submit(caller: SignedIn<Text>, request: Request, body: TestBody) -> Response {
   pattern = body.pattern()
+  loop {
+    if approve(caller, request, body.name, pattern) is some(response) { return response }
+
+    // If the test fits after all, then room was made just now, and it's tried again.
+    advice = advise(request, body.name, pattern)
+    if advice.status != 200 { return advice }
+  }
+}
+
+// Returns none if the test is over a limit.
+fn approve(
+  caller: SignedIn<Text>,
+  request: Request,
+  name: TestName,
+  pattern: Pattern,
+) -> Response? {
   database.write(request, caller, (state, tx) => {
     id = tx.new_id()
-    test = RadioTest { name: body.name, pattern, engineer_id: tx.user_id, approved_at: tx.now }
+    test = RadioTest { name, pattern, engineer_id: tx.user_id, approved_at: tx.now }
     match state.approve(id, test) {
       :fits(loads) => http.json_of(201, Approval {
         approved: format.Flat(test_view(id, test)),
         bands: loads.map(replies.band_view),
       })
+      :refused(:over_limit(_)) => {
+        tx.rollback()  // This lets the request write again.
+        fail error.conflict(code: "over_limit")
+      }
+      :refused(refusal) => replies.refused(refusal)
+    }
+  }) catch error.Error { code: "over_limit", .. } {
+    return none
+  }
+}
+
+fn check_only(_: SignedIn<Text>, request: Request, body: TestBody) -> Response {
+  advise(request, body.name, body.pattern())
+}
+
+// Checks the test without saving it. The verdict and the proposals are about the same schedule.
+fn advise(request: Request, name: TestName, pattern: Pattern) -> Response {
+  now = Clock.now()
+  database.read(request, state => {
+    schedule = state.schedule(now)
+    match schedule.check_test(pattern) {
+      :fits(loads) => http.json_of(200, replies.band_list(loads))
+      :refused(:over_limit(loads)) =>
+        replies.refused_with_proposals(loads, name, pattern, proposals.propose(schedule, pattern))
       :refused(refusal) => replies.refused(refusal)
     }
   })
