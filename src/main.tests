@@ -1,6 +1,8 @@
 // These tests run the real server on a simulated network, disk and clock.
 import json
 import tasks
+import server/access_test { Customer }
+import server/request_search
 import server/scenarios { Reply, TestClient, anonymous, as_user, move_clock }
 
 // Olga is the compliance officer. The clock starts just after 2027-03-01T09:00:00Z.
@@ -349,4 +351,44 @@ test "an idempotency key that was used for another test is refused" with scenari
     expect keyed.post("/tests", bursts("10:00:00", 1)).status() == 201
     expect keyed.post("/tests", bursts("10:00:00", 2)).text_at("error") == "key_reused"
   })
+}
+
+// The next two tests find each route by themselves. This shows them a request that works for each.
+fn set_up_engineer(name: Str) -> Customer {
+  olga = log_in("olga")
+  _ = put_band(olga, "g1", 868_000_000, 868_600_000, 36_000)
+  _ = put_band(olga, "spare-{name}", 100, 200, 1000)
+  same_password =
+    json.object().put("old_password", "{name} password").put("password", "{name} password")
+  _ = add_engineer(olga, name).post("/password", same_password.finish())
+  engineer = log_in(name)
+  _ = engineer.post("/checks", bursts("10:00:00", 10))
+  _ = engineer.post("/tests", bursts("10:00:00", 10))
+  _ = cancel(engineer, engineer.post("/tests", bursts("10:30:00", 10)))
+
+  leaver_id = olga.post("/members", credentials("{name}-leaver")).text_at("id")
+  leaver = log_in("{name}-leaver")
+  _ = olga.delete("/members/{leaver_id}")
+
+  Customer {
+    people: [engineer],
+    staff: [olga],
+    staff_only: ["/members/*", "PUT DELETE /bands/:name"],
+    refused: [(leaver, "/* except /login /healthz")],
+  }
+}
+
+test "one engineer can't change another's tests, or use an officer's routes" with scenarios {
+  set_time_limit(5m)
+  access_test.run(with_server, set_up_engineer, [
+    :shared("GET /tests/*"),
+    :shared("GET /bands"),
+    :shared_reply("POST /checks"),
+    :shared_reply("POST /tests"),
+  ])
+}
+
+test "no sequence of requests breaks a rule or causes a panic" (seed: request_search.Seed)
+    with scenarios {
+  request_search.run(with_server, seed, set_up_engineer)
 }
