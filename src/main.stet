@@ -16,9 +16,13 @@ import ./test_routes
 
 fn add_routes(edit router: http.Router<Text>) {
   accounts.add_routes(edit router)
-  band_routes.add_routes(edit router)
-  test_routes.add_routes(edit router)
   router.health("/healthz", () => true)
+
+  // These have room to check and search the largest schedule that the quotas allow.
+  router.with(http.Options { cpu: 5s, memory: 1 << 30, time_limit: 60s }, group => {
+    band_routes.add_routes(edit group)
+    test_routes.add_routes(edit group)
+  })
 }
 
 fn sign_in(request: http.SignInRequest) -> auth.SignIn<Text> {

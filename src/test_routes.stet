@@ -11,12 +11,8 @@ import ./state { RadioTest, TestName, database }
 import ./test_body { TestBody }
 
 pub fn add_routes(edit router: http.Router<Text>) {
-  // These have room to search the largest schedule that the quotas allow.
-  router.with(http.Options { cpu: 30s, memory: 1 << 30, time_limit: 60s }, group => {
-    group.write("POST /tests", submit)
-    group.read("POST /checks", check_only)
-  })
-
+  router.write("POST /tests", submit)
+  router.read("POST /checks", check_only)
   router.read("GET /tests", list)
   router.read("GET /tests/:id", show)
   router.write("POST /tests/:id/cancel", cancel)

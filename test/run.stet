@@ -1,5 +1,5 @@
-// Tries the built server, with real sockets and files. It's run in an empty folder, with the
-// program's path in PROGRAM, a free port in PORT, and its address in URL.
+// Tries the built server, with real sockets and files, on the largest tests. It's run in an empty
+// folder, with the program's path in PROGRAM, a free port in PORT, and its address in URL.
 import exec
 import json { Json }
 import settings
@@ -25,11 +25,70 @@ fn start() -> exec.Child {
   server
 }
 
+// Sends JSON, prints how long the reply took, and panics unless it has this status.
+fn call(api: web.Client, method: Str, path: Url, body: Str, status: Int) -> json.Doc {
+  began = Clock.monotonic()
+  request = web.Request { method, body: :bytes("application/json", body), timeout: 60s }
+  :response(response) = api.send(path, request) else panic("there was no response")
+  if response.status != status { panic("expected {status}, and got {response.status}") }
+  if method == "POST" { Console.print("{status} after {Clock.monotonic() - began}") }
+  json.parse(response.body)
+}
+
+// The most bursts and hops that a test may have, spread over this many of the bands.
+fn largest_test(period_ms: Int, band_count: Int) -> Text {
+  json.object()
+    .put("name", "endurance")
+    .put("start", "2200-01-01T00:00:00Z")
+    .put("burst_ms", 1)
+    .put("period_ms", period_ms)
+    .put("count", 1_000_000)
+    .put("width_hz", 100)
+    .put("hops_hz", List.filled_by(1000, hop => hop % band_count * 1000 + 500))
+    .finish()
+}
+
 fn main() {
   url = settings.url("URL") else panic("URL isn't set")
-  api = web.Client { site: web.site(url) }
-  server = start()
-  _ = api.post_json<Session>("/login", `{"name":"olga","password":"a long password"}`)
+  var api = web.Client { site: web.site(url) }, server = start()
+  session = api.post_json<Session>("/login", `{"name":"olga","password":"a long password"}`)
+  api.auth = web.bearer_from_secret(copy session.token, url)
+
+  for i in 0..100 {
+    band =
+      json.object().put("low_hz", i * 1000).put("high_hz", i * 1000 + 1000).put("limit_ms", 3600)
+    _ = call(api, "PUT", "/bands/b{i}", band.finish(), 200)
+  }
+
+  // Hopping over every band is the slowest to expand, and staying in one makes the longest curves.
+  for band_count in [100, 1] {
+    first = call(api, "POST", "/tests", largest_test(1500 / band_count, band_count), 201)
+
+    // One like it can wait or slow down. One that's far denser still gets a proposal.
+    refused = call(api, "POST", "/tests", largest_test(1501 / band_count, band_count), 409)
+    if refused.at("proposals").item(1).at("kind").text() != "slower_repetition" {
+      panic("a proposal is missing")
+    }
+
+    _ = call(api, "POST", "/checks", refused.at("proposals").item(1).at("test").json(), 200)
+    dense = call(api, "POST", "/tests", largest_test(1, band_count), 409)
+    _ = call(api, "POST", "/checks", dense.at("proposals").item(0).at("test").json(), 200)
+    second = call(api, "POST", "/tests", refused.at("proposals").item(0).at("test").json(), 201)
+
+    // The schedule is full now, and it's really on the disk.
+    _ = exec.stop(server, :kill, 0s)
+    server = start()
+    if call(api, "POST", "/tests", largest_test(10_000, 1), 409).at("error").text()
+        != "over_quota" {
+      panic("a test is lost")
+    }
+
+    _ = api.get("/bands")
+
+    for id in [first.at("id").text(), second.at("id").text()] {
+      _ = call(api, "POST", "/tests/{id}/cancel", "\{}", 200)
+    }
+  }
 
   if exec.stop(server, :term, 10s) is not :exited(0) { panic("the server didn't stop cleanly") }
 }
