@@ -19,6 +19,10 @@ pub fn Curve.new(bursts: [Burst], from: Int, window_ms: LengthMs) -> Curve {
 
 pub fn Curve.size(self) -> Int { @corners.size }
 
+// Where the first and the last corners are.
+pub fn Curve.start(self) -> Int { @corners[0].start }
+pub fn Curve.end(self) -> Int { @corners[@corners.size - 1].start }
+
 pub fn Curve.highest(self) -> Int {
   @corners.max_by(corner => corner.airtime_ms)?.airtime_ms else panic("a curve has a corner")
 }

@@ -65,8 +65,10 @@ fn Search.later_start(self, period_ms: Int) -> Pattern? {
   claim if result is some(later) { is_retiming(later, @test) }
 
   curves = @bands.map(band => @curve(band, period_ms))
+  var clear_ms = 0  // After this delay, it shares no window with an approved test.
   for i, band in @bands {
     if curves[i].highest() > band.limit_ms { return none }
+    clear_ms = max(clear_ms, band.approved.end() - curves[i].start())
   }
 
   var delay_ms = 0, least_step = 1, tries_left = @tries()
@@ -76,7 +78,7 @@ fn Search.later_start(self, period_ms: Int) -> Pattern? {
     for i, band in @bands { wait = max(wait, band.least_wait(curves[i], delay_ms)) }
     if wait == 0 { return delayed }
 
-    delay_ms += max(wait, least_step)
+    delay_ms += max(wait, min(least_step, clear_ms - delay_ms))
     if tries_left > 0 { tries_left -= 1 } else { least_step *= 2 }
   }
 }

@@ -147,3 +147,10 @@ test "in a busy laboratory, every proposal fits and a later start is the earlies
 
   expect later_count >= 20 and slower_count >= 20 and both_count >= 20
 }
+
+test "a search that runs out of effort doesn't go further than the end of the approved tests" {
+  // Each of the gaps is a millisecond too short.
+  comb = Pattern { ..blip, period_ms: 2 * hour_ms - 1, count: 1000 }
+  later = Search(lab_with_limit(1000, [comb]), blip, effort: 0).later_start(blip.period_ms)
+  expect later?.start == comb.end() + hour_ms - 1
+}
