@@ -62,11 +62,15 @@ data RefusalView is Json {
   proposals: List<ProposalView>? = none,
 }
 
+fn names_over_limit(loads: [Load]) -> Text {
+  loads.filter(load => load.is_over()).map(load => load.band.name).join(", ")
+}
+
 fn refusal_view(refusal: Refusal) -> RefusalView {
   match refusal {
     :over_limit(loads) => RefusalView {
       error: "over_limit",
-      message: "An hour would be over the limit in {loads.filter(load => load.is_over()).map(load => load.band.name).join(", ")}.",
+      message: "An hour would be over the limit in {names_over_limit(loads)}.",
       bands: loads.map(band_view),
     }
     :outside_bands(channel) => RefusalView {

@@ -62,6 +62,9 @@ pub fn State.schedule(self, now: Moment) -> Schedule {
 
 // Saves the test if it fits.
 pub fn State.approve(edit self, id: Str, take test: RadioTest) -> Verdict {
+  claim result == (old self).schedule(old test.approved_at).check_test(old test.pattern)
+  claim if result is :fits(_) { @tests.get(id) == old test } else { identical(self, old self) }
+
   verdict = @schedule(test.approved_at).check_test(test.pattern)
   if verdict is :fits(_) { @tests.insert(id, test) }
   verdict
@@ -69,6 +72,8 @@ pub fn State.approve(edit self, id: Str, take test: RadioTest) -> Verdict {
 
 // Adds or replaces the band, if the approved tests would still fit.
 pub fn State.put_band(edit self, take band: Band, now: Moment) -> Verdict {
+  claim if result is :refused(_) { identical(self, old self) }
+
   var changed = @schedule(now)
   changed.bands.retain(other => other.name != band.name)
   changed.bands.push(band)
@@ -80,6 +85,8 @@ pub fn State.put_band(edit self, take band: Band, now: Moment) -> Verdict {
 
 // Removes the band, if the approved tests can do without it.
 pub fn State.remove_band(edit self, name: Str, now: Moment) -> Verdict {
+  claim if result is :refused(_) { identical(self, old self) }
+
   var changed = @schedule(now)
   changed.bands.retain(other => other.name != name)
 
