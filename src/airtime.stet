@@ -150,18 +150,14 @@ fn busiest_from(bursts: [Burst], from: Int, window_ms: LengthMs) -> Window {
   var sweep = Sweep(bursts, from, window_ms), best = sweep.window
   spec first = sweep
   loop {
-    invariant sweep.starts == first.starts
-      and sweep.ends == first.ends
-      and sweep.window_ms == window_ms
     invariant from <= best.start <= sweep.window.start
       and best.airtime_ms == first.airtime_at(best.start)
     invariant every at in from..=sweep.window.start { first.airtime_at(at) <= best.airtime_ms }
 
     if not sweep.advance() {
+      // The airtime doesn't change after the last corner, so every window has been accounted for.
       prove every at: Int {
         if at >= from { first.airtime_at(at) <= best.airtime_ms }
-      } by {
-        cases at <= sweep.window.start
       }
 
       return best

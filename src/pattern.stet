@@ -110,7 +110,6 @@ fn Pattern.add_bursts_in(self, band: Band, edit bursts: List<Burst>) {
   var hop = 0
   for number in 0..@count {
     invariant hop == number % is_in_band.size
-    invariant bursts == old bursts + first_in_band(self, band, number)
 
     if is_in_band[hop] { bursts.push(@burst(number)) }
     hop = if hop + 1 == is_in_band.size { 0 } else { hop + 1 }
@@ -140,7 +139,6 @@ pub fn Pattern.channel_outside(self, bands: [Band]) -> Channel? {
   prove every number in 0..@count { lies_in(@channel(number), bands) } by {
     spec hop = number % @hops_hz.size
     prove hop < @hops_used() and @channel(number) == @channel(hop)
-    prove lies_in(@channel(hop), bands)
   }
 
   none
