@@ -17,8 +17,30 @@ SPEC.md leaves these open. Each has the safer answer for now.
 1. No approved burst that's still to be sent falls in an hour that's over its band's limit, wherever
    that hour begins, and however many people submit at once.
 2. A burst counts for its whole length in every band that its channel overlaps.
-3. A test that fits isn't refused for its airtime, and the busiest hour that we report is the real one.
+3. A test that fits isn't refused for its airtime, and the busiest hour that we report is real.
 4. A proposal is approved if it's submitted before anything else changes.
 5. Airtime that has been used keeps counting, even if its test is canceled.
 6. Only a compliance officer changes a limit, and only an officer or its engineer cancels a test.
 7. An approval that was acknowledged is never lost.
+
+## Other rules
+- Times and lengths are whole milliseconds. A fraction gets 400 and isn't rounded, so an engineer
+  rounds a shorter burst up.
+- A limit is from 0 to 3,600,000 ms, and may be used in full.
+- Bands may overlap, and then each one's limit applies. A channel that only touches a band's edge
+  isn't in it.
+- A band's name is 1 to 64 lower-case letters, digits, dots, hyphens or underscores, and a test's is
+  1 to 200 characters.
+- A burst is no longer than its period, a period is at most 366 days, frequencies and widths are at
+  most 3 THz, and a test ends before the year 10000. Nothing is proposed beyond those.
+- `busiest_hour` is chosen from the hours in which something is still to be sent, and is null if
+  there are none. It includes what was already sent in that hour. Of equals, it's the earliest.
+- An approved burst is taken to have been sent once its time comes. It counts against the bands as
+  they are now, even one that was added since.
+- An approved test is never edited or deleted. It can be canceled once, until it ends, and a burst
+  that's on the air then counts whole. Its `test` and `end` still show what was approved.
+- A test has at most 1,000,000 bursts and 1,000 hops. The schedule has at most 100 bands, 1,000 tests
+  and 2,000,000 bursts, where a burst is counted once for each band that it's in. A test leaves
+  those totals an hour after its last burst.
+- An engineer who is shut out keeps their approved tests, until an officer cancels them. An officer
+  can't be shut out by another.
