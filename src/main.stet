@@ -18,8 +18,9 @@ fn add_routes(edit router: http.Router<Text>) {
   accounts.add_routes(edit router)
   router.health("/healthz", () => true)
 
-  // These have room to check and search the largest schedule that the quotas allow.
-  router.with(http.Options { cpu: 5s, memory: 1 << 30, time_limit: 60s }, group => {
+  // These have room to check and search the largest schedule that the quotas allow. It's the
+  // quotas that keep a change short, so a search may compute for all of its time limit.
+  router.with(http.Options { cpu: 60s, memory: 1 << 30, time_limit: 60s }, group => {
     band_routes.add_routes(edit group)
     test_routes.add_routes(edit group)
   })

@@ -392,3 +392,12 @@ test "no sequence of requests breaks a rule or causes a panic" (seed: request_se
     with scenarios {
   request_search.run(with_server, seed, set_up_engineer)
 }
+
+// The search above found this one, which went over the route's limit on CPU time.
+test "the longest test gets a proposal" with scenarios {
+  set_time_limit(120s)
+  with_server(() => {
+    refused = open_lab().1.post("/tests", bursts("10:00:00", 1_000_000, period_ms: 20_000))
+    expect refused.status() == 409 and refused.text_at("proposals.0.kind") == "slower_repetition"
+  })
+}
