@@ -73,10 +73,11 @@ Proved, for all bands and patterns:
   the quotas is only tested.
 - A test is saved only if that check passes, and a refused test or band changes no test or band.
 - Cutting a pattern short at some time keeps exactly the bursts that had begun.
-- A proposal has the same bursts and channels as the test, and is no sooner and no faster.
+- A proposal has the same bursts and channels as the test.
 
-Checked on every call: each proposal is put through the same check before it's offered. Every change
-to the data is checked for who may make it, and that an approved test is only ever canceled.
+Checked on every call: each proposal is no sooner and no faster than the test, and is put through
+the same check before it's offered. Every change to a band or a test is checked for who may make it,
+and that an approved test is only ever canceled.
 
 Only tested: finding the stored bands and tests to check against, including for a change of a band;
 that a proposal is found, and that a later start is the earliest (against a model that counts each

@@ -47,8 +47,7 @@ fn test_view(id: Str, test: RadioTest) -> TestView {
 data Approval is Json { approved: format.Flat<TestView>, bands: List<BandView> }
 
 // Checking and saving are one change, so two tests can't both take the same airtime. The search for
-// proposals can take seconds, so it's left until after the change, when no writer is waiting for
-// it.
+// proposals can take seconds, so it's left until after the change, when no writer has to wait.
 fn submit(caller: SignedIn<Text>, request: Request, body: TestBody) -> Response {
   pattern = body.pattern()
   loop {
