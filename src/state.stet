@@ -27,10 +27,6 @@ pub fn RadioTest.counted(self) -> Pattern? {
   if @canceled is some(canceled) { @pattern.begun_by(canceled.at.ms()) } else { @pattern }
 }
 
-pub fn RadioTest.may_be_canceled_by(self, user_id: Str, role: Int) -> Bool {
-  user_id == @engineer_id or role >= officer_role
-}
-
 pub data TestIndexes { end: store.Index<Int> }
 
 TestIndexes is store.Indexes<Text, RadioTest> {
@@ -98,7 +94,7 @@ pub fn State.remove_band(edit self, name: Str, now: Moment) -> Verdict {
 // This needs no check, since it only takes airtime away.
 pub fn State.cancel(edit self, tx: Tx, id: Str) -> RadioTest {
   var test = error.found(@tests.get(id))
-  if not test.may_be_canceled_by(tx.user_id, tx.role) { fail error.forbidden() }
+  if tx.user_id != test.engineer_id and tx.role < officer_role { fail error.forbidden() }
   if test.canceled is not none {
     fail error.conflict("The test is already canceled.", code: "already_canceled")
   }
@@ -113,18 +109,26 @@ pub fn State.cancel(edit self, tx: Tx, id: Str) -> RadioTest {
 pub State is saved_state.Stored {
   keeps_members = true
 
+  // Each of these guards every change, and is also proved for every route.
   fn rules(before: State, after: State, edit tx: Tx) {
     State { bands, tests } = after  // A new table won't compile until it's listed here.
     is_officer = tx.role >= officer_role
 
     only_officers = bands.all_changes(before.bands, (_, _, _) => is_officer)
-    tx.guard_rule("only an officer changes a band", only_officers)
+    kept_only_officers = tx.keeps_rule("only an officer changes a band", only_officers)
+    proved require kept_only_officers
+
+    under_own_name =
+      bands.all_changes(before.bands, (name, _, now) => now is none or now?.name == name)
+    kept_under_own_name = tx.keeps_rule("a band is stored under its own name", under_own_name)
+    proved require kept_under_own_name
 
     truly_signed = tests.all_changes(before.tests, (_, was, now) => {
       was is not none or (now?.engineer_id == tx.user_id and now?.approved_at == tx.now)
     })
 
-    tx.guard_rule("a new test says who submitted it, and when", truly_signed)
+    kept_truly_signed = tx.keeps_rule("a new test says who submitted it, and when", truly_signed)
+    proved require kept_truly_signed
 
     only_canceled = tests.all_changes(before.tests, (_, was, now) => {
       approved = was else return true
@@ -132,10 +136,15 @@ pub State is saved_state.Stored {
         and now == RadioTest { ..approved, canceled: Cancellation { by: tx.user_id, at: tx.now } }
     })
 
-    tx.guard_rule("an approved test changes only by being canceled, once, as of now", only_canceled)
+    kept_only_canceled = tx.keeps_rule(
+      "an approved test changes only by being canceled, once, as of now",
+      only_canceled,
+    )
+    proved require kept_only_canceled
 
     by_right =
-      tests.all_old_rows(before.tests, test => test.may_be_canceled_by(tx.user_id, tx.role))
-    tx.guard_rule("only an officer or its engineer cancels a test", by_right)
+      tests.all_old_rows(before.tests, test => is_officer or test.engineer_id == tx.user_id)
+    kept_by_right = tx.keeps_rule("only an officer or its engineer cancels a test", by_right)
+    proved require kept_by_right
   }
 }

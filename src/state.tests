@@ -38,9 +38,15 @@ test "only an officer changes a band" {
   user_id = each("olga", "ann", "")
   is_officer = user_id == "olga"
   expect is_allowed(user_id, state => state.bands.remove("g1")) == is_officer
-  expect is_allowed(user_id, state => state.bands.put("g2", band)) == is_officer
+  expect is_allowed(user_id, state => state.bands.put("g2", Band { ..band, name: "g2" }))
+    == is_officer
   expect is_allowed(user_id, state => state.bands.put("g1", Band { ..band, limit_ms: 2000 }))
     == is_officer
+}
+
+test "a band is stored under its own name" {
+  expect not is_allowed("olga", state => state.bands.put("g2", band))
+  expect not is_allowed("olga", state => state.bands.put("g1", Band { ..band, name: "g2" }))
 }
 
 test "a new test says who submitted it, and when" {
