@@ -1,5 +1,7 @@
 // A test's repeating pattern, and the bursts that it expands to. Times are in milliseconds since
 // the start of 1970.
+part proofs/pattern
+
 import ./spectrum { Band, Channel, Hz, WidthHz, lies_in, shares_spectrum }
 
 pub const last_ms = 253_402_300_799_999  // RFC 3339 ends with the year 9999.
@@ -22,7 +24,12 @@ pub data Pattern {
 } where burst_ms <= period_ms, start + (count - 1) * period_ms + burst_ms <= last_ms
 
 // When the last burst ends.
-pub fn Pattern.end(self) -> TimeMs { @start + (@count - 1) * @period_ms + @burst_ms }
+pub fn Pattern.end(self) -> TimeMs {
+  claim result == @burst(@count - 1).end
+  claim every number in 0..@count { @burst(number).end <= result }
+
+  @start + (@count - 1) * @period_ms + @burst_ms
+}
 
 // The milliseconds from `start` up to `end`.
 pub data Burst { start: TimeMs, end: TimeMs } where start < end
@@ -144,14 +151,32 @@ pub fn Pattern.channel_outside(self, bands: [Band]) -> Channel? {
   none
 }
 
+// A burst counts toward the quota once for each band that it's in, and once if it's in none.
+spec fn times_counted(channel: Channel, bands: [Band]) -> Int {
+  claim result >= 1
+
+  max(1, bands.count(band => shares_spectrum(channel, band)))
+}
+
+pub spec fn quota_used(pattern: Pattern, bands: [Band]) -> Int {
+  claim result >= 0
+
+  range_list(0, pattern.count).sum(number => times_counted(pattern.channel(number), bands))
+}
+
 // The number of bursts, with each counted again for every further band that it's in.
 pub fn Pattern.counted_bursts(self, bands: [Band]) -> Int {
+  claim result == quota_used(self, bands)
+
   var total = 0
   for hop in 0..@hops_used() {
+    invariant total == range_list(0, hop).sum(done => quota_of_hop(self, bands, @count, done))
+
     channel = @channel(hop)
     total += (@count - hop).ceil_div(@hops_hz.size)
       * max(1, bands.count(band => channel.overlaps(band)))
   }
 
+  proof quota_by_hops(self, bands, @count)
   total
 }

@@ -45,6 +45,12 @@ pub spec fn Schedule.is_permitted(self) -> Bool {
   @stays_in_bands() and every band in @bands { @keeps_limit(band) }
 }
 
+pub spec fn Schedule.keeps_quotas(self) -> Bool {
+  @bands.size <= max_bands
+    and @patterns.size <= max_tests
+    and @patterns.sum(test => pattern.quota_used(test, @bands)) <= max_bursts
+}
+
 pub fn Load.is_over(self) -> Bool {
   @busiest is some(window) and window.airtime_ms > @band.limit_ms
 }
@@ -75,13 +81,18 @@ fn Schedule.channel_outside_bands(self) -> Channel? {
 }
 
 fn Schedule.is_within_quotas(self) -> Bool {
+  claim result == @keeps_quotas()
+
   @bands.size <= max_bands
     and @patterns.size <= max_tests
     and @patterns.sum(test => test.counted_bursts(@bands)) <= max_bursts
 }
 
 pub fn Schedule.check(self) -> Verdict {
-  claim (result is :fits(_)) == (@is_within_quotas() and @is_permitted())
+  claim (result is :fits(_)) == (@keeps_quotas() and @is_permitted())
+  claim (result is :refused(:over_quota)) == not @keeps_quotas()
+  claim (result is :refused(:outside_bands(_))) == (@keeps_quotas() and not @stays_in_bands())
+  claim result is not :refused(:start_passed)
   claim if result is :fits(loads) | :refused(:over_limit(loads)) { loads == @loads() }
 
   if not @is_within_quotas() { return :refused(:over_quota) }
@@ -101,7 +112,12 @@ pub fn Schedule.adding(self, test: Pattern) -> Schedule {
 // Decides whether one more test may be approved.
 pub fn Schedule.check_test(self, test: Pattern) -> Verdict {
   claim (result is :fits(_))
-    == (test.start >= @now and @adding(test).is_within_quotas() and @adding(test).is_permitted())
+    == (test.start >= @now and @adding(test).keeps_quotas() and @adding(test).is_permitted())
+  claim if test.start < @now {
+    result is :refused(:start_passed)
+  } else {
+    result == @adding(test).check()
+  }
 
   if test.start < @now { :refused(:start_passed) } else { @adding(test).check() }
 }
