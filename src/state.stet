@@ -1,7 +1,10 @@
 // The stored data, and the rules that it follows.
+part proofs/state
+
 import error
 import server/saved_state { Tx }
 import server/store
+import ./ledger
 import ./pattern { Pattern, TimeMs }
 import ./schedule { Schedule, Verdict }
 import ./spectrum { Band, hour_ms }
@@ -24,6 +27,14 @@ pub data Cancellation { by: Text, at: Moment }
 
 // The part of the test that counts. Canceling it frees only the bursts that hadn't begun.
 pub fn RadioTest.counted(self) -> Pattern? {
+  claim every number in 0..@pattern.count {
+    ledger.sends(self, number) == (result is some(kept) and number < kept.count)
+  }
+
+  claim if result is some(kept) {
+    kept.count <= @pattern.count and kept == Pattern { ..@pattern, count: kept.count }
+  }
+
   if @canceled is some(canceled) { @pattern.begun_by(canceled.at.ms()) } else { @pattern }
 }
 
@@ -46,12 +57,27 @@ pub State is store.Tables
 
 pub const database = saved_state.Database<State>.new()
 
+pub spec fn State.saved_bands(self) -> [Band] { @bands.entries().map(row => row.1) }
+pub spec fn State.saved_tests(self) -> [RadioTest] { @tests.entries().map(row => row.1) }
+
 pub fn State.schedule(self, now: Moment) -> Schedule {
+  claim result.now == now.ms() and result.window_ms == hour_ms
+  claim result.bands == @saved_bands()
+  claim is_permutation(result.patterns, ledger.recent(@saved_tests(), now.ms()))
+
   // A test that ended over an hour ago shares no window with anything that's still to be sent.
-  recent = @tests.all_by(it => it.end).after(now.ms() - hour_ms).values()
+  recent = @tests.all_by(it => it.end).after(now.ms() - hour_ms).to_map()
+  prove every test: RadioTest {
+    ledger.sends_after(test, now.ms() - hour_ms)
+      == (test.counted() is some(counted) and counted.end() > now.ms() - hour_ms)
+  } by {
+    counted_is_what_is_sent(test, now.ms() - hour_ms)
+  }
+
+  proof found_all_recent(self, recent, now.ms())
   Schedule {
     bands: @bands.all().values(),
-    patterns: recent.filter_map(test => test.counted()),
+    patterns: recent.values().filter_map(test => test.counted()),
     now: TimeMs(now.ms()),
   }
 }

@@ -1,0 +1,72 @@
+// What saved bands and tests mean, in the terms of NOTES.md. Only claims use this. It counts each
+// burst of every test that was ever approved, and knows nothing of the index or the sweep.
+import ./spectrum { Band, hour_ms, lies_in, shares_spectrum }
+import ./state { RadioTest }
+import ./pattern { Pattern }
+
+// Whether the burst with this number has been sent or is going to be. Canceling a test stops only
+// the bursts that hadn't begun.
+pub spec fn sends(test: RadioTest, number: Int) -> Bool {
+  0 <= number < test.pattern.count
+    and (test.canceled is not some(canceled)
+      or test.pattern.burst(number).start <= canceled.at.ms())
+}
+
+pub spec fn sends_after(test: RadioTest, time: Int) -> Bool {
+  any number in 0..test.pattern.count {
+    sends(test, number) and test.pattern.burst(number).end > time
+  }
+}
+
+// The milliseconds between `from` and `to` that one burst uses in the band.
+pub spec fn used_by_burst(test: RadioTest, number: Int, band: Band, from: Int, to: Int) -> Int {
+  claim result >= 0
+
+  if not (sends(test, number) and shares_spectrum(test.pattern.channel(number), band)) { return 0 }
+  burst = test.pattern.burst(number)
+  max(0, min(burst.end, to) - max(burst.start, from))
+}
+
+pub spec fn used_by(test: RadioTest, band: Band, from: Int, to: Int) -> Int {
+  claim result >= 0
+
+  range_list(0, test.pattern.count).sum(number => used_by_burst(test, number, band, from, to))
+}
+
+pub spec fn used(tests: [RadioTest], band: Band, from: Int, to: Int) -> Int {
+  tests.sum(test => used_by(test, band, from, to))
+}
+
+// No hour in which something is still to be sent is over the band's limit.
+pub spec fn keeps_limit(tests: [RadioTest], band: Band, now: Int) -> Bool {
+  every at: Int {
+    if used(tests, band, max(now, at), at + hour_ms) > 0 {
+      used(tests, band, at, at + hour_ms) <= band.limit_ms
+    }
+  }
+}
+
+// A test that has more to send uses only frequencies that have a limit.
+pub spec fn stays_in_bands(test: RadioTest, bands: [Band], now: Int) -> Bool {
+  if sends_after(test, now) {
+    every number in 0..test.pattern.count {
+      if sends(test, number) { lies_in(test.pattern.channel(number), bands) }
+    }
+  } else {
+    true
+  }
+}
+
+// Rule 1.
+pub spec fn is_permitted(bands: [Band], tests: [RadioTest], now: Int) -> Bool {
+  (every band in bands { keeps_limit(tests, band, now) })
+    and (every test in tests { stays_in_bands(test, bands, now) })
+}
+
+// The part of each test that counts, for those that sent something in the last hour or have more to
+// send. These are the ones that a check has to see.
+pub spec fn recent(tests: [RadioTest], now: Int) -> [Pattern] {
+  tests
+    .filter(test => sends_after(test, now - hour_ms))
+    .map(test => test.counted() else test.pattern)
+}
