@@ -2,7 +2,12 @@
 // burst of every test that was ever approved, and knows nothing of the index or the sweep.
 import ./spectrum { Band, hour_ms, lies_in, shares_spectrum }
 import ./state { RadioTest }
+
+part proofs/ledger
+
+import ./airtime { Window }
 import ./pattern { Pattern }
+import ./schedule { Load, Schedule, Verdict }
 
 // Whether the burst with this number has been sent or is going to be. Canceling a test stops only
 // the bursts that hadn't begun.
@@ -37,10 +42,15 @@ pub spec fn used(tests: [RadioTest], band: Band, from: Int, to: Int) -> Int {
   tests.sum(test => used_by(test, band, from, to))
 }
 
+// Whether something is still to be sent in the hour that begins at `at`.
+pub spec fn has_more_to_send(tests: [RadioTest], band: Band, now: Int, at: Int) -> Bool {
+  used(tests, band, max(now, at), at + hour_ms) > 0
+}
+
 // No hour in which something is still to be sent is over the band's limit.
 pub spec fn keeps_limit(tests: [RadioTest], band: Band, now: Int) -> Bool {
   every at: Int {
-    if used(tests, band, max(now, at), at + hour_ms) > 0 {
+    if has_more_to_send(tests, band, now, at) {
       used(tests, band, at, at + hour_ms) <= band.limit_ms
     }
   }
@@ -69,4 +79,44 @@ pub spec fn recent(tests: [RadioTest], now: Int) -> [Pattern] {
   tests
     .filter(test => sends_after(test, now - hour_ms))
     .map(test => test.counted() else test.pattern)
+}
+
+pub spec fn keeps_quotas(bands: [Band], tests: [RadioTest], now: Int) -> Bool {
+  bands.size <= schedule.max_bands
+    and recent(tests, now).size <= schedule.max_tests
+    and recent(tests, now).sum(test => pattern.quota_used(test, bands)) <= schedule.max_bursts
+}
+
+// Rule 3: the verdict on these bands and tests is the right one, and so is each busiest hour in it.
+pub spec fn is_right(verdict: Verdict, bands: [Band], tests: [RadioTest], now: Int) -> Bool {
+  match verdict {
+    :fits(loads) => keeps_quotas(bands, tests, now)
+      and is_permitted(bands, tests, now)
+      and are_real(loads, bands, tests, now)
+    :refused(:over_limit(loads)) => (any band in bands { not keeps_limit(tests, band, now) })
+      and are_real(loads, bands, tests, now)
+    :refused(:outside_bands(_)) => any test in tests { not stays_in_bands(test, bands, now) }
+    :refused(:over_quota) => not keeps_quotas(bands, tests, now)
+    :refused(:start_passed) => false
+  }
+}
+
+pub spec fn are_real(loads: [Load], bands: [Band], tests: [RadioTest], now: Int) -> Bool {
+  loads.size == bands.size and every i, load in loads {
+    load.band == bands[i] and is_busiest(load.busiest, tests, load.band, now)
+  }
+}
+
+pub spec fn is_busiest(busiest: Window?, tests: [RadioTest], band: Band, now: Int) -> Bool {
+  (if busiest is some(hour) {
+    has_more_to_send(tests, band, now, hour.start)
+      and hour.airtime_ms == used(tests, band, hour.start, hour.start + hour_ms)
+  } else {
+    true
+  })
+    and every at: Int {
+      if has_more_to_send(tests, band, now, at) {
+        busiest is some(hour) and used(tests, band, at, at + hour_ms) <= hour.airtime_ms
+      }
+    }
 }

@@ -51,12 +51,45 @@ pub spec fn Schedule.keeps_quotas(self) -> Bool {
     and @patterns.sum(test => pattern.quota_used(test, @bands)) <= max_bursts
 }
 
+// The load has its band's busiest window, of those in which something is still to be sent.
+pub spec fn Schedule.is_load(self, load: Load) -> Bool {
+  bursts = all_in_band(@patterns, load.band)
+  (if load.busiest is some(window) {
+    is_pending(bursts, @now, window.start, @window_ms)
+      and window.airtime_ms == airtime.airtime(bursts, window.start, window.start + @window_ms)
+  } else {
+    true
+  })
+    and every at: Int {
+      if is_pending(bursts, @now, at, @window_ms) {
+        load.busiest is some(window)
+          and airtime.airtime(bursts, at, at + @window_ms) <= window.airtime_ms
+      }
+    }
+}
+
+pub spec fn Schedule.are_loads(self, loads: [Load]) -> Bool {
+  loads.size == @bands.size and every i, load in loads { load.band == @bands[i] and @is_load(load) }
+}
+
+// Exactly one kind of verdict is right for each schedule.
+pub spec fn Schedule.is_verdict(self, verdict: Verdict) -> Bool {
+  match verdict {
+    :fits(loads) => @keeps_quotas() and @is_permitted() and @are_loads(loads)
+    :refused(:over_limit(loads)) =>
+      @keeps_quotas() and @stays_in_bands() and not @is_permitted() and @are_loads(loads)
+    :refused(:outside_bands(_)) => @keeps_quotas() and not @stays_in_bands()
+    :refused(:over_quota) => not @keeps_quotas()
+    :refused(:start_passed) => false
+  }
+}
+
 pub fn Load.is_over(self) -> Bool {
   @busiest is some(window) and window.airtime_ms > @band.limit_ms
 }
 
 fn Schedule.load(self, band: Band) -> Load {
-  claim result.band == band
+  claim result.band == band and @is_load(result)
   claim result.busiest == airtime.busiest(pattern.bursts_in(@patterns, band), @now, @window_ms)
   claim result.is_over() == not @keeps_limit(band)
 
@@ -65,6 +98,7 @@ fn Schedule.load(self, band: Band) -> Load {
 
 pub fn Schedule.loads(self) -> List<Load> {
   claim result.size == @bands.size and every i, band in @bands { result[i] == @load(band) }
+  claim @are_loads(result)
   claim result.any(load => load.is_over()) == not every band in @bands { @keeps_limit(band) }
 
   @bands.map(band => @load(band))
@@ -90,9 +124,7 @@ fn Schedule.is_within_quotas(self) -> Bool {
 
 pub fn Schedule.check(self) -> Verdict {
   claim (result is :fits(_)) == (@keeps_quotas() and @is_permitted())
-  claim (result is :refused(:over_quota)) == not @keeps_quotas()
-  claim (result is :refused(:outside_bands(_))) == (@keeps_quotas() and not @stays_in_bands())
-  claim result is not :refused(:start_passed)
+  claim @is_verdict(result)
   claim if result is :fits(loads) | :refused(:over_limit(loads)) { loads == @loads() }
 
   if not @is_within_quotas() { return :refused(:over_quota) }

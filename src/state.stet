@@ -71,7 +71,7 @@ pub fn State.schedule(self, now: Moment) -> Schedule {
     ledger.sends_after(test, now.ms() - hour_ms)
       == (test.counted() is some(counted) and counted.end() > now.ms() - hour_ms)
   } by {
-    counted_is_what_is_sent(test, now.ms() - hour_ms)
+    ledger.counted_is_what_is_sent(test, now.ms() - hour_ms)
   }
 
   proof found_all_recent(self, recent, now.ms())
@@ -82,18 +82,77 @@ pub fn State.schedule(self, now: Moment) -> Schedule {
   }
 }
 
+pub spec fn State.is_permitted(self, now: Int) -> Bool {
+  ledger.is_permitted(@saved_bands(), @saved_tests(), now)
+}
+
 // Saves the test if it fits.
 pub fn State.approve(edit self, id: Str, take test: RadioTest) -> Verdict {
+  proved require test.canceled is none
+  spec now = old test.approved_at.ms()
+  claim if old test.pattern.start < now {
+    result is :refused(:start_passed)
+  } else {
+    ledger.is_right(result, old @saved_bands(), old @saved_tests() + [old test], now)
+  }
+
+  claim if result is :fits(_) { @is_permitted(now) }
+  claim if result is :fits(_) {
+    is_permutation(@saved_tests(), old @saved_tests() + [old test])
+  }
+
   claim result == (old self).schedule(old test.approved_at).check_test(old test.pattern)
   claim if result is :fits(_) { @tests.get(id) == old test } else { identical(self, old self) }
 
-  verdict = @schedule(test.approved_at).check_test(test.pattern)
-  if verdict is :fits(_) { @tests.insert(id, test) }
+  spec before = self
+  spec added = test
+  loaded = @schedule(test.approved_at)
+  verdict = loaded.check_test(test.pattern)
+  proof {
+    if test.pattern.start >= now {
+      ledger.one_more_is_loaded(loaded.patterns, @saved_tests(), test, now)
+      ledger.check_is_right(loaded.adding(test.pattern), @saved_tests() + [test], verdict)
+    }
+  }
+
+  if verdict is :fits(_) {
+    @tests.insert(id, test)
+    proof one_more_test(before, self, id, added)
+    proof ledger.order_is_ignored(
+      before.saved_bands(),
+      before.saved_tests() + [added],
+      @saved_bands(),
+      @saved_tests(),
+      now,
+    )
+  }
+
   verdict
+}
+
+pub spec fn State.names_its_bands(self) -> Bool {
+  every name: Text {
+    if @bands.row(name) is some(band) { band.name == name }
+  }
+}
+
+pub spec fn State.bands_but(self, name: Str) -> [Band] {
+  @saved_bands().filter(band => band.name != name)
 }
 
 // Adds or replaces the band, if the approved tests would still fit.
 pub fn State.put_band(edit self, take band: Band, now: Moment) -> Verdict {
+  claim ledger.is_right(
+    result,
+    (old self).bands_but(old band.name) + [old band],
+    old @saved_tests(),
+    now.ms(),
+  )
+  claim if result is :fits(_) and (old self).names_its_bands() { @is_permitted(now.ms()) }
+  claim if result is :fits(_) {
+    @bands.row(old band.name) == old band and @bands.differs_only_at(old @bands, old band.name)
+  }
+
   claim if result is :refused(_) { identical(self, old self) }
 
   var changed = @schedule(now)
@@ -101,19 +160,37 @@ pub fn State.put_band(edit self, take band: Band, now: Moment) -> Verdict {
   changed.bands.push(band)
 
   verdict = changed.check()
+  proof ledger.check_is_right(changed, @saved_tests(), verdict)
   if verdict is :fits(_) { @bands.put(band.name, band) }
+  prove if verdict is :fits(_) and (old self).names_its_bands() { @is_permitted(now.ms()) } by {
+    bands_after_change(old self, self, old band.name)
+    ledger.order_is_ignored(changed.bands, @saved_tests(), @saved_bands(), @saved_tests(), now.ms())
+  }
+
   verdict
 }
 
 // Removes the band, if the approved tests can do without it.
 pub fn State.remove_band(edit self, name: Str, now: Moment) -> Verdict {
+  claim ledger.is_right(result, (old self).bands_but(name), old @saved_tests(), now.ms())
+  claim if result is :fits(_) and (old self).names_its_bands() { @is_permitted(now.ms()) }
+  claim if result is :fits(_) {
+    @bands.row(name) is none and @bands.differs_only_at(old @bands, name)
+  }
+
   claim if result is :refused(_) { identical(self, old self) }
 
   var changed = @schedule(now)
   changed.bands.retain(other => other.name != name)
 
   verdict = changed.check()
+  proof ledger.check_is_right(changed, @saved_tests(), verdict)
   if verdict is :fits(_) { @bands.remove(name) }
+  prove if verdict is :fits(_) and (old self).names_its_bands() { @is_permitted(now.ms()) } by {
+    bands_after_change(old self, self, name)
+    ledger.order_is_ignored(changed.bands, @saved_tests(), @saved_bands(), @saved_tests(), now.ms())
+  }
+
   verdict
 }
 

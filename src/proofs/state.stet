@@ -6,12 +6,6 @@ proof fn same_rows<T: Exact>(a: [(Text, T)], b: [(Text, T)]) {
   claim is_permutation(a, b)
 }
 
-proof fn counted_is_what_is_sent(test: RadioTest, time: Int) {
-  claim ledger.sends_after(test, time) == (test.counted() is some(counted) and counted.end() > time)
-
-  if test.counted() is some(counted) { prove ledger.sends(test, counted.count - 1) }
-}
-
 proof fn recent_rows(rows: [(Text, RadioTest)], now: Int) {
   claim ledger.recent(rows.map(row => row.1), now)
     == rows
@@ -39,10 +33,32 @@ proof fn found_all_recent(state: State, found: Map<Text, RadioTest>, now: Int) {
   same_rows(rows, wanted)
   permutation_map(rows, wanted, row => row.1.counted() else row.1.pattern)
   prove every test in found.values() { test.counted() is not none } by {
-    counted_is_what_is_sent(test, now - hour_ms)
+    ledger.counted_is_what_is_sent(test, now - hour_ms)
   }
 
   prove found.values().filter_map(test => test.counted())
     == rows.map(row => row.1.counted() else row.1.pattern)
   recent_rows(state.tests.entries(), now)
+}
+
+proof fn one_more_test(before: State, after: State, id: Text, test: RadioTest) {
+  require before.tests.row(id) is none,
+    after.tests.row(id) == test,
+    after.tests.differs_only_at(before.tests, id)
+  claim is_permutation(after.saved_tests(), before.saved_tests() + [test])
+
+  same_rows(after.tests.entries(), before.tests.entries() + [(id, test)])
+  permutation_map(after.tests.entries(), before.tests.entries() + [(id, test)], row => row.1)
+}
+
+proof fn bands_after_change(before: State, after: State, name: Text) {
+  require before.names_its_bands(), after.bands.differs_only_at(before.bands, name)
+  claim every band in after.saved_bands() {
+    before.bands_but(name).has(band) or after.bands.row(name) == band
+  }
+
+  claim every band in before.bands_but(name) { after.saved_bands().has(band) }
+  claim if after.bands.row(name) is some(band) { after.saved_bands().has(band) }
+
+  if after.bands.row(name) is some(band) { prove after.bands.entries().has((name, band)) }
 }

@@ -1,0 +1,240 @@
+part of ledger
+
+pub proof fn counted_is_what_is_sent(test: RadioTest, time: Int) {
+  claim sends_after(test, time) == (test.counted() is some(counted) and counted.end() > time)
+
+  if test.counted() is some(counted) { prove sends(test, counted.count - 1) }
+}
+
+spec fn airtime_of(test: Pattern, band: Band, from: Int, to: Int) -> Int {
+  airtime.airtime(pattern.first_in_band(test, band, test.count), from, to)
+}
+
+proof fn first_bursts_add_up(
+  test: RadioTest,
+  counted: Pattern,
+  band: Band,
+  n: Int,
+  from: Int,
+  to: Int,
+) {
+  require test.counted() == counted, 0 <= n <= test.pattern.count
+  claim airtime.airtime(pattern.first_in_band(counted, band, min(n, counted.count)), from, to)
+    == range_list(0, n).sum(number => used_by_burst(test, number, band, from, to))
+}
+
+proof fn test_adds_up(test: RadioTest, band: Band, from: Int, to: Int, since: Int) {
+  require since <= from
+  claim used_by(test, band, from, to)
+    == if sends_after(test, since) {
+      airtime_of(test.counted() else test.pattern, band, from, to)
+    } else {
+      0
+    }
+
+  counted_is_what_is_sent(test, since)
+  if sends_after(test, since) and test.counted() is some(counted) {
+    first_bursts_add_up(test, counted, band, test.pattern.count, from, to)
+  } else {
+    sum_bounds(
+      range_list(0, test.pattern.count),
+      number => used_by_burst(test, number, band, from, to),
+      0,
+      0,
+    )
+  }
+}
+
+proof fn recent_adds_up(tests: [RadioTest], band: Band, now: Int, from: Int, to: Int) {
+  require now - hour_ms <= from
+  claim recent(tests, now).sum(test => airtime_of(test, band, from, to))
+    == used(tests, band, from, to)
+  decreases tests.size
+
+  if tests.last() is some(last) {
+    recent_adds_up(tests[..tests.size - 1], band, now, from, to)
+    test_adds_up(last, band, from, to, now - hour_ms)
+  }
+}
+
+proof fn expansion_adds_up(patterns: [Pattern], band: Band, from: Int, to: Int) {
+  claim airtime.airtime(pattern.all_in_band(patterns, band), from, to)
+    == patterns.sum(test => airtime_of(test, band, from, to))
+}
+
+// The schedule is what a check of these tests has to see.
+pub spec fn is_loaded(loaded: Schedule, tests: [RadioTest]) -> Bool {
+  loaded.window_ms == hour_ms and is_permutation(loaded.patterns, recent(tests, loaded.now))
+}
+
+proof fn same_airtime(loaded: Schedule, tests: [RadioTest], band: Band, from: Int, to: Int) {
+  require is_loaded(loaded, tests), loaded.now - hour_ms <= from
+  claim airtime.airtime(pattern.all_in_band(loaded.patterns, band), from, to)
+    == used(tests, band, from, to)
+
+  expansion_adds_up(loaded.patterns, band, from, to)
+  permutation_sum(
+    loaded.patterns,
+    recent(tests, loaded.now),
+    test => airtime_of(test, band, from, to),
+  )
+  recent_adds_up(tests, band, loaded.now, from, to)
+}
+
+proof fn pending_is_airtime(bursts: [pattern.Burst], now: Int, at: Int) {
+  claim airtime.is_pending(bursts, now, at, hour_ms)
+    == (airtime.airtime(bursts, max(now, at), at + hour_ms) > 0)
+}
+
+proof fn same_hour(loaded: Schedule, tests: [RadioTest], band: Band, at: Int) {
+  require is_loaded(loaded, tests)
+  claim airtime.is_pending(pattern.all_in_band(loaded.patterns, band), loaded.now, at, hour_ms)
+    == has_more_to_send(tests, band, loaded.now, at)
+  claim if has_more_to_send(tests, band, loaded.now, at) {
+    airtime.airtime(pattern.all_in_band(loaded.patterns, band), at, at + hour_ms)
+      == used(tests, band, at, at + hour_ms)
+  }
+
+  pending_is_airtime(pattern.all_in_band(loaded.patterns, band), loaded.now, at)
+  same_airtime(loaded, tests, band, max(loaded.now, at), at + hour_ms)
+  if at >= loaded.now - hour_ms { same_airtime(loaded, tests, band, at, at + hour_ms) }
+}
+
+proof fn same_limit(loaded: Schedule, tests: [RadioTest], band: Band) {
+  require is_loaded(loaded, tests)
+  claim loaded.keeps_limit(band) == keeps_limit(tests, band, loaded.now)
+
+  bursts = pattern.all_in_band(loaded.patterns, band)
+  prove every at: Int {
+    airtime.is_pending(bursts, loaded.now, at, hour_ms)
+        == has_more_to_send(tests, band, loaded.now, at)
+      and (not has_more_to_send(tests, band, loaded.now, at)
+        or airtime.airtime(bursts, at, at + hour_ms) == used(tests, band, at, at + hour_ms))
+  } by {
+    same_hour(loaded, tests, band, at)
+  }
+}
+
+spec fn is_inside(test: Pattern, bands: [Band], now: Int) -> Bool {
+  test.end() <= now or every number in 0..test.count { lies_in(test.channel(number), bands) }
+}
+
+proof fn test_stays_inside(test: RadioTest, bands: [Band], now: Int) {
+  claim stays_in_bands(test, bands, now)
+    == (not sends_after(test, now - hour_ms)
+      or is_inside(test.counted() else test.pattern, bands, now))
+
+  counted_is_what_is_sent(test, now)
+  counted_is_what_is_sent(test, now - hour_ms)
+  if test.counted() is some(counted) {
+    prove every number in 0..counted.count {
+      counted.channel(number) == test.pattern.channel(number) and sends(test, number)
+    }
+  }
+}
+
+proof fn recent_stay_inside(tests: [RadioTest], bands: [Band], now: Int) {
+  claim recent(tests, now).all(test => is_inside(test, bands, now))
+    == tests.all(test => stays_in_bands(test, bands, now))
+  decreases tests.size
+
+  if tests.last() is some(last) {
+    recent_stay_inside(tests[..tests.size - 1], bands, now)
+    test_stays_inside(last, bands, now)
+  }
+}
+
+pub proof fn same_answers(loaded: Schedule, tests: [RadioTest]) {
+  require is_loaded(loaded, tests)
+  claim loaded.keeps_quotas() == keeps_quotas(loaded.bands, tests, loaded.now)
+  claim loaded.stays_in_bands()
+    == every test in tests { stays_in_bands(test, loaded.bands, loaded.now) }
+  claim every band in loaded.bands {
+    loaded.keeps_limit(band) == keeps_limit(tests, band, loaded.now)
+  } by {
+    same_limit(loaded, tests, band)
+  }
+
+  wanted = recent(tests, loaded.now)
+  permutation_size(loaded.patterns, wanted)
+  permutation_sum(loaded.patterns, wanted, test => pattern.quota_used(test, loaded.bands))
+  permutation_all(loaded.patterns, wanted, test => is_inside(test, loaded.bands, loaded.now))
+  permutation_all(wanted, loaded.patterns, test => is_inside(test, loaded.bands, loaded.now))
+  recent_stay_inside(tests, loaded.bands, loaded.now)
+}
+
+proof fn same_busiest(loaded: Schedule, tests: [RadioTest], load: Load) {
+  require is_loaded(loaded, tests), loaded.is_load(load)
+  claim is_busiest(load.busiest, tests, load.band, loaded.now)
+
+  bursts = pattern.all_in_band(loaded.patterns, load.band)
+  prove every at: Int {
+    airtime.is_pending(bursts, loaded.now, at, hour_ms)
+        == has_more_to_send(tests, load.band, loaded.now, at)
+      and (not has_more_to_send(tests, load.band, loaded.now, at)
+        or airtime.airtime(bursts, at, at + hour_ms) == used(tests, load.band, at, at + hour_ms))
+  } by {
+    same_hour(loaded, tests, load.band, at)
+  }
+}
+
+pub proof fn loads_are_real(loaded: Schedule, tests: [RadioTest], loads: [Load]) {
+  require is_loaded(loaded, tests), loaded.are_loads(loads)
+  claim are_real(loads, loaded.bands, tests, loaded.now)
+
+  prove every load in loads { is_busiest(load.busiest, tests, load.band, loaded.now) } by {
+    same_busiest(loaded, tests, load)
+  }
+}
+
+pub proof fn check_is_right(loaded: Schedule, tests: [RadioTest], verdict: Verdict) {
+  require is_loaded(loaded, tests), loaded.is_verdict(verdict)
+  claim is_right(verdict, loaded.bands, tests, loaded.now)
+
+  same_answers(loaded, tests)
+  if verdict is :fits(loads) | :refused(:over_limit(loads)) { loads_are_real(loaded, tests, loads) }
+}
+
+pub proof fn one_more_is_loaded(
+  patterns: [Pattern],
+  tests: [RadioTest],
+  test: RadioTest,
+  now: Int,
+) {
+  require is_permutation(patterns, recent(tests, now)),
+    test.canceled is none,
+    test.pattern.start >= now
+  claim is_permutation(patterns + [test.pattern], recent(tests + [test], now))
+
+  prove sends(test, 0) and sends_after(test, now - hour_ms)
+  prove recent(tests + [test], now) == recent(tests, now) + [test.pattern]
+}
+
+pub proof fn order_is_ignored(
+  bands: [Band],
+  tests: [RadioTest],
+  same_bands: [Band],
+  same_tests: [RadioTest],
+  now: Int,
+) {
+  require every band in bands { same_bands.has(band) }, every band in same_bands { bands.has(band) }
+  require is_permutation(same_tests, tests), is_permitted(bands, tests, now)
+  claim is_permitted(same_bands, same_tests, now)
+
+  prove every band in bands { keeps_limit(same_tests, band, now) } by {
+    prove every at: Int {
+      used(same_tests, band, at, at + hour_ms) == used(tests, band, at, at + hour_ms)
+        and used(same_tests, band, max(now, at), at + hour_ms)
+          == used(tests, band, max(now, at), at + hour_ms)
+    } by {
+      permutation_sum(same_tests, tests, test => used_by(test, band, at, at + hour_ms))
+      permutation_sum(same_tests, tests, test => used_by(test, band, max(now, at), at + hour_ms))
+    }
+  }
+
+  prove every channel: spectrum.Channel {
+    if lies_in(channel, bands) { lies_in(channel, same_bands) }
+  }
+
+  permutation_all(same_tests, tests, test => stays_in_bands(test, same_bands, now))
+}
