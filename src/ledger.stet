@@ -120,3 +120,17 @@ pub spec fn is_busiest(busiest: Window?, tests: [RadioTest], band: Band, now: In
       }
     }
 }
+
+// Rule 5: in any band that there could ever be, the airtime that was used before `now` is the same.
+pub spec fn keeps_past(before: [RadioTest], after: [RadioTest], now: Int) -> Bool {
+  every band: Band, from: Int, to: Int {
+    if to <= now { used(after, band, from, to) == used(before, band, from, to) }
+  }
+}
+
+// No stretch of time, however long, has more airtime than it had.
+pub spec fn adds_nothing(before: [RadioTest], after: [RadioTest]) -> Bool {
+  every band: Band, from: Int, to: Int {
+    used(after, band, from, to) <= used(before, band, from, to)
+  }
+}

@@ -196,6 +196,29 @@ pub fn State.remove_band(edit self, name: Str, now: Moment) -> Verdict {
 
 // This needs no check, since it only takes airtime away.
 pub fn State.cancel(edit self, tx: Tx, id: Str) -> RadioTest {
+  spec now = tx.now.ms()
+  claim succeeds
+    == ((old @tests).row(id) is some(was)
+      and was.canceled is none
+      and was.pattern.end() > now
+      and (was.engineer_id == tx.user_id or tx.role >= officer_role))
+  claim if fails { identical(self, old self) }
+  claim identical(@bands, old @bands)
+
+  // It stops exactly the bursts that haven't begun.
+  claim if succeeds {
+    @tests.row(id) == result
+      and @tests.differs_only_at(old @tests, id)
+      and result.pattern == (old @tests).row(id)?.pattern
+      and every number in 0..result.pattern.count {
+        ledger.sends(result, number) == (result.pattern.burst(number).start <= now)
+      }
+  }
+
+  claim ledger.keeps_past(old @saved_tests(), @saved_tests(), now)
+  claim ledger.adds_nothing(old @saved_tests(), @saved_tests())
+  claim if (old self).is_permitted(now) { @is_permitted(now) }
+
   var test = error.found(@tests.get(id))
   if tx.user_id != test.engineer_id and tx.role < officer_role { fail error.forbidden() }
   if test.canceled is not none {
@@ -206,6 +229,8 @@ pub fn State.cancel(edit self, tx: Tx, id: Str) -> RadioTest {
 
   test.canceled = Cancellation { by: tx.user_id, at: tx.now }
   @tests.put(id, test)
+  proof one_test_canceled(old self, self, id, now)
+  proof ledger.canceling_is_safe(@saved_bands(), old @saved_tests(), @saved_tests(), now)
   test
 }
 

@@ -238,3 +238,94 @@ pub proof fn order_is_ignored(
 
   permutation_all(same_tests, tests, test => stays_in_bands(test, same_bands, now))
 }
+
+pub spec fn is_canceled(was: RadioTest, test: RadioTest, now: Int) -> Bool {
+  was.canceled is none
+    and test.pattern == was.pattern
+    and test.canceled is some(canceled)
+    and canceled.at.ms() == now
+}
+
+proof fn canceled_test_uses(
+  was: RadioTest,
+  test: RadioTest,
+  now: Int,
+  band: Band,
+  from: Int,
+  to: Int,
+) {
+  require is_canceled(was, test, now)
+  claim used_by(test, band, from, to) <= used_by(was, band, from, to)
+  claim if to <= now {
+    used_by(test, band, from, to) == used_by(was, band, from, to)
+  }
+
+  numbers = range_list(0, was.pattern.count)
+  sum_le(
+    numbers,
+    number => used_by_burst(test, number, band, from, to),
+    number => used_by_burst(was, number, band, from, to),
+  )
+  if to <= now {
+    sum_same(
+      numbers,
+      number => used_by_burst(test, number, band, from, to),
+      number => used_by_burst(was, number, band, from, to),
+    )
+  }
+}
+
+proof fn canceled_tests_use(
+  before: [RadioTest],
+  after: [RadioTest],
+  now: Int,
+  band: Band,
+  from: Int,
+  to: Int,
+) {
+  require before.size == after.size,
+    every i, was in before { after[i] == was or is_canceled(was, after[i], now) }
+  claim used(after, band, from, to) <= used(before, band, from, to)
+  claim if to <= now { used(after, band, from, to) == used(before, band, from, to) }
+  decreases before.size
+
+  if before.size > 0 {
+    last = before.size - 1
+    canceled_tests_use(before[..last], after[..last], now, band, from, to)
+    if after[last] != before[last] {
+      canceled_test_uses(before[last], after[last], now, band, from, to)
+    }
+  }
+}
+
+pub proof fn canceling_is_safe(bands: [Band], before: [RadioTest], after: [RadioTest], now: Int) {
+  require before.size == after.size,
+    every i, was in before { after[i] == was or is_canceled(was, after[i], now) }
+  claim adds_nothing(before, after) and keeps_past(before, after, now)
+  claim if is_permitted(bands, before, now) { is_permitted(bands, after, now) }
+
+  prove every band: Band, from: Int, to: Int {
+    used(after, band, from, to) <= used(before, band, from, to)
+      and (to > now or used(after, band, from, to) == used(before, band, from, to))
+  } by {
+    canceled_tests_use(before, after, now, band, from, to)
+  }
+
+  if is_permitted(bands, before, now) {
+    prove every band in bands { keeps_limit(after, band, now) } by {
+      prove every at: Int {
+        if has_more_to_send(after, band, now, at) {
+          used(after, band, at, at + hour_ms) <= band.limit_ms
+        }
+      } by {
+        canceled_tests_use(before, after, now, band, at, at + hour_ms)
+        canceled_tests_use(before, after, now, band, max(now, at), at + hour_ms)
+        prove has_more_to_send(before, band, now, at)
+      }
+    }
+
+    prove every i, test in after { stays_in_bands(test, bands, now) } by {
+      prove stays_in_bands(before[i], bands, now)
+    }
+  }
+}
