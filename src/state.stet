@@ -47,7 +47,7 @@ TestIndexes is store.Indexes<Text, RadioTest> {
 }
 
 // Other modules can't edit the tables, so the methods below, which check the airtime, are the only
-// way in. A rule in `rules` would run that check a second time, while every other writer waits.
+// way in. `rules` has every route prove that it did, and doesn't run that check a second time.
 pub type State {
   pub readonly bands: store.Table<Text, Band> = store.Table(),
   pub readonly tests: store.Table<Text, RadioTest, store.InMemory, TestIndexes> = store.Table(),
@@ -97,6 +97,7 @@ pub fn State.approve(edit self, id: Str, take test: RadioTest) -> Verdict {
   }
 
   claim if result is :fits(_) { @is_permitted(now) }
+  claim ledger.keeps_past(old @saved_tests(), @saved_tests(), now)
   claim if result is :fits(_) {
     is_permutation(@saved_tests(), old @saved_tests() + [old test])
   }
@@ -118,6 +119,7 @@ pub fn State.approve(edit self, id: Str, take test: RadioTest) -> Verdict {
   if verdict is :fits(_) {
     @tests.insert(id, test)
     proof one_more_test(before, self, id, added)
+    proof ledger.adding_keeps_past(before.saved_tests(), @saved_tests(), added, now)
     proof ledger.order_is_ignored(
       before.saved_bands(),
       before.saved_tests() + [added],
@@ -234,6 +236,18 @@ pub fn State.cancel(edit self, tx: Tx, id: Str) -> RadioTest {
   test
 }
 
+pub spec fn State.is_valid(self, now: Int) -> Bool { @names_its_bands() and @is_permitted(now) }
+
+// A new server is valid, and it stays so as time passes. `rules` says that each change keeps it so.
+pub proof fn starts_valid(now: Int) { claim State {}.is_valid(now) }
+
+pub proof fn stays_valid(state: State, now: Int, later: Int) {
+  require state.is_valid(now), now <= later
+  claim state.is_valid(later)
+
+  ledger.time_is_harmless(state.saved_bands(), state.saved_tests(), now, later)
+}
+
 pub State is saved_state.Stored {
   keeps_members = true
 
@@ -274,5 +288,12 @@ pub State is saved_state.Stored {
       tests.all_old_rows(before.tests, test => is_officer or test.engineer_id == tx.user_id)
     kept_by_right = tx.keeps_rule("only an officer or its engineer cancels a test", by_right)
     proved require kept_by_right
+
+    // Rules 1 and 5 are only proved, since they'd take too long to test. The `if` leaves out the
+    // tests that break a rule on purpose.
+    if not tx.skips_proof {
+      proved require if before.is_valid(tx.now.ms()) { after.is_valid(tx.now.ms()) }
+      proved require ledger.keeps_past(before.saved_tests(), after.saved_tests(), tx.now.ms())
+    }
   }
 }

@@ -329,3 +329,53 @@ pub proof fn canceling_is_safe(bands: [Band], before: [RadioTest], after: [Radio
     }
   }
 }
+
+pub proof fn adding_keeps_past(
+  before: [RadioTest],
+  after: [RadioTest],
+  added: RadioTest,
+  now: Int,
+) {
+  require is_permutation(after, before + [added]), added.pattern.start >= now
+  claim keeps_past(before, after, now)
+
+  prove every band: Band, from: Int, to: Int {
+    if to <= now { used(after, band, from, to) == used(before, band, from, to) }
+  } by {
+    permutation_sum(after, before + [added], test => used_by(test, band, from, to))
+    sum_bounds(
+      range_list(0, added.pattern.count),
+      number => used_by_burst(added, number, band, from, to),
+      0,
+      0,
+    )
+  }
+}
+
+proof fn shorter_uses_less(tests: [RadioTest], band: Band, from: Int, later: Int, to: Int) {
+  require from <= later
+  claim used(tests, band, later, to) <= used(tests, band, from, to)
+
+  prove every test in tests {
+    used_by(test, band, later, to) <= used_by(test, band, from, to)
+  } by {
+    sum_le(
+      range_list(0, test.pattern.count),
+      number => used_by_burst(test, number, band, later, to),
+      number => used_by_burst(test, number, band, from, to),
+    )
+  }
+}
+
+pub proof fn time_is_harmless(bands: [Band], tests: [RadioTest], now: Int, later: Int) {
+  require is_permitted(bands, tests, now), now <= later
+  claim is_permitted(bands, tests, later)
+
+  prove every band in bands { keeps_limit(tests, band, later) } by {
+    prove every at: Int {
+      if has_more_to_send(tests, band, later, at) { has_more_to_send(tests, band, now, at) }
+    } by {
+      shorter_uses_less(tests, band, max(now, at), max(later, at), at + hour_ms)
+    }
+  }
+}
