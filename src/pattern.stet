@@ -69,7 +69,11 @@ pub fn Pattern.longest_period_ms(self) -> LengthMs {
 // Returns none if the period is too long, or the pattern would run past the end of the calendar.
 pub fn Pattern.retimed(self, start: Int, period_ms: Int) -> Pattern? {
   require start >= @start, period_ms >= @period_ms
-  claim if result is some(changed) { is_retiming(changed, self) }
+  claim (result is not none)
+    == (period_ms <= max_period_ms and start + (@count - 1) * period_ms + @burst_ms <= last_ms)
+  claim if result is some(changed) {
+    is_retiming(changed, self) and changed.start == start and changed.period_ms == period_ms
+  }
 
   if period_ms > max_period_ms or start > last_ms - (@count - 1) * period_ms - @burst_ms {
     return none

@@ -1,8 +1,12 @@
 // Alternatives to a test that's over a limit. The searches here aren't proved, so whatever they
 // find is put through the schedule's own check before it's offered.
+part proofs/proposals
+
+import ./airtime
 import ./curve { Curve }
-import ./pattern { Burst, Pattern, is_retiming }
+import ./pattern { Burst, Pattern, is_retiming, last_ms }
 import ./schedule { Schedule }
+import ./spectrum { Band, shares_spectrum }
 
 // How many corners of curves a search may visit before it settles for a rougher answer.
 const usual_effort = 50_000_000
@@ -124,13 +128,13 @@ fn Search.later_and_slower(self) -> Pattern? {
   @later_start(try @period_where((band, test) => test.highest() <= band.limit_ms))
 }
 
-// Returns alternatives to a test that was refused for being over a limit. It changes both the start
-// and the period only if it finds that neither does alone.
-pub fn propose(schedule: Schedule, test: Pattern) -> List<Pattern> {
+// Returns what the searches find. It changes both the start and the period only if it finds that
+// neither does alone.
+fn searched(schedule: Schedule, test: Pattern, effort: Int = usual_effort) -> List<Pattern> {
   claim every proposal in result { schedule.check_test(proposal) is :fits(_) }
   claim every proposal in result { is_retiming(proposal, test) }
 
-  search = Search(schedule, test)
+  search = Search(schedule, test, effort)
   if search.bands.any(band => min(test.burst_ms, schedule.window_ms) > band.limit_ms) { return [] }
 
   var found = List<Pattern>()
@@ -142,4 +146,57 @@ pub fn propose(schedule: Schedule, test: Pattern) -> List<Pattern> {
   if found.is_empty() and search.later_and_slower() is some(both) { found.push(both) }
 
   found.filter(proposal => schedule.check_test(proposal) is :fits(_))
+}
+
+// No burst of the test is over a limit by itself.
+pub spec fn each_burst_fits(schedule: Schedule, test: Pattern) -> Bool {
+  every band in schedule.bands, number in 0..test.count {
+    if shares_spectrum(test.channel(number), band) {
+      min(test.burst_ms, schedule.window_ms) <= band.limit_ms
+    }
+  }
+}
+
+// At one burst a window, and starting a window after every other test, it ends before the year
+// 10000.
+pub spec fn has_time_for(schedule: Schedule, test: Pattern) -> Bool {
+  length_ms = (test.count - 1) * max(test.period_ms, schedule.window_ms) + test.burst_ms
+  test.start + length_ms <= last_ms
+    and every other in schedule.patterns { other.end() + schedule.window_ms + length_ms <= last_ms }
+}
+
+// Waits until the test shares no window with another, and slows it to one burst a window.
+fn last_resort(schedule: Schedule, test: Pattern) -> Pattern? {
+  claim (result is not none) == has_time_for(schedule, test)
+  claim if result is some(apart) { is_retiming(apart, test) and is_set_apart(schedule, apart) }
+
+  var start = Int(test.start)
+  for other in schedule.patterns { start = max(start, other.end() + schedule.window_ms) }
+  test.retimed(start, max(test.period_ms, schedule.window_ms))
+}
+
+// Whether the test is refused only for its airtime, and a proposal is owed for it.
+pub spec fn can_be_helped(schedule: Schedule, test: Pattern) -> Bool {
+  schedule.is_eligible(test)
+    and schedule.is_permitted()
+    and each_burst_fits(schedule, test)
+    and has_time_for(schedule, test)
+}
+
+// Returns alternatives to a test that was refused for being over a limit.
+pub fn propose(schedule: Schedule, test: Pattern, effort: Int = usual_effort) -> List<Pattern> {
+  claim every proposal in result { schedule.check_test(proposal) is :fits(_) }
+  claim every proposal in result { is_retiming(proposal, test) }
+  claim if can_be_helped(schedule, test) { not result.is_empty() }
+
+  found = searched(schedule, test, effort)
+  if not found.is_empty() { return found }
+
+  apart = last_resort(schedule, test) else return []
+  verdict = schedule.check_test(apart)
+  prove if can_be_helped(schedule, test) { verdict is :fits(_) } by {
+    apart_fits(schedule, test, apart, schedule.adding(apart))
+  }
+
+  if verdict is :fits(_) { [apart] } else { [] }
 }

@@ -60,6 +60,7 @@ test "a slower repetition fits, and wouldn't if it were a millisecond faster" (d
 test "there's a proposal unless a single burst is over a limit" (dispute: Dispute) {
   (lab, test) = dispute.set_up() else return
   proposals = propose(lab, test)
+  expect proposals == searched(lab, test)  // The last resort mustn't hide a fault in a search.
   expect proposals.is_empty() == not fits_alone(lab, Pattern { ..test, period_ms: 1000 })
   expect proposals.all(proposal => plainly_fits(lab, proposal))
 }
@@ -102,6 +103,15 @@ test "a test isn't slowed past the end of the calendar" {
   expect propose(lab_with_limit(1000, []), test).map(slower => Int(slower.period_ms)) == expected
 }
 
+test "a rough search that would pass the end of the calendar falls back on a burst an hour" {
+  first = Pattern { ..blip, start: pattern.last_ms - 2 * hour_ms - 2000 }
+  lab = lab_with_limit(1000, [first])
+  test = Pattern { ..first, count: 2, period_ms: 1001 }  // No rough step lands on exactly an hour.
+  expect searched(lab, test, effort: 0).is_empty()
+  expect propose(lab, test, effort: 0)
+    == [Pattern { ..test, start: first.end() + hour_ms, period_ms: hour_ms }]
+}
+
 fn random_test(edit rng: random.Rng) -> SmallTest {
   SmallTest {
     start: rng.below(61),
@@ -128,7 +138,7 @@ test "in a busy laboratory, every proposal fits and a later start is the earlies
 
     (lab, test) = dispute.set_up() else continue
     proposals = propose(lab, test)
-    expect not proposals.is_empty()
+    expect not proposals.is_empty() and proposals == searched(lab, test)
     for proposal in proposals {
       expect plainly_fits(lab, proposal)
       for start in test.start..proposal.start {

@@ -141,10 +141,22 @@ pub fn Schedule.adding(self, test: Pattern) -> Schedule {
   Schedule { ..self, patterns: @patterns + [test] }
 }
 
+// Nothing but a limit on airtime could stand in the test's way.
+pub spec fn Schedule.is_eligible(self, test: Pattern) -> Bool {
+  test.start >= @now
+    and @bands.size <= max_bands
+    and @patterns.size < max_tests
+    and @patterns.sum(other => pattern.quota_used(other, @bands)) + pattern.quota_used(test, @bands)
+      <= max_bursts
+    and @stays_in_bands()
+    and every number in 0..test.count { lies_in(test.channel(number), @bands) }
+}
+
 // Decides whether one more test may be approved.
 pub fn Schedule.check_test(self, test: Pattern) -> Verdict {
   claim (result is :fits(_))
     == (test.start >= @now and @adding(test).keeps_quotas() and @adding(test).is_permitted())
+  claim (result is :fits(_) | :refused(:over_limit(_))) == @is_eligible(test)
   claim if test.start < @now {
     result is :refused(:start_passed)
   } else {
