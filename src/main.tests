@@ -295,6 +295,24 @@ test "each proposal is approved when it's submitted as it stands" with scenarios
   })
 }
 
+test "a proposal with the longest name, the most hops and the last year can be sent back"
+    with scenarios {
+  with_server(() => {
+    olga = log_in("olga")
+    expect put_band(olga, "top", 0, 3_000_000_000_000, 1000).status() == 200
+
+    name = "\"\\\n📡".repeat(50)
+    body = bursts("10:00:00.001", 1, hops_hz: List.filled(1000, 2_999_999_000_000))
+      .replace("2027", "9999")
+      .replace(`"range walk"`, json.quote(name))
+    expect olga.post("/tests", body).status() == 201
+
+    approved = olga.post("/tests", olga.post("/tests", body).json_at("proposals.0.test"))
+    expect approved.status() == 201 and approved.text_at("test.name") == name
+    expect approved.text_at("test.start") == "9999-03-01T11:00:00.001Z"
+  })
+}
+
 test "a test may need both changes, and nothing helps a burst that's too long" with scenarios {
   with_server(() => {
     (_, ann) = open_lab()

@@ -1,8 +1,9 @@
 // How a verdict is written as JSON.
 import json { Json }
 import server/http { Response }
-import ./pattern { Pattern }
-import ./schedule { Load, Refusal, max_bands, max_bursts, max_tests }
+import ./pattern { Pattern, is_retiming }
+import ./proposals
+import ./schedule { Load, Refusal, Schedule, max_bands, max_bursts, max_tests }
 import ./spectrum { hour_ms }
 import ./state { TestName }
 import ./test_body { TestBody }
@@ -21,6 +22,16 @@ pub data BandView {
 pub BandView is Json { writes_null = true }
 
 pub fn band_view(load: Load) -> BandView {
+  claim result.name == load.band.name and result.limit_ms == load.band.limit_ms
+  claim if load.busiest is some(window) {
+    result.busiest_hour is some(hour)
+      and hour.start.ms() == window.start
+      and hour.end.ms() == window.start + hour_ms
+      and hour.airtime_ms == window.airtime_ms
+  } else {
+    result.busiest_hour is none
+  }
+
   BandView {
     name: load.band.name,
     low_hz: load.band.low_hz,
@@ -87,13 +98,40 @@ fn refusal_view(refusal: Refusal) -> RefusalView {
 
 pub fn refused(refusal: Refusal) -> Response { http.json(409, json.encode(refusal_view(refusal))) }
 
-pub fn refused_with_proposals(
-  loads: [Load],
-  name: TestName,
-  asked: Pattern,
-  proposals: [Pattern],
-) -> Response {
+// The test that the server gets if a client copies this proposal's JSON into a request.
+fn sent_back(proposal: ProposalView) -> Pattern {
+  json.decode_strict<TestBody>(json.encode(proposal.test)).pattern()
+}
+
+// Returns the JSON that refuses a test for being over a limit, with its proposals.
+pub fn over_limit_body(schedule: Schedule, loads: [Load], name: TestName, asked: Pattern) -> Text {
+  claim json.try_decode<RefusalView>(result) is some(view)
+    and view.proposals is some(offered)
+    and (not offered.is_empty() or not proposals.can_be_helped(schedule, asked))
+    and every proposal in offered {
+      proposal.test.name == name
+        and is_retiming(sent_back(proposal), asked)
+        and schedule.check_test(sent_back(proposal)) is :fits(_)
+    }
+
   var view = refusal_view(:over_limit(copy loads))
-  view.proposals = proposals.map(proposal => proposal_view(name, asked, proposal))
-  http.json(409, json.encode(view))
+  view.proposals =
+    proposals.propose(schedule, asked).map(proposal => proposal_view(name, asked, proposal))
+  json.encode(view)
+}
+
+// The verdict and the proposals are about the same schedule.
+pub fn advice(schedule: Schedule, name: TestName, asked: Pattern) -> Response {
+  claim result.status == if schedule.check_test(asked) is :fits(_) { 200 } else { 409 }
+  claim if schedule.check_test(asked) is :refused(:over_limit(loads)) {
+    last http.json(_, body) returned sent
+      and identical(sent, result)
+      and body == over_limit_body(schedule, loads, name, asked)
+  }
+
+  match schedule.check_test(asked) {
+    :fits(loads) => http.json_of(200, band_list(loads))
+    :refused(:over_limit(loads)) => http.json(409, over_limit_body(schedule, loads, name, asked))
+    :refused(refusal) => refused(refusal)
+  }
 }

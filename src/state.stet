@@ -248,6 +248,24 @@ pub proof fn stays_valid(state: State, now: Int, later: Int) {
   ledger.time_is_harmless(state.saved_bands(), state.saved_tests(), now, later)
 }
 
+// Rule 4: a test that passes the check at `now` is still approved later, up to its own start. This
+// is only here to be proved.
+pub fn still_fits(state: State, now: Moment, test: RadioTest) -> Bool {
+  require test.canceled is none, now.ms() <= test.approved_at.ms() <= test.pattern.start
+  claim result
+
+  before = state.schedule(now)
+  if before.check_test(test.pattern) is :refused(_) { return true }
+
+  after = state.schedule(test.approved_at)
+  verdict = after.check_test(test.pattern)
+  spec tests = state.saved_tests()
+  proof ledger.one_more_is_loaded(before.patterns, tests, test, before.now)
+  proof ledger.one_more_is_loaded(after.patterns, tests, test, after.now)
+  proof ledger.passes_later(before.adding(test.pattern), after.adding(test.pattern), tests + [test])
+  verdict is :fits(_)
+}
+
 pub State is saved_state.Stored {
   keeps_members = true
 

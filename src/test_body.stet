@@ -16,8 +16,23 @@ pub data TestBody is Json {
   hops_hz: Hops,
 }
 
+// The body asks for just this pattern.
+pub spec fn TestBody.asks_for(self, wanted: Pattern) -> Bool {
+  @start.to_parts() == (wanted.start / 1000, wanted.start % 1000 * 1_000_000)
+    and @burst_ms == wanted.burst_ms
+    and @period_ms == wanted.period_ms
+    and @count == wanted.count
+    and @width_hz == wanted.width_hz
+    and @hops_hz == wanted.hops_hz
+}
+
 // Fails with 400 if the fields don't make a pattern.
 pub fn TestBody.pattern(self) -> Pattern {
+  claim if succeeds { @asks_for(result) }
+  claim every wanted: Pattern {
+    if @asks_for(wanted) { succeeds and result == wanted }
+  }
+
   TestBody { burst_ms, period_ms, count, width_hz, hops_hz, .. } = self
   start = error.check_field("start", TimeMs.of(@start.moment().ms()), "must be in 1970 or later")
   error.check(Timestamp.of(Moment.from_ms(start)) == @start, "start has to be a whole millisecond.")
@@ -30,6 +45,8 @@ pub fn TestBody.pattern(self) -> Pattern {
 }
 
 pub fn TestBody.of(name: TestName, pattern: Pattern) -> TestBody {
+  claim result.name == name and result.asks_for(pattern)
+
   Pattern { start, burst_ms, period_ms, count, width_hz, hops_hz } = pattern
   TestBody {
     name,

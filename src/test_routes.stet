@@ -5,7 +5,6 @@ import json { Json }
 import server/http { Request, Response, SignedIn }
 import server/verbs { Verbs }
 import ./pattern { Pattern }
-import ./proposals
 import ./replies { BandView }
 import ./state { RadioTest, TestName, database }
 import ./test_body { TestBody }
@@ -89,18 +88,10 @@ fn check_only(_: SignedIn<Text>, request: Request, body: TestBody) -> Response {
   advise(request, body.name, body.pattern())
 }
 
-// Checks the test without saving it. The verdict and the proposals are about the same schedule.
+// Checks the test without saving it.
 fn advise(request: Request, name: TestName, pattern: Pattern) -> Response {
   now = Clock.now()
-  database.read(request, state => {
-    schedule = state.schedule(now)
-    match schedule.check_test(pattern) {
-      :fits(loads) => http.json_of(200, replies.band_list(loads))
-      :refused(:over_limit(loads)) =>
-        replies.refused_with_proposals(loads, name, pattern, proposals.propose(schedule, pattern))
-      :refused(refusal) => replies.refused(refusal)
-    }
-  })
+  database.read(request, state => replies.advice(state.schedule(now), name, pattern))
 }
 
 type PageSize = Int where 1 <= it <= 200

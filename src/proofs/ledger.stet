@@ -379,3 +379,22 @@ pub proof fn time_is_harmless(bands: [Band], tests: [RadioTest], now: Int, later
     }
   }
 }
+
+proof fn fewer_are_recent(bands: [Band], tests: [RadioTest], now: Int, later: Int) {
+  require now <= later
+  claim recent(tests, later).size <= recent(tests, now).size
+  claim recent(tests, later).sum(test => pattern.quota_used(test, bands))
+    <= recent(tests, now).sum(test => pattern.quota_used(test, bands))
+}
+
+pub proof fn passes_later(before: Schedule, after: Schedule, tests: [RadioTest]) {
+  require is_loaded(before, tests), is_loaded(after, tests)
+  require before.bands == after.bands, before.now <= after.now
+  require before.keeps_quotas(), before.is_permitted()
+  claim after.keeps_quotas() and after.is_permitted()
+
+  same_answers(before, tests)
+  same_answers(after, tests)
+  time_is_harmless(before.bands, tests, before.now, after.now)
+  fewer_are_recent(before.bands, tests, before.now, after.now)
+}
