@@ -1,9 +1,12 @@
 // These tests run the real server on a simulated network, disk and clock.
 import json
+import random
 import tasks
+import time
 import server/access_test { Customer }
 import server/request_search
-import server/scenarios { Reply, TestClient, anonymous, as_user, move_clock }
+import server/scenarios { Reply, TestClient, anonymous, as_user, kill, move_clock, start }
+import ./plain_lab { PlainBand, PlainBurst, PlainLab, PlainTest }
 
 // Olga is the compliance officer. The clock starts just after 2027-03-01T09:00:00Z.
 fn with_server(scene: fn()) {
@@ -368,6 +371,163 @@ test "an idempotency key that was used for another test is refused" with scenari
     expect keyed.post("/tests", bursts("10:00:00", 37)).text_at("error") == "over_limit"
     expect keyed.post("/tests", bursts("10:00:00", 1)).status() == 201
     expect keyed.post("/tests", bursts("10:00:00", 2)).text_at("error") == "key_reused"
+  })
+}
+
+const minute_ms = 60_000
+
+data Asked is json.Json {
+  name: Text,
+  start: Moment,
+  burst_ms: Int,
+  period_ms: Int,
+  count: Int,
+  width_hz: Int,
+  hops_hz: List<Int>,
+}
+
+fn Asked.plain(self, engineer: Str, id: Str = "") -> PlainTest {
+  all = List.filled_by(@count, number => {
+    begins = @start.ms() + number * @period_ms
+    center = @hops_hz[number % @hops_hz.size]
+    PlainBurst {
+      start: begins,
+      end: begins + @burst_ms,
+      low_hz: center - @width_hz / 2,
+      high_hz: center + @width_hz / 2,
+    }
+  })
+
+  PlainTest { id, engineer, end: all[@count - 1].end, bursts: all }
+}
+
+// Bursts begin on the ten minutes and last up to three, and the clock is kept at five past. So the
+// moments that the requests themselves take change no answer.
+fn random_test(edit rng: random.Rng, now: Int) -> Asked {
+  Asked {
+    name: "drawn",
+    start: Moment.from_ms(now + (rng.below(10) * 10 - 5) * minute_ms),
+    burst_ms: (1 + rng.below(3)) * minute_ms,
+    period_ms: (1 + rng.below(3)) * 10 * minute_ms,
+    count: 1 + rng.below(6),
+    width_hz: 4,
+    hops_hz: List.filled_by(1 + rng.below(2), _ => 15 + 5 * rng.below(3)),
+  }
+}
+
+fn random_band(edit rng: random.Rng) -> PlainBand {
+  (name, low_hz) = [("low", 10), ("middle", 16), ("high", 20)][rng.below(3)]
+  PlainBand {
+    name,
+    low_hz,
+    high_hz: low_hz + if rng.below(5) == 0 { 6 } else { 10 },
+    limit_ms: (2 + rng.below(14)) * minute_ms,
+  }
+}
+
+fn outcome(reply: Reply) -> Text {
+  if reply.status() < 300 { "ok" } else { reply.text_at("error") }
+}
+
+fn expect_same_bands(client: TestClient, lab: PlainLab) {
+  listed = client.get("/bands")
+  expect listed.int_at("bands.size") == lab.bands.size
+  for i, band in lab.bands.sorted_by(band => band.name[..]) {
+    expect listed.int_at("bands.{i}.limit_ms") == band.limit_ms and lab.peak(band) <= band.limit_ms
+    is_quiet = listed.json_at("bands.{i}.busiest_hour") == "null"
+    expect lab.peak(band)
+      == if is_quiet { 0 } else { listed.int_at("bands.{i}.busiest_hour.airtime_ms") }
+  }
+}
+
+fn expect_proposals_fit(client: TestClient, refused: Reply, lab: PlainLab) {
+  for i in 0..refused.int_at("proposals.size") {
+    body = refused.json_at("proposals.{i}.test")
+    var trial = copy lab
+    expect trial.submit(json.decode<Asked>(body).plain("")) == "ok"
+    expect client.post("/checks", body).status() == 200
+  }
+}
+
+// Takes random steps on the server and the model, and returns each kind of outcome that came up.
+fn compare_with_model(seed: u32, steps: Int) -> Set<Text> {
+  olga = log_in("olga")
+  people = [("olga", olga), ("ann", add_engineer(olga, "ann")), ("bo", add_engineer(olga, "bo"))]
+  move_clock(5m)
+
+  var rng = random.new(seed), seen = Set<Text>()
+  var lab = PlainLab { now: time.Timestamp.parse("2027-03-01T09:05:00Z").moment().ms() }
+  for step in 0..steps {
+    (name, client) = people[rng.below(3)]
+    match if step < 4 { 0 } else { rng.below(16) } {
+      0..=2 => {
+        band = random_band(edit rng)
+        reply = put_band(olga, band.name, band.low_hz, band.high_hz, band.limit_ms)
+        expect outcome(reply) == lab.put_band(band)
+        seen.add("put {outcome(reply)}")
+      }
+      3 => {
+        band = random_band(edit rng)
+        reply = olga.delete("/bands/{band.name}")
+        expect outcome(reply) == lab.remove_band(band.name)
+        seen.add("remove {outcome(reply)}")
+      }
+      4..=9 => {
+        asked = random_test(edit rng, lab.now)
+        reply = client.post("/tests", json.encode(asked))
+        id = if reply.status() == 201 { reply.text_at("id") } else { "" }
+        expect outcome(reply) == lab.submit(asked.plain(name, id))
+        if outcome(reply) == "over_limit" { expect_proposals_fit(client, reply, lab) }
+        seen.add("submit {outcome(reply)}")
+      }
+      10..=12 => {
+        if lab.tests.is_empty() { continue }
+        index = max(0, lab.tests.size - 1 - rng.below(4))
+        reply = client.post("/tests/{lab.tests[index].id}/cancel", "")
+        expect outcome(reply) == lab.cancel(index, name)
+        seen.add("cancel {outcome(reply)}")
+      }
+      13..=14 => {
+        wait_ms = (1 + rng.below(6)) * 10 * minute_ms
+        move_clock(Duration.from_ms(wait_ms))
+        lab.now += wait_ms
+      }
+      else => {
+        scenarios.power_loss()
+        start([])
+      }
+    }
+
+    expect_same_bands(client, lab)
+  }
+
+  seen
+}
+
+test "the server agrees with a plain model, through changes, waits and power losses" (seed: u32)
+    with scenarios {
+  with_server(() => { _ = compare_with_model(seed, 30) })
+}
+
+test "a long comparison with the model meets every kind of answer" with scenarios {
+  set_time_limit(120s)
+  with_server(() => {
+    expect compare_with_model(1, 250).keys().sorted() == [
+      "cancel already_canceled",
+      "cancel ended",
+      "cancel forbidden",
+      "cancel ok",
+      "put ok",
+      "put outside_bands",
+      "put over_limit",
+      "remove not_found",
+      "remove ok",
+      "remove outside_bands",
+      "submit ok",
+      "submit outside_bands",
+      "submit over_limit",
+      "submit start_passed",
+    ]
   })
 }
 
