@@ -1,13 +1,12 @@
 // What saved bands and tests mean, in the terms of NOTES.md. Only claims use this. It counts each
 // burst of every test that was ever approved, and knows nothing of the index or the sweep.
-import ./spectrum { Band, hour_ms, lies_in, shares_spectrum }
-import ./state { RadioTest }
-
 part proofs/ledger
 
 import ./airtime { Window }
 import ./pattern { Pattern }
 import ./schedule { Load, Schedule, Verdict }
+import ./spectrum { Band, hour_ms, lies_in, shares_spectrum }
+import ./state { RadioTest }
 
 // Whether the burst with this number has been sent or is going to be. Canceling a test stops only
 // the bursts that hadn't begun.

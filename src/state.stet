@@ -231,7 +231,6 @@ pub fn State.cancel(edit self, tx: Tx, id: Str) -> RadioTest {
 
   test.canceled = Cancellation { by: tx.user_id, at: tx.now }
   @tests.put(id, test)
-  proof one_test_canceled(old self, self, id, now)
   proof ledger.canceling_is_safe(@saved_bands(), old @saved_tests(), @saved_tests(), now)
   test
 }
@@ -261,7 +260,6 @@ pub fn still_fits(state: State, now: Moment, test: RadioTest) -> Bool {
   verdict = after.check_test(test.pattern)
   spec tests = state.saved_tests()
   proof ledger.one_more_is_loaded(before.patterns, tests, test, before.now)
-  proof ledger.one_more_is_loaded(after.patterns, tests, test, after.now)
   proof ledger.passes_later(before.adding(test.pattern), after.adding(test.pattern), tests + [test])
   verdict is :fits(_)
 }

@@ -1,9 +1,9 @@
+// Why a check of the recent tests answers for all of them, and why each kind of change keeps rules
+// 1 and 5.
 part of ledger
 
 pub proof fn counted_is_what_is_sent(test: RadioTest, time: Int) {
   claim sends_after(test, time) == (test.counted() is some(counted) and counted.end() > time)
-
-  if test.counted() is some(counted) { prove sends(test, counted.count - 1) }
 }
 
 spec fn airtime_of(test: Pattern, band: Band, from: Int, to: Int) -> Int {
@@ -32,16 +32,8 @@ proof fn test_adds_up(test: RadioTest, band: Band, from: Int, to: Int, since: In
       0
     }
 
-  counted_is_what_is_sent(test, since)
   if sends_after(test, since) and test.counted() is some(counted) {
     first_bursts_add_up(test, counted, band, test.pattern.count, from, to)
-  } else {
-    sum_bounds(
-      range_list(0, test.pattern.count),
-      number => used_by_burst(test, number, band, from, to),
-      0,
-      0,
-    )
   }
 }
 
@@ -73,19 +65,10 @@ proof fn same_airtime(loaded: Schedule, tests: [RadioTest], band: Band, from: In
     == used(tests, band, from, to)
 
   expansion_adds_up(loaded.patterns, band, from, to)
-  permutation_sum(
-    loaded.patterns,
-    recent(tests, loaded.now),
-    test => airtime_of(test, band, from, to),
-  )
   recent_adds_up(tests, band, loaded.now, from, to)
 }
 
-proof fn pending_is_airtime(bursts: [pattern.Burst], now: Int, at: Int) {
-  claim airtime.is_pending(bursts, now, at, hour_ms)
-    == (airtime.airtime(bursts, max(now, at), at + hour_ms) > 0)
-}
-
+// An hour with more to send began less than an hour ago, so only recent tests are in it.
 proof fn same_hour(loaded: Schedule, tests: [RadioTest], band: Band, at: Int) {
   require is_loaded(loaded, tests)
   claim airtime.is_pending(pattern.all_in_band(loaded.patterns, band), loaded.now, at, hour_ms)
@@ -95,9 +78,7 @@ proof fn same_hour(loaded: Schedule, tests: [RadioTest], band: Band, at: Int) {
       == used(tests, band, at, at + hour_ms)
   }
 
-  pending_is_airtime(pattern.all_in_band(loaded.patterns, band), loaded.now, at)
   same_airtime(loaded, tests, band, max(loaded.now, at), at + hour_ms)
-  if at >= loaded.now - hour_ms { same_airtime(loaded, tests, band, at, at + hour_ms) }
 }
 
 proof fn same_limit(loaded: Schedule, tests: [RadioTest], band: Band) {
@@ -123,14 +104,6 @@ proof fn test_stays_inside(test: RadioTest, bands: [Band], now: Int) {
   claim stays_in_bands(test, bands, now)
     == (not sends_after(test, now - hour_ms)
       or is_inside(test.counted() else test.pattern, bands, now))
-
-  counted_is_what_is_sent(test, now)
-  counted_is_what_is_sent(test, now - hour_ms)
-  if test.counted() is some(counted) {
-    prove every number in 0..counted.count {
-      counted.channel(number) == test.pattern.channel(number) and sends(test, number)
-    }
-  }
 }
 
 proof fn recent_stay_inside(tests: [RadioTest], bands: [Band], now: Int) {
@@ -155,11 +128,6 @@ pub proof fn same_answers(loaded: Schedule, tests: [RadioTest]) {
     same_limit(loaded, tests, band)
   }
 
-  wanted = recent(tests, loaded.now)
-  permutation_size(loaded.patterns, wanted)
-  permutation_sum(loaded.patterns, wanted, test => pattern.quota_used(test, loaded.bands))
-  permutation_all(loaded.patterns, wanted, test => is_inside(test, loaded.bands, loaded.now))
-  permutation_all(wanted, loaded.patterns, test => is_inside(test, loaded.bands, loaded.now))
   recent_stay_inside(tests, loaded.bands, loaded.now)
 }
 
@@ -187,6 +155,7 @@ pub proof fn loads_are_real(loaded: Schedule, tests: [RadioTest], loads: [Load])
   }
 }
 
+// The right verdict on a loaded schedule is the right one on all of the tests.
 pub proof fn check_is_right(loaded: Schedule, tests: [RadioTest], verdict: Verdict) {
   require is_loaded(loaded, tests), loaded.is_verdict(verdict)
   claim is_right(verdict, loaded.bands, tests, loaded.now)
@@ -210,6 +179,7 @@ pub proof fn one_more_is_loaded(
   prove recent(tests + [test], now) == recent(tests, now) + [test.pattern]
 }
 
+// A table keeps its rows in another order than the check had them in.
 pub proof fn order_is_ignored(
   bands: [Band],
   tests: [RadioTest],
@@ -221,22 +191,9 @@ pub proof fn order_is_ignored(
   require is_permutation(same_tests, tests), is_permitted(bands, tests, now)
   claim is_permitted(same_bands, same_tests, now)
 
-  prove every band in bands { keeps_limit(same_tests, band, now) } by {
-    prove every at: Int {
-      used(same_tests, band, at, at + hour_ms) == used(tests, band, at, at + hour_ms)
-        and used(same_tests, band, max(now, at), at + hour_ms)
-          == used(tests, band, max(now, at), at + hour_ms)
-    } by {
-      permutation_sum(same_tests, tests, test => used_by(test, band, at, at + hour_ms))
-      permutation_sum(same_tests, tests, test => used_by(test, band, max(now, at), at + hour_ms))
-    }
-  }
-
   prove every channel: spectrum.Channel {
     if lies_in(channel, bands) { lies_in(channel, same_bands) }
   }
-
-  permutation_all(same_tests, tests, test => stays_in_bands(test, same_bands, now))
 }
 
 pub spec fn is_canceled(was: RadioTest, test: RadioTest, now: Int) -> Bool {
@@ -261,11 +218,6 @@ proof fn canceled_test_uses(
   }
 
   numbers = range_list(0, was.pattern.count)
-  sum_le(
-    numbers,
-    number => used_by_burst(test, number, band, from, to),
-    number => used_by_burst(was, number, band, from, to),
-  )
   if to <= now {
     sum_same(
       numbers,
@@ -318,14 +270,8 @@ pub proof fn canceling_is_safe(bands: [Band], before: [RadioTest], after: [Radio
           used(after, band, at, at + hour_ms) <= band.limit_ms
         }
       } by {
-        canceled_tests_use(before, after, now, band, at, at + hour_ms)
         canceled_tests_use(before, after, now, band, max(now, at), at + hour_ms)
-        prove has_more_to_send(before, band, now, at)
       }
-    }
-
-    prove every i, test in after { stays_in_bands(test, bands, now) } by {
-      prove stays_in_bands(before[i], bands, now)
     }
   }
 }
@@ -342,7 +288,6 @@ pub proof fn adding_keeps_past(
   prove every band: Band, from: Int, to: Int {
     if to <= now { used(after, band, from, to) == used(before, band, from, to) }
   } by {
-    permutation_sum(after, before + [added], test => used_by(test, band, from, to))
     sum_bounds(
       range_list(0, added.pattern.count),
       number => used_by_burst(added, number, band, from, to),
@@ -358,15 +303,10 @@ proof fn shorter_uses_less(tests: [RadioTest], band: Band, from: Int, later: Int
 
   prove every test in tests {
     used_by(test, band, later, to) <= used_by(test, band, from, to)
-  } by {
-    sum_le(
-      range_list(0, test.pattern.count),
-      number => used_by_burst(test, number, band, later, to),
-      number => used_by_burst(test, number, band, from, to),
-    )
   }
 }
 
+// As time passes, there are only fewer hours with more to send.
 pub proof fn time_is_harmless(bands: [Band], tests: [RadioTest], now: Int, later: Int) {
   require is_permitted(bands, tests, now), now <= later
   claim is_permitted(bands, tests, later)

@@ -1,3 +1,4 @@
+// Why counting toward the quota by hops is the same as counting each burst.
 part of pattern
 
 // What the first `n` bursts count toward the quota on one of the hops.

@@ -1,3 +1,4 @@
+// Why the last resort fits.
 part of proposals
 
 spec fn is_set_apart(schedule: Schedule, test: Pattern) -> Bool {
@@ -35,10 +36,7 @@ proof fn one_burst_a_window(test: Pattern, band: Band, n: Int, at: Int, window_m
 
   decreases n
 
-  if n > 1 {
-    one_burst_a_window(test, band, n - 1, at, window_ms)
-    prove test.burst(n - 1).start == test.burst(n - 2).start + test.period_ms
-  }
+  if n > 1 { one_burst_a_window(test, band, n - 1, at, window_ms) }
 }
 
 proof fn apart_keeps_limit(schedule: Schedule, apart: Pattern, with_apart: Schedule, band: Band) {
@@ -57,7 +55,6 @@ proof fn apart_keeps_limit(schedule: Schedule, apart: Pattern, with_apart: Sched
   window_ms = schedule.window_ms
   others = pattern.all_in_band(schedule.patterns, band)
   own = pattern.first_in_band(apart, band, apart.count)
-  prove pattern.all_in_band(with_apart.patterns, band) == others + own
   all_end_by(schedule.patterns, band, apart.start - window_ms)
   bursts_are_within(apart, band, apart.count)
   prove every at: Int {
@@ -65,13 +62,8 @@ proof fn apart_keeps_limit(schedule: Schedule, apart: Pattern, with_apart: Sched
       airtime.airtime(others + own, at, at + window_ms) <= band.limit_ms
     }
   } by {
-    if at + window_ms <= apart.start {
-      prove airtime.airtime(own, at, at + window_ms) == 0
-      prove airtime.is_pending(others, schedule.now, at, window_ms)
-    } else {
-      prove airtime.airtime(others, at, at + window_ms) == 0
-      one_burst_a_window(apart, band, apart.count, at, window_ms)
-    }
+    // A window that ends before the test starts is as it was. Any other has only this test in it.
+    if at + window_ms > apart.start { one_burst_a_window(apart, band, apart.count, at, window_ms) }
   }
 }
 
@@ -84,8 +76,6 @@ proof fn apart_fits(schedule: Schedule, test: Pattern, apart: Pattern, with_apar
   claim with_apart.keeps_quotas() and with_apart.is_permitted()
 
   prove every number in 0..test.count { apart.channel(number) == test.channel(number) }
-  prove pattern.quota_used(apart, schedule.bands) == pattern.quota_used(test, schedule.bands)
-  prove with_apart.stays_in_bands()
   prove every band in schedule.bands { with_apart.keeps_limit(band) } by {
     apart_keeps_limit(schedule, apart, with_apart, band)
   }

@@ -1,3 +1,4 @@
+// How the tables' rows, by key, make up the lists that the ledger speaks of.
 part of state
 
 proof fn same_rows<T: Exact>(a: [(Text, T)], b: [(Text, T)]) {
@@ -61,15 +62,4 @@ proof fn bands_after_change(before: State, after: State, name: Text) {
   claim if after.bands.row(name) is some(band) { after.saved_bands().has(band) }
 
   if after.bands.row(name) is some(band) { prove after.bands.entries().has((name, band)) }
-}
-
-proof fn one_test_canceled(before: State, after: State, id: Text, now: Int) {
-  require after.tests.differs_only_at(before.tests, id)
-  require before.tests.row(id) is some(was)
-    and after.tests.row(id) is some(test)
-    and ledger.is_canceled(was, test, now)
-  claim before.saved_tests().size == after.saved_tests().size
-  claim every i, was in before.saved_tests() {
-    after.saved_tests()[i] == was or ledger.is_canceled(was, after.saved_tests()[i], now)
-  }
 }
