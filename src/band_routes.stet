@@ -15,7 +15,7 @@ pub fn add_routes(edit router: http.Router<Text>) {
 
 fn list(_: SignedIn<Text>, request: Request) -> BandList {
   now = Clock.now()
-  database.read(request, state => replies.band_list(state.schedule(now).loads()))
+  database.read(request, state => replies.band_list(state.loads(now)))
 }
 
 const name_bytes = ascii_set_where(c => c is 'a'..='z' | '0'..='9' | '-' | '_' | '.')

@@ -6,7 +6,7 @@ import server/saved_state { Tx }
 import server/store
 import ./ledger
 import ./pattern { Pattern, TimeMs }
-import ./schedule { Schedule, Verdict }
+import ./schedule { Load, Schedule, Verdict }
 import ./spectrum { Band, hour_ms }
 
 // The role of a compliance officer. Every other member is an engineer.
@@ -47,7 +47,7 @@ TestIndexes is store.Indexes<Text, RadioTest> {
 }
 
 // Other modules can't edit the tables, so the methods below, which check the airtime, are the only
-// way in. `rules` has every route prove that it did, and doesn't run that check a second time.
+// way in. `rules` proves the outcome for every route, and doesn't run that check a second time.
 pub type State {
   pub readonly bands: store.Table<Text, Band> = store.Table(),
   pub readonly tests: store.Table<Text, RadioTest, store.InMemory, TestIndexes> = store.Table(),
@@ -64,6 +64,9 @@ pub fn State.schedule(self, now: Moment) -> Schedule {
   claim result.now == now.ms() and result.window_ms == hour_ms
   claim result.bands == @saved_bands()
   claim is_permutation(result.patterns, ledger.recent(@saved_tests(), now.ms()))
+  claim result.is_permitted() == @is_permitted(now.ms()) by {
+    ledger.same_answers(result, @saved_tests())
+  }
 
   // A test that ended over an hour ago shares no window with anything that's still to be sent.
   recent = @tests.all_by(it => it.end).after(now.ms() - hour_ms).to_map()
@@ -80,6 +83,16 @@ pub fn State.schedule(self, now: Moment) -> Schedule {
     patterns: recent.values().filter_map(test => test.counted()),
     now: TimeMs(now.ms()),
   }
+}
+
+// Each band, with its busiest hour.
+pub fn State.loads(self, now: Moment) -> List<Load> {
+  claim ledger.are_real(result, @saved_bands(), @saved_tests(), now.ms())
+
+  loaded = @schedule(now)
+  loads = loaded.loads()
+  proof ledger.loads_are_real(loaded, @saved_tests(), loads)
+  loads
 }
 
 pub spec fn State.is_permitted(self, now: Int) -> Bool {
