@@ -263,6 +263,19 @@ test "what's been sent doesn't block a lower limit, but counts against it" with 
   })
 }
 
+// The proof of rule 1 from one change to the next supposes that the clock only goes forward.
+test "when the clock is set back, a test that had ended counts again" with scenarios {
+  with_server(() => {
+    (_, ann) = open_lab()
+    expect ann.post("/tests", bursts("09:10:00", 36)).status() == 201
+    move_clock(3h)
+    expect ann.post("/tests", bursts("13:00:00", 1)).status() == 201
+
+    move_clock(-3h)
+    expect ann.post("/tests", bursts("09:30:00", 1)).text_at("error") == "over_limit"
+  })
+}
+
 test "when a limit is lowered as a test is submitted, only one of them goes through"
     with scenarios {
   with_server(() => {
