@@ -1,7 +1,7 @@
 # Notes
 
 ## Open questions
-SPEC.md leaves these open. Each has the safer answer for now.
+SPEC.md leaves these open. Each has the safer answer for now, where there is one.
 
 - **Do two bursts at the same moment count twice?** Yes. Airtime is added up for each test, so two
   devices that send for the same second use two seconds.
@@ -12,6 +12,9 @@ SPEC.md leaves these open. Each has the safer answer for now.
   never blocks a limit by itself.
 - **Is the clock one of the things that can change under a proposal?** Only in one way: a test can't
   be approved once its start has passed, so a proposal lapses at its own start.
+- **What if the machine's clock is set back?** We follow it, since it may have been fast. Bursts
+  after the new time then count as still to be sent. So canceling frees them even if they did go out,
+  and if a limit was lowered since, they block other changes until their time has passed again.
 
 ## Rules that must always hold
 1. No approved burst that's still to be sent falls in an hour that's over its band's limit, wherever

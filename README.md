@@ -58,29 +58,56 @@ A 409 for a test or a band has an `error` of `over_limit`, `outside_bands`, `sta
 - `later_and_slower` is offered if neither of those is found.
 
 Among hundreds of thousands of bursts, or thousands of gaps that are just too short, a search may
-settle for a later start or a longer period than was needed. There are no proposals if one burst is
-over a limit by itself.
+settle for a later start or a longer period than was needed. If the searches find nothing, the last
+resort is to start an hour after every other test, at no more than one burst an hour. There are no
+proposals if one burst is over a limit by itself.
 
 ## What's proved, and what's tested
 
-Proved, for all bands and patterns:
+The numbers are those of the rules in NOTES.md. src/ledger.stet says what the saved rows mean, by
+counting each burst of every test that was ever approved.
 
-- A burst counts for its whole length in each band that its channel overlaps, and in no other.
-- A band's busiest hour has the airtime that's found for it. Of the hours in which something is
-  still to be sent, none has more, whichever millisecond it begins at.
-- The check passes a test exactly when its start hasn't passed, every test that hasn't ended stays
-  inside the bands, none of those hours is over its limit, and the quotas are kept. Counting toward
-  the quotas is only tested.
-- A test is saved only if that check passes, and a refused test or band changes no test or band.
-- Cutting a pattern short at some time keeps exactly the bursts that had begun.
-- A proposal has the same bursts and channels as the test.
+Proved of the saved data, for every route, including any that's added later:
+
+- No hour in which something is still to be sent is over its band's limit, whichever millisecond it
+  begins at, and every test with more to send stays inside the bands (1). That's true of a new
+  server, and stays true through each change and as time passes.
+- No change alters the airtime that was used before it (5).
+- Only an officer changes a band, and only an officer or its engineer cancels a test. An approved
+  test is never removed, and changes only by being canceled, once (6). These are checked as each
+  change runs, too.
+
+Proved of each operation:
+
+- A burst counts for its whole length in each band that its channel overlaps, and in no other (2).
+- A test is saved exactly when its start hasn't passed, and the saved tests with it would keep rule
+  1 and the quotas. A band is set or removed exactly when they would keep those afterward. A
+  refusal's `error` is true, and a refusal changes no test or band (3).
+- A band's busiest hour has the airtime that's found for it, counting all of the saved tests and any
+  that's being checked. Of the hours in which something is still to be sent, none has more (3).
+- Its engineer or an officer can cancel a test until it ends. That stops exactly the bursts that
+  hadn't begun, and adds no airtime anywhere (5).
+- A test that's over a limit gets at least one proposal, unless one burst is over a limit by itself,
+  the last resort would run into the year 10000, or the saved tests already break rule 1.
+- A proposal's JSON, when it's read back, is just the test that was checked, with the same name,
+  bursts and channels. A test that passed the check still does at any later time up to its start, if
+  no band or test has changed (4).
 
 Checked on every call: each proposal is no sooner and no faster than the test, and is put through
-the same check before it's offered. Every change to a band or a test is checked for who may make it,
-and that an approved test is only ever canceled.
+the same check before it's offered. The searches themselves aren't proved.
 
-Only tested: finding the stored bands and tests to check against, including for a change of a band;
-that a proposal is found, and that a later start is the earliest (against a model that counts each
-millisecond); reading and writing JSON; accounts; requests that arrive together; crashes, power
-losses and retries. test/run.stet runs the largest tests through the built server. At the quotas in
-NOTES.md, a check took up to half a second, and a search under 3 seconds and about 200 MB.
+Where the proofs stop:
+
+- They take the libraries' word for the store's tables and index, for running changes one at a time,
+  and for who the caller is. They don't cover a request that panics or runs out of time or memory.
+- They take the machine's clock to be right. If it's set back, each approval and change of a band is
+  still checked against every saved test, but see the open question in NOTES.md.
+- Rules 1 and 5 aren't checked again when the data is loaded.
+
+Only tested: that each route passes on what it was sent, and the JSON of everything but proposals;
+that a later start is the earliest, and that of equal hours the earliest is reported (against models
+that count each millisecond); accounts; requests that arrive together; and that an approval outlasts
+crashes, power losses and retries (7). The whole server is also compared with a plain model, through
+random changes, waits and power losses. test/run.stet runs the largest tests through the built
+server. At the quotas in NOTES.md, a check took up to half a second, and a search under 3 seconds and
+about 200 MB.
