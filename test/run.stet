@@ -36,16 +36,27 @@ fn call(api: web.Client, method: Str, path: Url, body: Str, status: Int) -> json
 }
 
 // The most bursts and hops that a test may have, spread over this many of the bands.
-fn largest_test(period_ms: Int, band_count: Int) -> Text {
+fn largest_test(period_ms: Int, band_count: Int, begins: Str = "2200-01-01T00:00:00Z") -> Text {
   json.object()
     .put("name", "endurance")
-    .put("start", "2200-01-01T00:00:00Z")
+    .put("start", begins)
     .put("burst_ms", 1)
     .put("period_ms", period_ms)
     .put("count", 1_000_000)
     .put("width_hz", 100)
     .put("hops_hz", List.filled_by(1000, hop => hop % band_count * 1000 + 500))
     .finish()
+}
+
+// The search outlasts this test's start, which only a real server can show.
+fn submit_at_short_notice(api: web.Client) {
+  soon = Moment.from_ms(Clock.now().ms() + 100)
+  refused = call(api, "POST", "/tests", largest_test(1, 1, "{soon}"), 409)
+  if refused.at("error").text() == "start_passed" { return }
+
+  for proposal in refused.at("proposals").items() {
+    _ = call(api, "POST", "/checks", proposal.at("test").json(), 200)
+  }
 }
 
 fn main() {
@@ -59,6 +70,8 @@ fn main() {
       json.object().put("low_hz", i * 1000).put("high_hz", i * 1000 + 1000).put("limit_ms", 3600)
     _ = call(api, "PUT", "/bands/b{i}", band.finish(), 200)
   }
+
+  submit_at_short_notice(api)
 
   // Hopping over every band is the slowest to expand, and staying in one makes the longest curves.
   for band_count in [100, 1] {
