@@ -1,8 +1,8 @@
 // How a verdict is written as JSON.
 import json { Json }
 import server/http { Response }
+import ./advice { Advice }
 import ./pattern { Pattern, is_retiming }
-import ./proposals
 import ./schedule { Load, Refusal, Schedule, max_bands, max_bursts, max_tests }
 import ./spectrum { hour_ms }
 import ./state { TestName }
@@ -103,35 +103,35 @@ fn sent_back(proposal: ProposalView) -> Pattern {
   json.decode_strict<TestBody>(json.encode(proposal.test)).pattern()
 }
 
-// Returns the JSON that refuses a test for being over a limit, with its proposals.
-pub fn over_limit_body(schedule: Schedule, loads: [Load], name: TestName, asked: Pattern) -> Text {
+// Returns the JSON that refuses a test for being over a limit, with the proposals that can still be
+// submitted at `now`.
+fn over_limit_body(found: Advice, loads: [Load], name: TestName, now: Moment) -> Text {
   claim json.try_decode<RefusalView>(result) is some(view)
     and view.proposals is some(offered)
-    and (not offered.is_empty() or not proposals.can_be_helped(schedule, asked))
+    and offered.size == found.proposals.count(proposal => proposal.start >= now.ms())
     and every proposal in offered {
       proposal.test.name == name
-        and is_retiming(sent_back(proposal), asked)
-        and schedule.check_test(sent_back(proposal)) is :fits(_)
+        and is_retiming(sent_back(proposal), found.asked)
+        and found.schedule.check_test(sent_back(proposal)) is :fits(_)
+        and sent_back(proposal).start >= now.ms()
     }
 
   var view = refusal_view(:over_limit(copy loads))
-  view.proposals =
-    proposals.propose(schedule, asked).map(proposal => proposal_view(name, asked, proposal))
+  view.proposals = found.proposals.map(proposal => proposal_view(name, found.asked, proposal))
   json.encode(view)
 }
 
-// The verdict and the proposals are about the same schedule.
-pub fn advice(schedule: Schedule, name: TestName, asked: Pattern) -> Response {
-  claim result.status == if schedule.check_test(asked) is :fits(_) { 200 } else { 409 }
-  claim if schedule.check_test(asked) is :refused(:over_limit(loads)) {
+pub fn advised(found: Advice, name: TestName, now: Moment) -> Response {
+  claim result.status == if found.schedule.check_test(found.asked) is :fits(_) { 200 } else { 409 }
+  claim if found.verdict is :refused(:over_limit(loads)) {
     last http.json(_, body) returned sent
       and identical(sent, result)
-      and body == over_limit_body(schedule, loads, name, asked)
+      and body == over_limit_body(found, loads, name, now)
   }
 
-  match schedule.check_test(asked) {
+  match found.verdict {
     :fits(loads) => http.json_of(200, band_list(loads))
-    :refused(:over_limit(loads)) => http.json(409, over_limit_body(schedule, loads, name, asked))
+    :refused(:over_limit(loads)) => http.json(409, over_limit_body(found, loads, name, now))
     :refused(refusal) => refused(refusal)
   }
 }

@@ -3,7 +3,9 @@ import error
 import format
 import json { Json }
 import server/http { Request, Response, SignedIn }
+import server/saved_state
 import server/verbs { Verbs }
+import ./advice { Advice }
 import ./pattern { Pattern }
 import ./replies { BandView }
 import ./state { RadioTest, TestName, database }
@@ -90,8 +92,16 @@ fn check_only(_: SignedIn<Text>, request: Request, body: TestBody) -> Response {
 
 // Checks the test without saving it.
 fn advise(request: Request, name: TestName, pattern: Pattern) -> Response {
-  now = Clock.now()
-  database.read(request, state => replies.advice(state.schedule(now), name, pattern))
+  // The reply is as of a time that's read after the search.
+  claim before replies.advised(_, _, now) {
+    last Clock.now returned latest
+      and latest == now
+      and after saved_state.Database.read returned _ { Clock.now called }
+  }
+
+  began = Clock.now()
+  found = database.read(request, state => Advice(state.schedule(began), pattern))
+  replies.advised(found, name, Clock.now())
 }
 
 type PageSize = Int where 1 <= it <= 200
