@@ -11,7 +11,9 @@ SPEC.md leaves these open. Each has the safer answer for now, where there is one
   officer cancels enough of them. No approval is withdrawn silently. What has already been sent
   never blocks a limit by itself.
 - **Is the clock one of the things that can change under a proposal?** Only in one way: a test can't
-  be approved once its start has passed, so a proposal lapses at its own start.
+  be approved once its start has passed, so a proposal lapses at its own start. One that lapses
+  during the search is left out, and if they all do, the test gets `start_passed`. No time is set
+  aside for the engineer to answer.
 - **What if the machine's clock is set back?** We follow it, since it may have been fast. Bursts
   after the new time then count as still to be sent. So canceling frees them even if they did go out,
   and if a limit was lowered since, they block other changes until their time has passed again.

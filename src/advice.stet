@@ -26,3 +26,19 @@ pub fn Advice.new(take schedule: Schedule, asked: Pattern) -> Advice {
   proposals = if verdict is :refused(:over_limit(_)) { propose(schedule, asked) } else { [] }
   Advice { schedule, asked, verdict, proposals }
 }
+
+// The proposals that can still be submitted.
+pub fn Advice.open_at(self, now: Moment) -> List<Pattern> {
+  @proposals.filter(proposal => proposal.start >= now.ms())
+}
+
+// Whether there were proposals, and it's too late for all of them.
+pub fn Advice.has_lapsed(self, now: Moment) -> Bool {
+  claim if result {
+    @asked.start < now.ms() and every proposal in @proposals { proposal.start < now.ms() }
+  } else {
+    @proposals.is_empty() or any proposal in @proposals { proposal.start >= now.ms() }
+  }
+
+  not @proposals.is_empty() and @open_at(now).is_empty()
+}

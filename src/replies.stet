@@ -56,6 +56,8 @@ type ProposalKind = later_start | slower_repetition | later_and_slower
 data ProposalView is Json { kind: ProposalKind, test: TestBody }
 
 fn proposal_view(name: TestName, asked: Pattern, proposal: Pattern) -> ProposalView {
+  claim result.test.name == name and sent_back(result) == proposal
+
   kind: ProposalKind = match (proposal.start > asked.start, proposal.period_ms > asked.period_ms) {
     (_, false) => :later_start
     (false, true) => :slower_repetition
@@ -117,13 +119,14 @@ fn over_limit_body(found: Advice, loads: [Load], name: TestName, now: Moment) ->
     }
 
   var view = refusal_view(:over_limit(copy loads))
-  view.proposals = found.proposals.map(proposal => proposal_view(name, found.asked, proposal))
+  view.proposals = found.open_at(now).map(proposal => proposal_view(name, found.asked, proposal))
   json.encode(view)
 }
 
+// If the search outlasted every one of its proposals, it's too late for the test itself.
 pub fn advised(found: Advice, name: TestName, now: Moment) -> Response {
   claim result.status == if found.schedule.check_test(found.asked) is :fits(_) { 200 } else { 409 }
-  claim if found.verdict is :refused(:over_limit(loads)) {
+  claim if found.verdict is :refused(:over_limit(loads)) and not found.has_lapsed(now) {
     last http.json(_, body) returned sent
       and identical(sent, result)
       and body == over_limit_body(found, loads, name, now)
@@ -131,6 +134,7 @@ pub fn advised(found: Advice, name: TestName, now: Moment) -> Response {
 
   match found.verdict {
     :fits(loads) => http.json_of(200, band_list(loads))
+    :refused(:over_limit(_)) if found.has_lapsed(now) => refused(:start_passed)
     :refused(:over_limit(loads)) => http.json(409, over_limit_body(found, loads, name, now))
     :refused(refusal) => refused(refusal)
   }
