@@ -164,3 +164,12 @@ test "a search that runs out of effort doesn't go further than the end of the ap
   later = Search(lab_with_limit(1000, [comb]), blip, effort: 0).later_start(blip.period_ms)
   expect later?.start == comb.end() + hour_ms - 1
 }
+
+test "a test of some weeks waits no longer than it has to for another" {
+  approved = Pattern { ..blip, burst_ms: 400, period_ms: 480_000, count: 7000 }
+  test = Pattern { ..approved, period_ms: 1_800_000, count: 700 }
+  lab = lab_with_limit(3600, [approved])
+  earliest = Pattern { ..test, start: 3_357_960_000 }
+  expect lab.check_test(earliest) is :fits(_)
+  expect propose(lab, test)[0] == earliest
+}
