@@ -173,3 +173,51 @@ test "a test of some weeks waits no longer than it has to for another" {
   expect lab.check_test(earliest) is :fits(_)
   expect propose(lab, test)[0] == earliest
 }
+
+// Up to `most` bursts, which use from 20% to 90% of a limit of 3.6 s an hour.
+fn long_test(edit rng: random.Rng, most: Int) -> Pattern {
+  burst_ms = [20, 100, 200, 400][rng.below(4)]
+  Pattern {
+    start: rng.below(8 * hour_ms),
+    burst_ms,
+    period_ms: burst_ms * 100_000 / (20 + rng.below(71)),
+    count: 1 + rng.below(most),
+    width_hz: 20,
+    hops_hz: List.filled_by(1 + rng.below(3), _ => Hop.all[rng.below(3)].center_hz),
+  }
+}
+
+fn fits(lab: Schedule, test: Pattern) -> Bool { lab.check_test(test) is :fits(_) }
+
+// Two bands of 3.6 s an hour, with those of the tests that are approved.
+fn real_lab(submitted: [Pattern]) -> Schedule {
+  bands = empty_lab(0, 0).bands.map(band => Band { ..band, limit_ms: 3600 })
+  var lab = Schedule { bands, patterns: [], now: 0 }
+  for test in submitted {
+    if fits(lab, test) { lab.patterns.push(test) }
+  }
+
+  lab
+}
+
+// These are too large to count each millisecond, so the schedule's proved check is the judge.
+test "among thousands of bursts, no start fits before the later one" {
+  set_time_limit(120s)
+  var rng = random.new(1), later_count = 0
+  for _ in 0..100 {
+    lab = real_lab(List.filled_by(3, _ => long_test(edit rng, 10_000)))
+    test = long_test(edit rng, 10_000)
+    if fits(lab, test) { continue }
+
+    later = Search(lab, test).later_start(test.period_ms) else panic("it fits by itself")
+    expect fits(lab, later) and not fits(lab, Pattern { ..test, start: later.start - 1 })
+    for _ in 0..10 {
+      start = test.start + rng.below(later.start - test.start)
+      expect not fits(lab, Pattern { ..test, start })
+    }
+
+    later_count += 1
+  }
+
+  expect later_count >= 40
+}
