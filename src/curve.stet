@@ -48,19 +48,29 @@ fn Curve.airtime_at(self, index: Int, at: Int) -> Int {
   }
 }
 
-// Returns the first window after `at` that has at most `level_ms`. The one at `at` has more.
-pub fn Curve.next_at_most(self, at: Int, level_ms: Size) -> Int {
+// Returns the first window after `at` that has at most `level_ms`. The one at `at` has more. Here
+// and below, each corner that's visited is taken from `effort`.
+pub fn Curve.next_at_most(self, at: Int, level_ms: Size, edit effort: Int) -> Int {
   var index = @corner_for(at)
-  while @corners[index + 1].airtime_ms > level_ms { index += 1 }
+  while @corners[index + 1].airtime_ms > level_ms {
+    index += 1
+    effort -= 1
+  }
+
   corner = @corners[index]
   corner.start + (corner.airtime_ms - level_ms).ceil_div(-@rate(index))
 }
 
 // Returns the last window before `at` that has at most `level_ms`. The one at `at` has more. A
 // window from before the curve begins is taken to be empty.
-pub fn Curve.last_at_most(self, at: Int, level_ms: Size) -> Int {
-  index = @corners[..@corner_for(at) + 1].find_last_where(corner => corner.airtime_ms <= level_ms)
-    else return @corners[0].start - 1
+pub fn Curve.last_at_most(self, at: Int, level_ms: Size, edit effort: Int) -> Int {
+  var index = @corner_for(at)
+  while @corners[index].airtime_ms > level_ms {
+    if index == 0 { return @start() - 1 }
+    index -= 1
+    effort -= 1
+  }
+
   corner = @corners[index]
   corner.start + (level_ms - corner.airtime_ms) / @rate(index)
 }
@@ -68,26 +78,41 @@ pub fn Curve.last_at_most(self, at: Int, level_ms: Size) -> Int {
 // A window, and what the approved tests and the new one each put in it.
 pub data Peak { start: Int, approved_ms: Int, test_ms: Int }
 
-pub fn Peak.total_ms(self) -> Int { @approved_ms + @test_ms }
+fn Peak.total_ms(self) -> Int { @approved_ms + @test_ms }
 
-// Returns the busiest window along the test's curve, once that's moved `delay_ms` later. The
-// approved curve mustn't begin after it.
-pub fn peak(approved: Curve, test: Curve, delay_ms: Int) -> Peak {
-  var at = test.corners[0].start + delay_ms
-  var approved_index = approved.corner_for(at)
-  var test_index = 0
-  var best = Peak { start: at, approved_ms: 0, test_ms: 0 }
-  loop {
+// A busier window rules out more starts, so this many corners past a clash are searched for one.
+const look_ahead = 32
+
+// Moves the test's curve `delay_ms` later, and returns a window in which the two curves add up to
+// more than `limit_ms`, if there's one from the test's window `part` on. The approved curve mustn't
+// begin after the test's.
+pub fn clash(
+  approved: Curve,
+  test: Curve,
+  delay_ms: Int,
+  limit_ms: Size,
+  part: Int,
+  edit effort: Int,
+) -> Peak? {
+  var at = part + delay_ms
+  var approved_index = approved.corner_for(at), test_index = test.corner_for(part)
+  var best = Peak { start: at, approved_ms: 0, test_ms: 0 }, since_best = 0
+  while best.total_ms() <= limit_ms or since_best < look_ahead {
     here = Peak {
       start: at,
       approved_ms: approved.airtime_at(approved_index, at),
       test_ms: test.airtime_at(test_index, at - delay_ms),
     }
 
-    if here.total_ms() > best.total_ms() { best = here }
+    effort -= 1
+    since_best += 1
+    if here.total_ms() > best.total_ms() {
+      best = here
+      since_best = 0
+    }
 
     // Go on to whichever curve's corner comes first.
-    test_corner = (test.corners.get(test_index + 1) else return best).start + delay_ms
+    test_corner = (test.corners.get(test_index + 1) else break).start + delay_ms
     at = test_corner
     if approved.corners.get(approved_index + 1) is some(corner) and corner.start <= at {
       at = corner.start
@@ -96,4 +121,6 @@ pub fn peak(approved: Curve, test: Curve, delay_ms: Int) -> Peak {
 
     if at == test_corner { test_index += 1 }
   }
+
+  if best.total_ms() > limit_ms { best } else { none }
 }

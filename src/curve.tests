@@ -28,20 +28,31 @@ test "it finds the nearest quiet window on each side" (
   while last >= 0 and plain_airtime(bursts, last) > level_ms { last -= 1 }
 
   curve = Curve(bursts, 0, window_ms)
-  expect curve.next_at_most(at, level_ms) == next
-  expect curve.last_at_most(at, level_ms) == last
+  var effort = 0
+  expect curve.next_at_most(at, level_ms, edit effort) == next
+  expect curve.last_at_most(at, level_ms, edit effort) == last
 }
 
-test "two curves peak where their plain sum does" (
+test "two curves clash exactly when their plain sum passes the limit" (
   drawn: List<(Small, Small)>,
   burst: (Small, Small),
   delay_ms: Small,
+  later_part: Small,
 ) {
   (approved, test) = (bursts_of(drawn), bursts_of([burst]))
-  found = peak(Curve(approved, -10, window_ms), Curve(test, -10, window_ms), delay_ms)
-  expect found.approved_ms == plain_airtime(approved, found.start)
-  expect found.test_ms == plain_airtime(test, found.start - delay_ms)
-  for at in -10..=test[0].end {
-    expect plain_airtime(approved, at + delay_ms) + plain_airtime(test, at) <= found.total_ms()
+  (approved_curve, test_curve) = (Curve(approved, -10, window_ms), Curve(test, -10, window_ms))
+  part = each(-10, min(later_part, test[0].end))
+  var highest = 0, effort = 0
+  for at in part..=test[0].end {
+    highest = max(highest, plain_airtime(approved, at + delay_ms) + plain_airtime(test, at))
+  }
+
+  expect clash(approved_curve, test_curve, delay_ms, highest, part, edit effort) is none
+  for limit_ms in 0..highest {
+    found = clash(approved_curve, test_curve, delay_ms, limit_ms, part, edit effort)
+      else panic("a clash was missed")
+    expect found.total_ms() > limit_ms and found.start >= part + delay_ms
+    expect found.approved_ms == plain_airtime(approved, found.start)
+    expect found.test_ms == plain_airtime(test, found.start - delay_ms)
   }
 }

@@ -3,7 +3,7 @@
 part proofs/proposals
 
 import ./airtime
-import ./curve { Curve }
+import ./curve { Curve, Peak }
 import ./pattern { Burst, Pattern, is_retiming, last_ms }
 import ./schedule { Schedule }
 import ./spectrum { Band, shares_spectrum }
@@ -47,19 +47,23 @@ fn Search.curve(self, band: Contest, period_ms: Int) -> Curve {
   Curve(bursts, bursts[0].start + 1 - @window_ms, @window_ms)
 }
 
-// Returns 0 if the test fits this band after `delay_ms`, and otherwise a further wait before which
-// it can't. The test has to fit the band when it has it to itself.
-fn Contest.least_wait(self, test: Curve, delay_ms: Int) -> Int {
-  peak = curve.peak(@approved, test, delay_ms)
-  if peak.total_ms() <= @limit_ms { return 0 }
+// Returns a window that's over the limit once the test is delayed, or none if it fits this band. It
+// looks first from the test's window `part` on.
+fn Contest.clash(self, test: Curve, delay_ms: Int, part: Int, edit effort: Int) -> Peak? {
+  curve.clash(@approved, test, delay_ms, @limit_ms, part, edit effort)
+    else curve.clash(@approved, test, delay_ms, @limit_ms, test.start(), edit effort)
+}
 
+// Returns a further wait, before which the test can't be rid of this clash. The test has to fit the
+// band when it has it to itself.
+fn Contest.least_wait(self, test: Curve, delay_ms: Int, peak: Peak, edit effort: Int) -> Int {
   // This part of the test has to get past the approved airtime that leaves it no room.
-  for_part = @approved.next_at_most(peak.start, @limit_ms - peak.test_ms) - peak.start
+  for_part = @approved.next_at_most(peak.start, @limit_ms - peak.test_ms, edit effort) - peak.start
   if peak.test_ms == 0 { return for_part }
 
   // And this window has to be left with a quiet enough part of the test, or with none of it.
   part = peak.start - delay_ms
-  for_window = part - test.last_at_most(part, max(@limit_ms - peak.approved_ms, 0))
+  for_window = part - test.last_at_most(part, max(@limit_ms - peak.approved_ms, 0), edit effort)
   max(for_part, for_window)
 }
 
@@ -75,15 +79,21 @@ fn Search.later_start(self, period_ms: Int) -> Pattern? {
     clear_ms = max(clear_ms, band.approved.end() - curves[i].start())
   }
 
-  var delay_ms = 0, least_step = 1, tries_left = @tries()
+  // The next clash is likely to be in the same band as the last, and in the same part of the test.
+  var delay_ms = 0, least_step = 1, effort = @effort
   loop {
-    delayed = try @test.retimed(@test.start + delay_ms, period_ms)
-    var wait = 0
-    for i, band in @bands { wait = max(wait, band.least_wait(curves[i], delay_ms)) }
-    if wait == 0 { return delayed }
+    tried_ms = delay_ms
+    for i, band in @bands {
+      var part = curves[i].start()
+      while band.clash(curves[i], delay_ms, part, edit effort) is some(peak) {
+        part = peak.start - delay_ms
+        wait = band.least_wait(curves[i], delay_ms, peak, edit effort)
+        delay_ms += max(wait, min(least_step, clear_ms - delay_ms))
+        if effort <= 0 and least_step < clear_ms { least_step *= 2 }
+      }
+    }
 
-    delay_ms += max(wait, min(least_step, clear_ms - delay_ms))
-    if tries_left > 0 { tries_left -= 1 } else { least_step *= 2 }
+    if delay_ms == tried_ms { return @test.retimed(@test.start + delay_ms, period_ms) }
   }
 }
 
@@ -115,9 +125,9 @@ fn Search.period_where(self, fits: fn(Contest, Curve) -> Bool) -> Int? {
 fn Search.slower_repetition(self) -> Pattern? {
   claim if result is some(slower) { is_retiming(slower, @test) }
 
-  period_ms = try @period_where(
-    (band, test) => curve.peak(band.approved, test, 0).total_ms() <= band.limit_ms
-  )
+  var effort = @effort
+  period_ms =
+    try @period_where((band, test) => band.clash(test, 0, test.start(), edit effort) is none)
   @test.retimed(@test.start, period_ms)
 }
 
