@@ -221,3 +221,11 @@ test "among thousands of bursts, no start fits before the later one" {
 
   expect later_count >= 40
 }
+
+test "a test that can be slowed and still end before a booking isn't stretched past it" {
+  count = each(100, 144)  // With 144, there isn't a millisecond to spare.
+  booked_week = Pattern { ..blip, start: 4 * hour_ms, period_ms: 100_000, count: 6048 }
+  lab = lab_with_limit(36_000, [booked_week])
+  test = Pattern { ..blip, period_ms: 10_000, count }
+  expect propose(lab, test) == [Pattern { ..test, period_ms: 100_000 }]
+}
