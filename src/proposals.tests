@@ -46,12 +46,15 @@ test "with no effort to spend, it still finds a start that fits" (dispute: Dispu
   }
 }
 
-test "a slower repetition fits, and wouldn't if it were a millisecond faster" (dispute: Dispute) {
+test "a slower repetition fits, and wouldn't if it were any faster" (dispute: Dispute) {
   (lab, test) = dispute.set_up() else return
   match Search(lab, test).slower_repetition() {
     some(slower) => {
       expect slower.start == test.start and plainly_fits(lab, slower)
-      expect not plainly_fits(lab, Pattern { ..slower, period_ms: slower.period_ms - 1 })
+      expect slower.period_ms > test.period_ms
+      for period_ms in test.period_ms..slower.period_ms {
+        expect not plainly_fits(lab, Pattern { ..test, period_ms })
+      }
     }
     none => expect not plainly_fits(lab, Pattern { ..test, period_ms: 1000 })
   }
@@ -228,4 +231,27 @@ test "a test that can be slowed and still end before a booking isn't stretched p
   lab = lab_with_limit(36_000, [booked_week])
   test = Pattern { ..blip, period_ms: 10_000, count }
   expect propose(lab, test) == [Pattern { ..test, period_ms: 100_000 }]
+}
+
+test "in a laboratory of a real size, no wide run of periods fits below the slower one" {
+  set_time_limit(120s)
+  var rng = random.new(1), slower_count = 0
+  for _ in 0..300 {
+    lab = real_lab(List.filled_by(3, _ => long_test(edit rng, 300)))
+    drawn = long_test(edit rng, 100)
+    test = Pattern { ..drawn, start: 0, period_ms: drawn.period_ms / (1 + rng.below(10)) }
+    if fits(lab, test) { continue }
+
+    slower = propose(lab, test).first_where(proposal => proposal.start == test.start) else continue
+    var period_ms = test.period_ms, run = 0
+    while period_ms < slower.period_ms {
+      run = if fits(lab, Pattern { ..test, period_ms }) { run + 1 } else { 0 }
+      expect run < 4
+      period_ms += period_ms / 100
+    }
+
+    slower_count += 1
+  }
+
+  expect slower_count >= 100
 }
