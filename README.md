@@ -53,8 +53,8 @@ A 409 for a test or a band has an `error` of `over_limit`, `outside_bands`, `sta
 `proposals`. Each has a `test` that can be submitted as it is, and a `kind`:
 
 - `later_start` is the earliest start that fits, to the millisecond.
-- `slower_repetition` keeps the start and the number of bursts. A shorter period may fit too, if
-  it happens to thread between other tests.
+- `slower_repetition` keeps the start and the number of bursts, and has the shortest period that
+  fits, though it may miss a run of such periods that's under 1% wide.
 - `later_and_slower` is offered if neither of those is found.
 
 Among hundreds of thousands of bursts, or thousands of gaps that are just too short, a search may

@@ -32,9 +32,12 @@ fn Search.new(schedule: Schedule, test: Pattern, effort: Int = usual_effort) -> 
   Search { test, bands, window_ms: schedule.window_ms, effort }
 }
 
-// How many starts or periods the effort pays for. A burst makes up to four corners.
+// A burst makes up to four corners.
+fn Contest.test_corners(self) -> Int { 4 * @bursts.size }
+
+// How many periods the effort pays for, if each visits every corner.
 fn Search.tries(self) -> Int {
-  @effort / (1 + @bands.sum(band => band.approved.size() + 4 * band.bursts.size))
+  @effort / (1 + @bands.sum(band => band.approved.size() + band.test_corners()))
 }
 
 // The test's own curve in a band, at this period, from the first window that it's in.
@@ -97,45 +100,63 @@ fn Search.later_start(self, period_ms: Int) -> Pattern? {
   }
 }
 
-// Doubles the period until it fits every band, and then closes in on where it began to.
-fn Search.period_where(self, fits: fn(Contest, Curve) -> Bool) -> Int? {
-  var too_short = @test.period_ms - 1, enough = Int(@test.period_ms)
-  while not @bands.all(band => fits(band, @curve(band, enough))) {
+// Lengthens the period from `least_ms` until it fits every band, and then closes in on where it
+// began to. It goes by steps of one percent until `fine_effort` is spent, and then doubles.
+fn Search.period_where(
+  self,
+  least_ms: Int,
+  fine_effort: Int,
+  fits: fn(Contest, Curve, edit Int) -> Bool,
+) -> Int? {
+  var too_short = least_ms - 1, enough = least_ms, effort = fine_effort
+  while not @fits_all(enough, edit effort, fits) {
     if enough == @test.longest_period_ms() { return none }
     too_short = enough
-    enough = min(2 * enough, @test.longest_period_ms())
+    step = if effort > 0 { max(1, enough / 100) } else { enough }
+    enough = min(enough + step, @test.longest_period_ms())
   }
 
   // Seven tries come within one percent.
   for _ in 0..max(@tries(), 7) {
     if enough - too_short == 1 { break }
     middle = (too_short + enough) / 2
-    if @bands.all(band => fits(band, @curve(band, middle))) {
-      enough = middle
-    } else {
-      too_short = middle
-    }
+    if @fits_all(middle, edit effort, fits) { enough = middle } else { too_short = middle }
   }
 
   enough
 }
 
-// Returns the test with the same start and a longer period. A slower test can run into others that
-// a faster one misses, so this may pass over a period that fits.
-fn Search.slower_repetition(self) -> Pattern? {
-  claim if result is some(slower) { is_retiming(slower, @test) }
+fn Search.fits_all(
+  self,
+  period_ms: Int,
+  edit effort: Int,
+  fits: fn(Contest, Curve, edit Int) -> Bool,
+) -> Bool {
+  for band in @bands {
+    test = @curve(band, period_ms)
+    effort -= band.test_corners()
+    if not fits(band, test, edit effort) { return false }
+  }
 
-  var effort = @effort
-  period_ms =
-    try @period_where((band, test) => band.clash(test, 0, test.start(), edit effort) is none)
-  @test.retimed(@test.start, period_ms)
+  true
 }
 
-// Slows the test until it would fit an empty schedule, and then finds it a start.
-fn Search.later_and_slower(self) -> Pattern? {
-  claim if result is some(both) { is_retiming(both, @test) }
+// Returns the shortest period at which the test would fit an empty schedule. Every longer one does
+// too, so doubling passes over nothing.
+fn Search.period_alone(self) -> Int? {
+  @period_where(@test.period_ms, 0, (band, test, _) => test.highest() <= band.limit_ms)
+}
 
-  @later_start(try @period_where((band, test) => test.highest() <= band.limit_ms))
+// Returns the test with the same start, and a period of `least_ms` or more. A slower test can run
+// into others that a faster one misses, so a step may pass over a period that fits.
+fn Search.slower_repetition(self, least_ms: Int) -> Pattern? {
+  claim if result is some(slower) { is_retiming(slower, @test) }
+
+  period_ms = try @period_where(least_ms, @effort, (band, test, effort) => {
+    band.clash(test, 0, test.start(), edit effort) is none
+  })
+
+  @test.retimed(@test.start, period_ms)
 }
 
 // Returns what the searches find. It changes both the start and the period only if it finds that
@@ -147,13 +168,14 @@ fn searched(schedule: Schedule, test: Pattern, effort: Int = usual_effort) -> Li
   search = Search(schedule, test, effort)
   if search.bands.any(band => min(test.burst_ms, schedule.window_ms) > band.limit_ms) { return [] }
 
+  alone_ms = search.period_alone() else return []
   var found = List<Pattern>()
   if search.later_start(test.period_ms) is some(later) { found.push(later) }
 
   // No period moves the first burst.
   first_fits = schedule.check_test(Pattern { ..test, count: 1 }) is :fits(_)
-  if first_fits and search.slower_repetition() is some(slower) { found.push(slower) }
-  if found.is_empty() and search.later_and_slower() is some(both) { found.push(both) }
+  if first_fits and search.slower_repetition(alone_ms) is some(slower) { found.push(slower) }
+  if found.is_empty() and search.later_start(alone_ms) is some(both) { found.push(both) }
 
   found.filter(proposal => schedule.check_test(proposal) is :fits(_))
 }

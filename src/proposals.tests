@@ -48,7 +48,8 @@ test "with no effort to spend, it still finds a start that fits" (dispute: Dispu
 
 test "a slower repetition fits, and wouldn't if it were any faster" (dispute: Dispute) {
   (lab, test) = dispute.set_up() else return
-  match Search(lab, test).slower_repetition() {
+  search = Search(lab, test)
+  match search.slower_repetition(search.period_alone() else test.period_ms) {
     some(slower) => {
       expect slower.start == test.start and plainly_fits(lab, slower)
       expect slower.period_ms > test.period_ms
