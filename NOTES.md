@@ -9,7 +9,19 @@ SPEC.md leaves these open. Each has the safer answer for now, where there is one
   in bands that have a limit.
 - **What if a new limit is too low for the tests already approved?** The limit is refused until the
   officer cancels enough of them. No approval is withdrawn silently. What has already been sent
-  never blocks a limit by itself.
+  never stops a band's `limit_ms` from being lowered, by itself.
+- **May bursts that were already sent block another change to a band?** They can, in two ways. Until a
+  test ends, all of its channels have to stay in bands, even one that it won't use again, so the
+  officer sets that band's limit to 0 instead of removing it. And they count toward the quota, so a
+  new or wider band over them can get `over_quota` until an hour after their test has ended or been
+  canceled. The alternative is to look only at the bursts that still matter.
+- **Should each engineer have a quota of their own?** They don't. One can fill the schedule with a
+  test in the far future, until an officer cancels it, or hold up others' proposals with many large
+  searches. And since every approved test is kept in memory for good, one who submits and cancels
+  without end can fill that, at up to 10 KB a test, and then nobody can submit until it's raised.
+- **Who shuts out an officer who has left?** Nobody can, so they can still change limits. Nor can a
+  forgotten password be reset, or an engineer be let back in. That would take a role above officers,
+  or letting them shut each other out.
 - **Is the clock one of the things that can change under a proposal?** Only in one way: a test can't
   be approved once its start has passed, so a proposal lapses at its own start. One that lapses
   during the search is left out, and if they all do, the test gets `start_passed`. No time is set
@@ -17,6 +29,9 @@ SPEC.md leaves these open. Each has the safer answer for now, where there is one
 - **What if the machine's clock is set back?** We follow it, since it may have been fast. Bursts
   after the new time then count as still to be sent. So canceling frees them even if they did go out,
   and if a limit was lowered since, they block other changes until their time has passed again.
+  After a step of up to a minute, `/tests` keeps to the later time, so it may refuse a start that
+  `/checks` accepts. The alternative is never to follow a clock back, and then one that was a year
+  fast would block every test for a year.
 
 ## Rules that must always hold
 1. No approved burst that's still to be sent falls in an hour that's over its band's limit, wherever
@@ -47,5 +62,4 @@ SPEC.md leaves these open. Each has the safer answer for now, where there is one
 - A test has at most 1,000,000 bursts and 1,000 hops. The schedule has at most 100 bands, 1,000 tests
   and 2,000,000 bursts, where a burst is counted once for each band that it's in. A test leaves
   those totals an hour after its last burst.
-- An engineer who is shut out keeps their approved tests, until an officer cancels them. An officer
-  can't be shut out by another.
+- An engineer who is shut out keeps their approved tests, until an officer cancels them.

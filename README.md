@@ -34,7 +34,7 @@ Starting it with another `OFFICER_NAME` adds another officer. In a second shell:
 |-|-|-|
 | `POST /tests` | any member | Approves and saves a test (201), or refuses it (409) |
 | `POST /checks` | any member | Answers the same way, but saves nothing, and gives 200 if it fits |
-| `GET /tests` | any member | Lists the tests, newest first. `pending=true` keeps those with bursts to come. `limit` is a page's size, and `from` takes the last page's `next` |
+| `GET /tests` | any member | Lists the tests, newest first. `pending=true` lists just those with more to send, in the order that they end. `limit` is a page's size, and `from` takes the last page's `next` |
 | `GET /tests/:id` | any member | Shows one test |
 | `POST /tests/:id/cancel` | its engineer, or an officer | Frees the bursts that haven't begun |
 | `GET /bands` | any member | Lists the bands, each with its `busiest_hour` |
@@ -88,7 +88,9 @@ Proved of each operation:
 - Its engineer or an officer can cancel a test until it ends. That stops exactly the bursts that
   hadn't begun, and adds no airtime anywhere (5).
 - A test that's over a limit gets at least one proposal, unless one burst is over a limit by itself,
-  the last resort would run into the year 10000, or the saved tests already break rule 1.
+  the last resort would run into the year 10000, or the saved tests already break rule 1. If all
+  of its proposals lapse during the search, its own start has passed, and it gets none.
+- No proposal starts before the time on the clock once the search is over (4).
 - A proposal's JSON, when it's read back, is just the test that was checked, with the same name,
   bursts and channels. A test that passed the check still does at any later time up to its start, if
   no band or test has changed (4).
@@ -102,12 +104,16 @@ Where the proofs stop:
   and for who the caller is. They don't cover a request that panics or runs out of time or memory.
 - They take the machine's clock to be right. If it's set back, each approval and change of a band is
   still checked against every saved test, but see the open question in NOTES.md.
+- They share the length of an hour, and the quotas' numbers, with the code. Tests check those.
 - Rules 1 and 5 aren't checked again when the data is loaded.
 
 Only tested: that each route passes on what it was sent, and the JSON of everything but proposals;
-that a later start is the earliest, and that of equal hours the earliest is reported (against models
-that count each millisecond); accounts; requests that arrive together; and that an approval outlasts
-crashes, power losses and retries (7). The whole server is also compared with a plain model, through
-random changes, waits and power losses. test/run.stet runs the largest tests through the built
-server. At the quotas in NOTES.md, a check took up to half a second, and a search under 3 seconds and
-about 200 MB.
+that a later start is the earliest and a slower period the shortest (against a model that counts
+each millisecond, and by sampling at real sizes); that of equal hours the earliest is reported;
+accounts; requests that arrive together; and that an approval outlasts crashes, power losses and
+retries (7). The whole server is also compared with a plain model, through random changes, waits and
+power losses. test/run.stet runs the largest tests through the built server.
+
+At the quotas in NOTES.md, a check took about a second, during which other changes wait, and a search
+took up to 4 seconds and 200 MB. Searches run side by side: 40 of the largest at once took 2.5 GB, and
+one that finds no memory gets 500.
