@@ -57,7 +57,7 @@ A 409 for a test or a band has an `error` of `over_limit`, `outside_bands`, `sta
   fits, though it may miss a run of such periods that's under 1% wide.
 - `later_and_slower` is offered if neither of those is found.
 
-Among hundreds of thousands of bursts, or thousands of gaps that are just too short, a search may
+Among tens of thousands of bursts, or thousands of gaps that are just too short, a search may
 settle for a later start or a longer period than was needed. If the searches find nothing, the last
 resort is to start an hour after every other test, at no more than one burst an hour. There are no
 proposals if one burst is over a limit by itself.
