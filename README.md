@@ -62,6 +62,16 @@ settle for a later start or a longer period than was needed. If the searches fin
 resort is to start an hour after every other test, at no more than one burst an hour. There are no
 proposals if one burst is over a limit by itself.
 
+## Limits
+
+- **Canceling after the clock was set back can free bursts that did go out.** The service follows the
+  clock, so it takes them as still to be sent. Their airtime can then be approved again, and a real
+  hour can go over its limit. Before you cancel such a test, wait for the clock to pass those bursts.
+- **Saved tests can fill the memory.** Every approved test stays in memory for good, even if it's
+  canceled, at up to 10 KB each. When the data takes three quarters of the memory limit, new tests
+  get 507. To raise the limit, restart with a larger `STET_MEMORY`, as in `STET_MEMORY=8G`. If that
+  isn't set, the limit is all of the container's or the machine's memory, so give it more of that.
+
 ## What's proved, and what's tested
 
 The numbers are those of the rules in NOTES.md. src/ledger.stet says what the saved rows mean, by
@@ -103,7 +113,7 @@ Where the proofs stop:
 - They take the libraries' word for the store's tables and index, for running changes one at a time,
   and for who the caller is. They don't cover a request that panics or runs out of time or memory.
 - They take the machine's clock to be right. If it's set back, each approval and change of a band is
-  still checked against every saved test, but see the open question in NOTES.md.
+  still checked against every saved test, but see Limits, above.
 - They share the length of an hour, and the quotas' numbers, with the code. Tests check those.
 - Rules 1 and 5 aren't checked again when the data is loaded.
 
