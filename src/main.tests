@@ -5,7 +5,9 @@ import tasks
 import time
 import server/access_test { Customer }
 import server/request_search
-import server/scenarios { Reply, TestClient, anonymous, as_user, kill, move_clock, start }
+import server/scenarios {
+  Reply, TestClient, anonymous, as_user, checkpoint, kill, move_clock, start,
+}
 import ./plain_lab { PlainBand, PlainBurst, PlainLab, PlainTest }
 
 // Olga is the compliance officer. The clock starts just after 2027-03-01T09:00:00Z.
@@ -308,6 +310,30 @@ test "each proposal is approved when it's submitted as it stands" with scenarios
     move_clock(2h)
     approved = ann.post("/tests", refused.json_at("proposals.{chosen}.test"))
     expect approved.status() == 201 and approved.int_at("bands.0.busiest_hour.airtime_ms") == 36_000
+  })
+}
+
+// The next request is checked at just this time on the first day.
+fn set_clock(to: Str) {
+  wanted = time.Timestamp.parse("2027-03-01T{to}Z").moment()
+  move_clock(Duration.from_ms(wanted.ms() - checkpoint().at))
+}
+
+fn expect_only_proposal(refused: Reply, kind: Str, body: Str) {
+  expect refused.text_at("error") == "over_limit" and refused.int_at("proposals.size") == 1
+  expect refused.text_at("proposals.0.kind") == kind
+  expect refused.json_at("proposals.0.test") == body
+}
+
+test "a proposal for a test at short notice is approved a minute later" with scenarios {
+  with_server(() => {
+    (_, ann) = open_lab()
+    set_clock("10:00:00")
+    refused = ann.post("/tests", bursts("10:00:02", 100))
+
+    set_clock("10:01:00")
+    expect outcome(ann.post("/tests", refused.json_at("proposals.0.test"))) == "ok"
+    expect_only_proposal(refused, "later_and_slower", bursts("10:02:00", 100, period_ms: 100_000))
   })
 }
 
