@@ -15,6 +15,7 @@ pub type Advice {
   claim every proposal in @proposals {
     is_retiming(proposal, @asked) and @schedule.check_test(proposal) is :fits(_)
   }
+  claim every proposal in @proposals { proposal.start >= @schedule.now + 120_000 }
   claim if @verdict is :refused(:over_limit(_)) and can_be_helped(@schedule, @asked) {
     not @proposals.is_empty()
   }

@@ -110,12 +110,13 @@ fn sent_back(proposal: ProposalView) -> Pattern {
 fn over_limit_body(found: Advice, loads: [Load], name: TestName, now: Moment) -> Text {
   claim json.try_decode<RefusalView>(result) is some(view)
     and view.proposals is some(offered)
-    and offered.size == found.proposals.count(proposal => proposal.start >= now.ms())
+    and offered.size == found.proposals.count(proposal => proposal.start >= now.ms() + 60_000)
     and every proposal in offered {
       proposal.test.name == name
         and is_retiming(sent_back(proposal), found.asked)
         and found.schedule.check_test(sent_back(proposal)) is :fits(_)
-        and sent_back(proposal).start >= now.ms()
+        and sent_back(proposal).start >= found.schedule.now + 120_000
+        and sent_back(proposal).start >= now.ms() + 60_000
     }
 
   var view = refusal_view(:over_limit(copy loads))
