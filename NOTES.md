@@ -1,17 +1,15 @@
 # Notes
 
 ## Open questions
-- **Is the clock one of the things that can change under a proposal?** Only in one way: a test can't
-  be approved once its start has passed, so a proposal lapses at its own start. One that lapses
-  during the search is left out, and if they all do, the test gets `start_passed`. No time is set
-  aside for the engineer to answer.
+None.
 
 ## Rules that must always hold
 1. No approved burst that's still to be sent falls in an hour that's over its band's limit, wherever
    that hour begins, and however many people submit at once.
 2. A burst counts for its whole length in every band that its channel overlaps.
 3. A test that fits isn't refused for its airtime, and the busiest hour that we report is real.
-4. A proposal is approved if it's submitted before anything else changes.
+4. A proposal that's sent back within a minute of its reply, with nothing else changed, is approved.
+   So is one that's sent back later, up to its own start.
 5. Airtime that has been used keeps counting, even if its test is canceled.
 6. Only a compliance officer changes a limit, and only an officer or its engineer cancels a test.
 7. An approval that was acknowledged is never lost.

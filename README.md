@@ -55,7 +55,14 @@ A 409 for a test or a band has an `error` of `over_limit`, `outside_bands`, `sta
 - `later_start` is the earliest start that fits, to the millisecond.
 - `slower_repetition` keeps the start and the number of bursts, and has the shortest period that
   fits, though it may miss a run of such periods that's under 1% wide.
-- `later_and_slower` is offered if neither of those is found.
+- `later_and_slower` changes both, and is offered if neither of those is found.
+
+No proposal starts sooner than two minutes after the test was checked, which leaves a minute for the
+search and a minute to send it back. If the test's own start is sooner, its proposals are worked out
+as if it had asked for just that time, and if it fits then as it is, that's the only one. `kind` says
+what differs from the test as it was sent, so a slower repetition that had to move is
+`later_and_slower`, and may come beside a `later_start`. The verdict and the `bands` are about the
+test as it was sent, and one that fits is approved at any start that hasn't passed.
 
 Among tens of thousands of bursts, or thousands of gaps that are just too short, a search may
 settle for a later start or a longer period than was needed. If the searches find nothing, the last

@@ -4,6 +4,10 @@ import ./pattern { Pattern, is_retiming }
 import ./proposals { can_be_helped, propose }
 import ./schedule { Schedule, Verdict }
 
+// No proposal starts sooner than this after the check. It's a minute for the search, and a minute
+// for the engineer to answer.
+const notice_ms = 120_000
+
 // The verdict and the proposals are about the same schedule.
 pub type Advice {
   pub readonly schedule: Schedule,
@@ -16,16 +20,39 @@ pub type Advice {
     is_retiming(proposal, @asked) and @schedule.check_test(proposal) is :fits(_)
   }
   claim every proposal in @proposals { proposal.start >= @schedule.now + 120_000 }
-  claim if @verdict is :refused(:over_limit(_)) and can_be_helped(@schedule, @asked) {
-    not @proposals.is_empty()
+  claim if @verdict is :refused(:over_limit(_)) and with_notice(@asked, @schedule) is some(moved) {
+    if @schedule.check_test(moved) is :fits(_) {
+      @proposals == [moved]
+    } else if can_be_helped(@schedule, moved) {
+      not @proposals.is_empty()
+    }
   }
+
+// The test as it would be with two minutes' notice, or none if it would run into the year 10000.
+spec fn with_notice(asked: Pattern, schedule: Schedule) -> Pattern? {
+  asked.retimed(max(asked.start, schedule.now + 120_000), asked.period_ms)
+}
 
 pub fn Advice.new(take schedule: Schedule, asked: Pattern) -> Advice {
   claim result.schedule == old schedule and result.asked == asked
 
   verdict = schedule.check_test(asked)
-  proposals = if verdict is :refused(:over_limit(_)) { propose(schedule, asked) } else { [] }
+  proposals = if verdict is :refused(:over_limit(_)) {
+    propose_with_notice(schedule, asked)
+  } else {
+    []
+  }
+
   Advice { schedule, asked, verdict, proposals }
+}
+
+// A test that starts too soon gets the proposals of one that had asked for just enough notice.
+fn propose_with_notice(schedule: Schedule, asked: Pattern) -> List<Pattern> {
+  earliest = schedule.now + notice_ms
+  if asked.start >= earliest { return propose(schedule, asked) }
+
+  moved = asked.retimed(earliest, asked.period_ms) else return []
+  if schedule.check_test(moved) is :fits(_) { [moved] } else { propose(schedule, moved) }
 }
 
 // The proposals that can still be submitted.

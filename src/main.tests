@@ -5,14 +5,17 @@ import tasks
 import time
 import server/access_test { Customer }
 import server/request_search
-import server/scenarios {
-  Reply, TestClient, anonymous, as_user, checkpoint, kill, move_clock, start,
-}
+import server/scenarios { Reply, TestClient, anonymous, as_user, kill, move_clock, start }
 import ./plain_lab { PlainBand, PlainBurst, PlainLab, PlainTest }
+import ./stopped_clock { Dial, StoppedDial }
+
+fn officer_settings(name: Str) -> List<Text> {
+  ["OFFICER_NAME={name}", "OFFICER_PASSWORD={name} password"]
+}
 
 // Olga is the compliance officer. The clock starts just after 2027-03-01T09:00:00Z.
 fn with_server(scene: fn()) {
-  scenarios.run(main, settings: ["OFFICER_NAME=olga", "OFFICER_PASSWORD=olga password"], scene)
+  scenarios.run(main, settings: officer_settings("olga"), scene)
 }
 
 fn credentials(name: Str) -> Text {
@@ -313,10 +316,12 @@ test "each proposal is approved when it's submitted as it stands" with scenarios
   })
 }
 
-// The next request is checked at just this time on the first day.
-fn set_clock(to: Str) {
-  wanted = time.Timestamp.parse("2027-03-01T{to}Z").moment()
-  move_clock(Duration.from_ms(wanted.ms() - checkpoint().at))
+fn with_stopped_clock(scene: fn()) {
+  scenarios.run(
+    () => with Clock = stopped_clock.ReadsDial {} { main() },
+    settings: officer_settings("olga"),
+    scene,
+  )
 }
 
 fn expect_only_proposal(refused: Reply, kind: Str, body: Str) {
@@ -325,15 +330,74 @@ fn expect_only_proposal(refused: Reply, kind: Str, body: Str) {
   expect refused.json_at("proposals.0.test") == body
 }
 
-test "a proposal for a test at short notice is approved a minute later" with scenarios {
-  with_server(() => {
+test "a proposal for a test at short notice is approved a minute later"
+    with scenarios, Dial = StoppedDial() {
+  with_stopped_clock(() => {
     (_, ann) = open_lab()
-    set_clock("10:00:00")
+    Dial.set("10:00:00")
     refused = ann.post("/tests", bursts("10:00:02", 100))
 
-    set_clock("10:01:00")
+    Dial.set("10:01:00")
     expect outcome(ann.post("/tests", refused.json_at("proposals.0.test"))) == "ok"
     expect_only_proposal(refused, "later_and_slower", bursts("10:02:00", 100, period_ms: 100_000))
+  })
+}
+
+test "a slower repetition keeps the test's start only if that's two minutes off"
+    with scenarios, Dial = StoppedDial() {
+  with_stopped_clock(() => {
+    (_, ann) = open_lab()
+    slower = bursts("10:02:00", 100, period_ms: 100_000)
+    Dial.set("10:00:00")
+    expect_only_proposal(ann.post("/tests", bursts("10:02:00", 100)), "slower_repetition", slower)
+    Dial.set("10:00:00")
+    expect_only_proposal(
+      ann.post("/tests", bursts("10:01:59.999", 100)),
+      "later_and_slower",
+      slower,
+    )
+  })
+}
+
+test "a test that fits needs no notice" with scenarios, Dial = StoppedDial() {
+  begins = each("10:00:02", "10:00:00")
+  with_stopped_clock(() => {
+    (_, ann) = open_lab()
+    Dial.set("10:00:00")
+    approved = ann.post("/tests", bursts(begins, 36))
+    expect approved.status() == 201 and approved.json_at("test") == bursts(begins, 36)
+  })
+}
+
+test "a later start waits for the notice or for room, whichever comes last"
+    with scenarios, Dial = StoppedDial() {
+  (sent, asked, proposed) =
+    each(("09:59:30", "09:59:35", "10:01:30"), ("09:50:00", "09:50:05", "10:00:10"))
+  with_stopped_clock(() => {
+    (_, ann) = open_lab()
+    long = bursts("09:00:10", 1, period_ms: 36_000).replace(`"burst_ms":1000`, `"burst_ms":36000`)
+    expect ann.post("/tests", long).status() == 201
+
+    Dial.set(sent)
+    refused = ann.post("/tests", bursts(asked, 1))
+    expect refused.int_at("bands.0.busiest_hour.airtime_ms") == 37_000
+    expect_only_proposal(refused, "later_start", bursts(proposed, 1))
+  })
+}
+
+test "a slower repetition that had to move is offered beside a later start"
+    with scenarios, Dial = StoppedDial() {
+  with_stopped_clock(() => {
+    (_, ann) = open_lab()
+    expect ann.post("/tests", bursts("10:50:00", 20)).status() == 201
+
+    Dial.set("11:03:00")
+    refused = ann.post("/tests", bursts("11:03:01", 17))
+    expect refused.int_at("proposals.size") == 2
+    expect refused.text_at("proposals.0.kind") == "later_start"
+    expect refused.json_at("proposals.0.test") == bursts("11:47:20", 17)
+    expect refused.text_at("proposals.1.kind") == "later_and_slower"
+    expect refused.json_at("proposals.1.test") == bursts("11:05:00", 17, period_ms: 168_750)
   })
 }
 
@@ -567,6 +631,56 @@ test "a long comparison with the model meets every kind of answer" with scenario
       "submit over_limit",
       "submit start_passed",
     ]
+  })
+}
+
+data Offer is json.Json { kind: Text, test: Asked }
+
+fn offers(refused: Reply) -> List<Offer> { json.decode<List<Offer>>(refused.json_at("proposals")) }
+
+test "at any notice, the proposals are those for two minutes' notice, and last a minute" (seed: u32)
+    with scenarios, Dial = StoppedDial() {
+  with_stopped_clock(() => {
+    var rng = random.new(seed)
+    (_, ann) = open_lab()
+    expect ann.post("/tests", bursts("09:00:30", 36, period_ms: 1000 + rng.below(5000))).status()
+      == 201
+
+    Dial.set("10:00:00")
+    ten = Dial.at
+    var proposed = List<Asked>()
+    for _ in 0..10 {
+      var asked = json.decode<Asked>(bursts("10:00:00", 1 + rng.below(50), 1000 + rng.below(3000)))
+      asked.start = ten + Duration.from_ms(rng.below(150_000))
+      reply = ann.post("/checks", json.encode(asked))
+      if reply.status() == 200 { continue }
+      expect ann.post("/tests", json.encode(asked)).body == reply.body
+
+      moved = Asked { ..asked, start: max(asked.start, ten + 2m) }
+      if_moved = ann.post("/checks", json.encode(moved))
+      expected: List<Asked> = if if_moved.status() == 200 {
+        [moved]
+      } else {
+        offers(if_moved).map(offer => offer.test)
+      }
+
+      expect not expected.is_empty() and offers(reply).map(offer => offer.test) == expected
+
+      for offer in offers(reply) {
+        expect offer.test.start >= ten + 2m
+        expect offer.kind.contains("later") == (offer.test.start != asked.start)
+        expect offer.kind.contains("slower") == (offer.test.period_ms != asked.period_ms)
+        proposed.push(offer.test)
+      }
+    }
+
+    Dial.set("10:01:00")
+    for test in proposed {
+      expect ann.post("/checks", json.encode(test)).status() == 200
+    }
+
+    chosen = rng.choice(proposed) else return
+    expect ann.post("/tests", json.encode(chosen)).status() == 201
   })
 }
 

@@ -1,8 +1,8 @@
 import ./spectrum { Band }
 
-// Two bursts of a second, of which the first begins at 5,000 ms.
+// Two bursts of a second, of which the first begins at 125,000 ms.
 const pair = Pattern {
-  start: 5000,
+  start: 125_000,
   burst_ms: 1000,
   period_ms: 1000,
   count: 2,
@@ -24,15 +24,15 @@ fn answer(
 }
 
 test "a proposal that lapses during the search is left out, and the other is kept" {
-  expect answer(3000, [pair], 5000) == ["over_limit", "later_start", "slower_repetition"]
-  expect answer(3000, [pair], 5001) == ["over_limit", "later_start"]
+  expect answer(3000, [pair], 125_000) == ["over_limit", "later_start", "slower_repetition"]
+  expect answer(3000, [pair], 125_001) == ["over_limit", "later_start"]
 }
 
 test "if every proposal lapses during the search, the start has passed" {
-  expect answer(1000, [], 5000) == ["over_limit", "slower_repetition"]
-  expect answer(1000, [], 5001) == ["start_passed"]
+  expect answer(1000, [], 125_000) == ["over_limit", "slower_repetition"]
+  expect answer(1000, [], 125_001) == ["start_passed"]
 }
 
 test "a burst that's too long is over the limit, however long the search takes" {
-  expect answer(999, [], 5001) == ["over_limit"]
+  expect answer(999, [], 125_001) == ["over_limit"]
 }
