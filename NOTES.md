@@ -34,6 +34,9 @@ None.
   1 to 200 characters.
 - A burst is no longer than its period, a period is at most 366 days, frequencies and widths are at
   most 3 THz, and a test ends before the year 10000. Nothing is proposed beyond those.
+- If over a minute goes by on the clock during a search, a proposal that no longer leaves a minute to
+  answer is left out. If that's all of them, the test is checked again, and gets new proposals, or
+  `start_passed` if its own start has gone by.
 - `busiest_hour` is chosen from the hours in which something is still to be sent, and is null if
   there are none. It includes what was already sent in that hour. Of equals, it's the earliest.
 - An approved burst is taken to have been sent once its time comes. It counts against the bands as

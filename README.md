@@ -104,10 +104,11 @@ Proved of each operation:
   that's being checked. Of the hours in which something is still to be sent, none has more (3).
 - Its engineer or an officer can cancel a test until it ends. That stops exactly the bursts that
   hadn't begun, and adds no airtime anywhere (5).
-- A test that's over a limit gets at least one proposal, unless one burst is over a limit by itself,
-  the last resort would run into the year 10000, or the saved tests already break rule 1. If all
-  of its proposals lapse during the search, its own start has passed, and it gets none.
-- No proposal starts before the time on the clock once the search is over (4).
+- A test that gets `over_limit` gets at least one proposal, unless one burst is over a limit by itself,
+  the last resort, with two minutes' notice, would run into the year 10000, or the saved tests already
+  break rule 1. If it fits once it's given that notice, that's its only proposal.
+- Each proposal starts at least two minutes after the time of its check, and at least a minute after
+  the time on the clock once the search is over (4).
 - A proposal's JSON, when it's read back, is just the test that was checked, with the same name,
   bursts and channels. A test that passed the check still does at any later time up to its start, if
   no band or test has changed (4).
@@ -124,7 +125,8 @@ Where the proofs stop:
 - They share the length of an hour, and the quotas' numbers, with the code. Tests check those.
 - Rules 1 and 5 aren't checked again when the data is loaded.
 
-Only tested: that each route passes on what it was sent, and the JSON of everything but proposals;
+Only tested: that each route passes on what it was sent, and the JSON of everything but a
+proposal's `test`; that a test at short notice gets just the proposals that it would with two minutes';
 that a later start is the earliest and a slower period the shortest (against a model that counts
 each millisecond, and by sampling at real sizes); that of equal hours the earliest is reported;
 accounts; requests that arrive together; and that an approval outlasts crashes, power losses and

@@ -4,9 +4,11 @@ import ./pattern { Pattern, is_retiming }
 import ./proposals { can_be_helped, propose }
 import ./schedule { Schedule, Verdict }
 
-// No proposal starts sooner than this after the check. It's a minute for the search, and a minute
-// for the engineer to answer.
-const notice_ms = 120_000
+// An engineer has at least this long after the reply to send a proposal back.
+const answer_ms = 60_000
+
+// No proposal starts sooner than this after the check, which leaves a minute for the search too.
+const notice_ms = answer_ms + 60_000
 
 // The verdict and the proposals are about the same schedule.
 pub type Advice {
@@ -55,18 +57,17 @@ fn propose_with_notice(schedule: Schedule, asked: Pattern) -> List<Pattern> {
   if schedule.check_test(moved) is :fits(_) { [moved] } else { propose(schedule, moved) }
 }
 
-// The proposals that can still be submitted.
+// The proposals that there's still time to answer, if the reply is sent at `now`.
 pub fn Advice.open_at(self, now: Moment) -> List<Pattern> {
-  @proposals.filter(proposal => proposal.start >= now.ms())
+  @proposals.filter(proposal => proposal.start >= now.ms() + answer_ms)
 }
 
 // Whether there were proposals, and it's too late for all of them.
 pub fn Advice.has_lapsed(self, now: Moment) -> Bool {
-  claim if result {
-    @asked.start < now.ms() and every proposal in @proposals { proposal.start < now.ms() }
-  } else {
-    @proposals.is_empty() or any proposal in @proposals { proposal.start >= now.ms() }
-  }
+  claim result
+    == (not @proposals.is_empty()
+      and every proposal in @proposals { proposal.start < now.ms() + 60_000 })
+  claim if result { now.ms() > @schedule.now + 60_000 }
 
   not @proposals.is_empty() and @open_at(now).is_empty()
 }

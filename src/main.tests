@@ -9,6 +9,8 @@ import server/scenarios { Reply, TestClient, anonymous, as_user, kill, move_cloc
 import ./plain_lab { PlainBand, PlainBurst, PlainLab, PlainTest }
 import ./stopped_clock { Dial, StoppedDial }
 
+with Dial = StoppedDial()
+
 fn officer_settings(name: Str) -> List<Text> {
   ["OFFICER_NAME={name}", "OFFICER_PASSWORD={name} password"]
 }
@@ -330,8 +332,7 @@ fn expect_only_proposal(refused: Reply, kind: Str, body: Str) {
   expect refused.json_at("proposals.0.test") == body
 }
 
-test "a proposal for a test at short notice is approved a minute later"
-    with scenarios, Dial = StoppedDial() {
+test "a proposal for a test at short notice is approved a minute later" with scenarios {
   with_stopped_clock(() => {
     (_, ann) = open_lab()
     Dial.set("10:00:00")
@@ -343,8 +344,7 @@ test "a proposal for a test at short notice is approved a minute later"
   })
 }
 
-test "a slower repetition keeps the test's start only if that's two minutes off"
-    with scenarios, Dial = StoppedDial() {
+test "a slower repetition keeps the test's start only if that's two minutes off" with scenarios {
   with_stopped_clock(() => {
     (_, ann) = open_lab()
     slower = bursts("10:02:00", 100, period_ms: 100_000)
@@ -359,7 +359,7 @@ test "a slower repetition keeps the test's start only if that's two minutes off"
   })
 }
 
-test "a test that fits needs no notice" with scenarios, Dial = StoppedDial() {
+test "a test that fits needs no notice" with scenarios {
   begins = each("10:00:02", "10:00:00")
   with_stopped_clock(() => {
     (_, ann) = open_lab()
@@ -369,8 +369,7 @@ test "a test that fits needs no notice" with scenarios, Dial = StoppedDial() {
   })
 }
 
-test "a later start waits for the notice or for room, whichever comes last"
-    with scenarios, Dial = StoppedDial() {
+test "a later start waits for the notice or for room, whichever comes last" with scenarios {
   (sent, asked, proposed) =
     each(("09:59:30", "09:59:35", "10:01:30"), ("09:50:00", "09:50:05", "10:00:10"))
   with_stopped_clock(() => {
@@ -385,8 +384,7 @@ test "a later start waits for the notice or for room, whichever comes last"
   })
 }
 
-test "a slower repetition that had to move is offered beside a later start"
-    with scenarios, Dial = StoppedDial() {
+test "a slower repetition that had to move is offered beside a later start" with scenarios {
   with_stopped_clock(() => {
     (_, ann) = open_lab()
     expect ann.post("/tests", bursts("10:50:00", 20)).status() == 201
@@ -398,6 +396,32 @@ test "a slower repetition that had to move is offered beside a later start"
     expect refused.json_at("proposals.0.test") == bursts("11:47:20", 17)
     expect refused.text_at("proposals.1.kind") == "later_and_slower"
     expect refused.json_at("proposals.1.test") == bursts("11:05:00", 17, period_ms: 168_750)
+  })
+}
+
+// What 100 bursts from `begins` get at 10:00, if the clock jumps 90 s at each point of the request.
+fn answers_when_clock_jumps(client: TestClient, path: Str, begins: Str) -> List<Text> {
+  var answers = Set<Text>()
+  for readings in 0..20 {
+    Dial.set("10:00:00")
+    Dial.set_after(readings, "10:01:30")
+    reply = client.post(path, bursts(begins, 100))
+    is_over = outcome(reply) == "over_limit"
+    answers.add(if is_over { reply.text_at("proposals.0.test.start") } else { outcome(reply) })
+  }
+
+  answers.keys().sorted()
+}
+
+test "when the clock jumps during a search, a test gets a new proposal unless its start has passed"
+    with scenarios {
+  path = each("/tests", "/checks")
+  with_stopped_clock(() => {
+    (_, ann) = open_lab()
+    expect answers_when_clock_jumps(ann, path, "10:02:00")
+      == ["2027-03-01T10:02:00Z", "2027-03-01T10:03:30Z"]
+    expect answers_when_clock_jumps(ann, path, "10:00:02")
+      == ["2027-03-01T10:02:00Z", "start_passed"]
   })
 }
 
@@ -639,7 +663,7 @@ data Offer is json.Json { kind: Text, test: Asked }
 fn offers(refused: Reply) -> List<Offer> { json.decode<List<Offer>>(refused.json_at("proposals")) }
 
 test "at any notice, the proposals are those for two minutes' notice, and last a minute" (seed: u32)
-    with scenarios, Dial = StoppedDial() {
+    with scenarios {
   with_stopped_clock(() => {
     var rng = random.new(seed)
     (_, ann) = open_lab()

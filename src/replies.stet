@@ -106,7 +106,7 @@ fn sent_back(proposal: ProposalView) -> Pattern {
 }
 
 // Returns the JSON that refuses a test for being over a limit, with the proposals that can still be
-// submitted at `now`.
+// submitted a minute after `now`.
 fn over_limit_body(found: Advice, loads: [Load], name: TestName, now: Moment) -> Text {
   claim json.try_decode<RefusalView>(result) is some(view)
     and view.proposals is some(offered)
@@ -124,10 +124,11 @@ fn over_limit_body(found: Advice, loads: [Load], name: TestName, now: Moment) ->
   json.encode(view)
 }
 
-// If the search outlasted every one of its proposals, it's too late for the test itself.
+// Advice that has lapsed would read as if nothing could help the test.
 pub fn advised(found: Advice, name: TestName, now: Moment) -> Response {
+  proved require not found.has_lapsed(now)
   claim result.status == if found.schedule.check_test(found.asked) is :fits(_) { 200 } else { 409 }
-  claim if found.verdict is :refused(:over_limit(loads)) and not found.has_lapsed(now) {
+  claim if found.verdict is :refused(:over_limit(loads)) {
     last http.json(_, body) returned sent
       and identical(sent, result)
       and body == over_limit_body(found, loads, name, now)
@@ -135,7 +136,6 @@ pub fn advised(found: Advice, name: TestName, now: Moment) -> Response {
 
   match found.verdict {
     :fits(loads) => http.json_of(200, band_list(loads))
-    :refused(:over_limit(_)) if found.has_lapsed(now) => refused(:start_passed)
     :refused(:over_limit(loads)) => http.json(409, over_limit_body(found, loads, name, now))
     :refused(refusal) => refused(refusal)
   }

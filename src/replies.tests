@@ -18,19 +18,21 @@ fn answer(
 ) -> List<Text> {
   band = Band { name: "g1", low_hz: 100, high_hz: 200, limit_ms }
   found = Advice(schedule.Schedule { bands: [band], patterns: approved, now: 0 }, pair)
+  if found.has_lapsed(Moment.from_ms(now_ms)) { return ["checked again"] }
+
   reply = advised(found, "pair", Moment.from_ms(now_ms))
   view = json.decode<RefusalView>(reply.bytes() else panic("a refusal has a body"))
   [view.error] + (view.proposals else []).map(proposal => "{proposal.kind.name}")
 }
 
-test "a proposal that lapses during the search is left out, and the other is kept" {
-  expect answer(3000, [pair], 125_000) == ["over_limit", "later_start", "slower_repetition"]
-  expect answer(3000, [pair], 125_001) == ["over_limit", "later_start"]
+test "a proposal with under a minute to go after the search is left out, and the other is kept" {
+  expect answer(3000, [pair], 65_000) == ["over_limit", "later_start", "slower_repetition"]
+  expect answer(3000, [pair], each(65_001, 125_001)) == ["over_limit", "later_start"]
 }
 
-test "if every proposal lapses during the search, the start has passed" {
-  expect answer(1000, [], 125_000) == ["over_limit", "slower_repetition"]
-  expect answer(1000, [], 125_001) == ["start_passed"]
+test "if every proposal lapses during the search, the test is checked again" {
+  expect answer(1000, [], 65_000) == ["over_limit", "slower_repetition"]
+  expect answer(1000, [], each(65_001, 125_001)) == ["checked again"]
 }
 
 test "a burst that's too long is over the limit, however long the search takes" {

@@ -6,10 +6,20 @@ pub port Dial {
 }
 
 // The test provides this.
-pub shared type StoppedDial { pub readonly at: Moment }
+pub shared type StoppedDial { pub readonly at: Moment, jump: Jump? = none }
+
+data Jump { readings_before: Int, to: Moment }
 
 pub StoppedDial is Dial {
-  fn read(self) -> Moment { @at }
+  fn read(edit self) -> Moment {
+    if edit @jump is some(jump) { jump.readings_before -= 1 }
+    if @jump is some(jump) and jump.readings_before < 0 {
+      @at = jump.to
+      @jump = none
+    }
+
+    @at
+  }
 }
 
 fn first_day_at(time_of_day: Str) -> Moment {
@@ -18,6 +28,11 @@ fn first_day_at(time_of_day: Str) -> Moment {
 
 pub fn StoppedDial.new() -> StoppedDial { StoppedDial { at: first_day_at("09:00:00") } }
 pub fn StoppedDial.set(edit self, time_of_day: Str) { @at = first_day_at(time_of_day) }
+
+// Sets the time in the middle of a request, once the clock has been read this many more times.
+pub fn StoppedDial.set_after(edit self, readings: Int, time_of_day: Str) {
+  @jump = Jump { readings_before: readings, to: first_day_at(time_of_day) }
+}
 
 // The server runs with this, since a test can't replace its scene's Clock.
 pub data ReadsDial {}

@@ -99,9 +99,14 @@ fn advise(request: Request, name: TestName, pattern: Pattern) -> Response {
       and after saved_state.Database.read returned _ { Clock.now called }
   }
 
-  began = Clock.now()
-  found = database.read(request, state => Advice(state.schedule(began), pattern))
-  replies.advised(found, name, Clock.now())
+  // If the search outlasts all of its proposals, as when the clock jumps, the test is checked
+  // again.
+  loop {
+    began = Clock.now()
+    found = database.read(request, state => Advice(state.schedule(began), pattern))
+    ended = Clock.now()
+    if not found.has_lapsed(ended) { return replies.advised(found, name, ended) }
+  }
 }
 
 type PageSize = Int where 1 <= it <= 200

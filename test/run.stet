@@ -48,13 +48,22 @@ fn largest_test(period_ms: Int, band_count: Int, begins: Str = "2200-01-01T00:00
     .finish()
 }
 
-// The search outlasts this test's start, which only a real server can show.
-fn submit_at_short_notice(api: web.Client) {
-  soon = Moment.from_ms(Clock.now().ms() + 100)
+// Only on a real server does a search take time, which comes out of the proposal's notice.
+fn submit_at_short_notice(api: web.Client, notice: Duration) {
+  soon = Moment.from_ms(Clock.now().ms() + notice.ms())
   refused = call(api, "POST", "/tests", largest_test(1, 1, "{soon}"), 409)
-  if refused.at("error").text() == "start_passed" { return }
+  replied = Clock.now()
+  if refused.at("error").text() == "start_passed" and soon < replied { return }
+
+  if refused.at("proposals").item(0).at("kind").text() != "later_and_slower" {
+    panic("the proposal didn't move")
+  }
 
   for proposal in refused.at("proposals").items() {
+    if proposal.at("test").at("start").decode<Moment>() < replied + 1m {
+      panic("there's no time to accept a proposal")
+    }
+
     _ = call(api, "POST", "/checks", proposal.at("test").json(), 200)
   }
 }
@@ -71,7 +80,7 @@ fn main() {
     _ = call(api, "PUT", "/bands/b{i}", band.finish(), 200)
   }
 
-  submit_at_short_notice(api)
+  for notice in [100ms, 1m] { submit_at_short_notice(api, notice) }
 
   // Hopping over every band is the slowest to expand, and staying in one makes the longest curves.
   for band_count in [100, 1] {
