@@ -39,7 +39,7 @@ Starting it with another `OFFICER_NAME` adds another officer. In a second shell:
 | `POST /tests/:id/cancel` | its engineer, or an officer | Frees the bursts that haven't begun |
 | `GET /bands` | any member | Lists the bands, each with its `busiest_hour` |
 | `PUT /bands/:name`, `DELETE /bands/:name` | an officer | Sets or removes a band, unless an approved test would no longer fit (409) |
-| `POST /members`, `GET /members`, `DELETE /members/:id` | an officer | Adds an engineer by `name` and `password`, lists the members, or shuts an engineer out |
+| `POST /members`, `GET /members`, `DELETE /members/:id` | an officer | Adds an engineer by `name` and `password`, lists the members, or shuts out any other member, including an officer, for good |
 | `POST /login` | anyone | Gives a `token` for a `name` and `password` |
 | `POST /logout`, `POST /password` | any member | Ends the session, or changes `old_password` to `password` |
 | `GET /healthz` | anyone | Says that the service is up |

@@ -1,4 +1,5 @@
 // Logging in and out, and the accounts that an officer gives to engineers. Nobody signs up alone.
+import error
 import json { Json }
 import server/account
 import server/http { Anyone, NoLimit, Request, Response, SignedIn, Staff }
@@ -50,9 +51,13 @@ data MemberList is Json { members: List<Member> }
 fn list(_: Staff<Text>) -> MemberList { MemberList { members: database.members().list().items } }
 
 // The account is kept, since its tests still count and have to say whose they were.
+//
+// `members.as_staff` doesn't cover another officer. The store checks the caller again when the
+// change gets its turn, so the caller is an officer who's still in, and who is left afterward.
 fn disable(caller: Staff<Text>, request: Request, id: Str) -> Response {
   database.write(request, caller, (_, tx) => {
-    members.disable(edit tx, id, members.as_staff(caller), database)
+    if id == tx.user_id { fail error.forbidden(code: "outranked") }
+    members.disable(edit tx, id, members.allowed_by_app(), database)
     http.empty(204)
   })
 }

@@ -24,9 +24,8 @@ fn credentials(name: Str) -> Text {
   json.object().put("name", name).put("password", "{name} password").finish()
 }
 
-fn log_in(name: Str) -> TestClient {
-  as_user(name).with_login(anonymous().post("/login", credentials(name)))
-}
+fn login_reply(name: Str) -> Reply { anonymous().post("/login", credentials(name)) }
+fn log_in(name: Str) -> TestClient { as_user(name).with_login(login_reply(name)) }
 
 fn add_engineer(officer: TestClient, name: Str) -> TestClient {
   expect officer.post("/members", credentials(name)).status() == 201
@@ -59,7 +58,12 @@ test "an engineer can't change a limit or an account" with scenarios {
     expect ann.delete("/bands/g1").status() == 403
     expect ann.post("/members", credentials("bo")).status() == 403
     expect ann.get("/members").status() == 403
-    expect ann.delete("/members/{olga.get("/members").text_at("members.0.id")}").status() == 403
+
+    _ = add_engineer(olga, "bo")
+    for name in ["olga", "ann", "bo"] {
+      expect ann.delete(member_path(name)).status() == 403
+      expect login_reply(name).status() == 200
+    }
   })
 }
 
@@ -77,10 +81,21 @@ test "an engineer changes their password, and is shut out when they leave" with 
   })
 }
 
+fn add_officer(name: Str) -> TestClient {
+  start(officer_settings(name))
+  log_in(name)
+}
+
+fn member_path(name: Str) -> Text { "/members/{login_reply(name).text_at("id")}" }
+
 test "the officer can't shut herself out" with scenarios {
+  has_colleague = each(false, true)
   with_server(() => {
+    if has_colleague { _ = add_officer("omar") }
     olga = log_in("olga")
-    expect olga.delete("/members/{olga.get("/members").text_at("members.0.id")}").status() == 403
+    refused = olga.delete(member_path("olga"))
+    expect refused.status() == 403 and refused.text_at("error") == "outranked"
+    expect olga.delete("/members/{login_reply("olga").text_at("id").upper_ascii()}").status() == 404
     expect olga.delete("/members/nobody").status() == 404
   })
 }
@@ -498,6 +513,60 @@ test "an idempotency key that was used for another test is refused" with scenari
     expect keyed.post("/tests", bursts("10:00:00", 37)).text_at("error") == "over_limit"
     expect keyed.post("/tests", bursts("10:00:00", 1)).status() == 201
     expect keyed.post("/tests", bursts("10:00:00", 2)).text_at("error") == "key_reused"
+  })
+}
+
+fn expect_shut_out(client: TestClient, name: Str) {
+  expect put_band(client, "g1", 868_000_000, 868_600_000, 3_600_000).status() == 401
+  refused = login_reply(name)
+  expect refused.status() == 403 and refused.text_at("error") == "shut_out"
+}
+
+test "an officer who is shut out stays out, and her bands and tests stay" with scenarios {
+  with_server(() => {
+    (olga, _) = open_lab()
+    omar = add_officer("omar")
+    expect olga.post("/tests", bursts("10:00:00", 20)).status() == 201
+    bands = omar.get("/bands")
+    tests = omar.get("/tests")
+
+    expect omar.delete(member_path("olga")).status() == 204
+    expect_shut_out(olga, "olga")
+
+    scenarios.power_loss()
+    for name in ["olga", "Olga"] {
+      start(["OFFICER_NAME={name}", "OFFICER_PASSWORD=olga password"])
+      expect_shut_out(olga, "olga")
+      expect omar.get("/members").int_at("members.size") == 3
+    }
+
+    expect omar.get("/bands").body == bands.body and omar.get("/tests").body == tests.body
+  })
+}
+
+test "when officers shut each other out at once, one is always left" with scenarios {
+  count = each(2, 3)
+  with_server(() => {
+    names = ["olga", "omar", "oona"].first_items(count)
+    officers = names.map(name => add_officer(name))
+    paths = names.map(name => member_path(name))
+
+    // Each shuts out the next, and the last shuts out the first.
+    statuses = simulate(only: [], () => tasks.map_index(count, i => {
+      officers[i].delete(paths[(i + 1) % count]).status()
+    }))
+
+    expect 1 <= statuses.count(status => status == 204) < count
+    for i, status in statuses {
+      next = (i + 1) % count
+      if status == 204 {
+        expect_shut_out(officers[next], names[next])
+      } else {
+        expect status == 401 or status == 403
+        expect_shut_out(officers[i], names[i])
+        expect put_band(officers[next], "g1", 100, 200, 36_000).status() == 200
+      }
+    }
   })
 }
 
