@@ -93,6 +93,8 @@ Proved of the saved data, for every route, including any that's added later:
 - Only an officer changes a band, and only an officer or its engineer cancels a test. An approved
   test is never removed, and changes only by being canceled, once (6). These are checked as each
   change runs, too.
+- Only an officer shuts a member out, and never themselves (9). The compiler also checks that no
+  code lets a member back in, changes a role or removes an account.
 
 Proved of each operation:
 
@@ -119,19 +121,22 @@ the same check before it's offered. The searches themselves aren't proved.
 Where the proofs stop:
 
 - They take the libraries' word for the store's tables and index, for running changes one at a time,
-  and for who the caller is. They don't cover a request that panics or runs out of time or memory.
+  for who the caller is, and for refusing a change whose caller has just been shut out. Rules 8 and 9
+  rest on that. They don't cover a request that panics or runs out of time or memory.
 - They take the machine's clock to be right. If it's set back, each approval and change of a band is
   still checked against every saved test, but see Limits, above.
 - They share the length of an hour, and the quotas' numbers, with the code. Tests check those.
 - Rules 1 and 5 aren't checked again when the data is loaded.
 
-Only tested: that each route passes on what it was sent, and the JSON of everything but a
-proposal's `test`; that a test at short notice gets just the proposals that it would with two minutes';
-that a later start is the earliest and a slower period the shortest (against a model that counts
-each millisecond, and by sampling at real sizes); that of equal hours the earliest is reported;
-accounts; requests that arrive together; and that an approval outlasts crashes, power losses and
-retries (7). The whole server is also compared with a plain model, through random changes, waits and
-power losses. test/run.stet runs the largest tests through the built server.
+Only tested: that each route passes on what it was sent, and the JSON of everything but a proposal's
+`test`; that a later start is the earliest and a slower period the shortest (against a model that
+counts each millisecond, and by sampling at real sizes); that a test at short notice gets just the
+proposals that it would with two minutes'; that of equal hours the earliest is reported; accounts,
+including that an officer can shut out another, who then stays out and changes nothing, even by a
+request that was under way (8); requests that arrive together, such as officers shutting each other
+out (9); and that an approval outlasts crashes, power losses and retries (7). The whole server is
+also compared with a plain model, through random changes, waits and power losses. test/run.stet runs
+the largest tests through the built server.
 
 At the quotas in NOTES.md, a check took about a second, during which other changes wait, and a search
 took up to 4 seconds and 200 MB. Searches run side by side: 40 of the largest at once took 2.5 GB, and

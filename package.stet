@@ -7,3 +7,6 @@ limits src/main.stet
   // `including` lets an operator link a subfolder to another disk, which they name in MORE_DATA.
   may edit ($DATA or data) including $MORE_DATA
   nobody may use saved_state.Tx.skip_proof
+  only src/accounts may use members.allowed_by_app
+  // Rules 8 and 9: nobody is let back in, and an officer is lost only by being shut out.
+  nobody may use members.enable, members.set_role, members.remove_account, members.delete_account

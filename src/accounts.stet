@@ -4,8 +4,9 @@ import json { Json }
 import server/account
 import server/http { Anyone, NoLimit, Request, Response, SignedIn, Staff }
 import server/members { Member }
+import server/saved_state { Tx }
 import server/verbs { Verbs }
-import ./state { database }
+import ./state { database, officer_role }
 
 pub fn add_routes(edit router: http.Router<Text>) {
   router.write("POST /logout", log_out)
@@ -51,13 +52,21 @@ data MemberList is Json { members: List<Member> }
 fn list(_: Staff<Text>) -> MemberList { MemberList { members: database.members().list().items } }
 
 // The account is kept, since its tests still count and have to say whose they were.
-//
-// `members.as_staff` doesn't cover another officer. The store checks the caller again when the
-// change gets its turn, so the caller is an officer who's still in, and who is left afterward.
 fn disable(caller: Staff<Text>, request: Request, id: Str) -> Response {
   database.write(request, caller, (_, tx) => {
-    if id == tx.user_id { fail error.forbidden(code: "outranked") }
-    members.disable(edit tx, id, members.allowed_by_app(), database)
+    shut_out(edit tx, id)
     http.empty(204)
   })
+}
+
+// Rule 9. The store checks the caller again when the change gets its turn, so this officer is still
+// in, and is left afterward.
+fn shut_out(edit tx: Tx, id: Str) {
+  proved require tx.role >= officer_role
+  claim before members.disable(_, member_id, _, _) { member_id != old tx.user_id }
+
+  if id == tx.user_id { fail error.forbidden(code: "outranked") }
+
+  // `members.as_staff` wouldn't cover another officer.
+  members.disable(edit tx, id, members.allowed_by_app(), database)
 }

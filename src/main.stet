@@ -14,6 +14,9 @@ import ./band_routes
 import ./state { database, officer_role }
 import ./test_routes
 
+// Rule 9 rests on this, and package.stet rules out the other ways to lose an officer.
+claim never uses members.disable except [accounts.shut_out]
+
 fn add_routes(edit router: http.Router<Text>) {
   accounts.add_routes(edit router)
   router.health("/healthz", () => true)

@@ -570,6 +570,71 @@ test "when officers shut each other out at once, one is always left" with scenar
   })
 }
 
+fn all_data(officer: TestClient) -> List<Text> {
+  ["/bands", "/tests", "/members"].map(path => officer.get(path).body)
+}
+
+type Write = set_band | remove_band | submit | cancel | add_member | shut_out | password | login
+
+test "a request that's under way changes nothing once its member is shut out" with scenarios {
+  write = each(Write.all)
+  with_server(() => {
+    (olga, ann) = open_lab()
+    omar = add_officer("omar")
+    approved = ann.post("/tests", bursts("10:00:00", 20))
+    (olgas_path, anns_path) = (member_path("olga"), member_path("ann"))
+
+    (reply, when_shut_out) = simulate(
+      only: [],
+      () => tasks.all(
+        () => match write {
+          :set_band => put_band(olga, "g1", 868_000_000, 868_600_000, 3_600_000)
+          :remove_band => olga.delete("/bands/g2")
+          :submit => olga.post("/tests", bursts("10:00:00", 1))
+          :cancel => cancel(olga, approved)
+          :add_member => olga.post("/members", credentials("spare"))
+          :shut_out => olga.delete(anns_path)
+          :password =>
+            olga.post("/password", `{"old_password":"olga password","password":"olga password"}`)
+          :login => login_reply("olga")
+        },
+        () => {
+          expect omar.delete(olgas_path).status() == 204
+          all_data(omar)
+        },
+      ),
+    )
+
+    expect reply.status() is 200..=204 | 401 | 403
+    expect_shut_out(olga, "olga")
+    if write is :password | :login and reply.status() == 200 {
+      expect_shut_out(as_user("olga").with_login(reply), "olga")
+    }
+
+    expect all_data(omar) == when_shut_out
+  })
+}
+
+test "a request whose body is held back until its member is shut out changes nothing"
+    with scenarios {
+  with_server(() => {
+    omar = add_officer("omar")
+    body = `{"low_hz":100,"high_hz":200,"limit_ms":3600000}`
+    head = [
+      "PUT /bands/g1 HTTP/1.1",
+      "host: 127.0.0.1",
+      "authorization: Bearer {login_reply("olga").text_at("token")}",
+      "content-type: application/json",
+      "content-length: {body.size}",
+    ].join("\r\n")
+    expect scenarios.write("held", "{head}\r\n\r\n", 1s)[0].end is :gave_up
+
+    expect omar.delete(member_path("olga")).status() == 204
+    expect scenarios.write("held", body, 1s)[0].status() == 401
+    expect omar.get("/bands").int_at("bands.size") == 0
+  })
+}
+
 const minute_ms = 60_000
 
 data Asked is json.Json {
