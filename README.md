@@ -93,8 +93,8 @@ Proved of the saved data, for every route, including any that's added later:
 - Only an officer changes a band, and only an officer or its engineer cancels a test. An approved
   test is never removed, and changes only by being canceled, once (6). These are checked as each
   change runs, too.
-- Only an officer shuts a member out, and never themselves (9). The compiler also checks that no
-  code lets a member back in, changes a role or removes an account.
+- Only an officer shuts a member out, and never themselves (9). The compiler also checks that
+  nothing calls the library's functions to let a member back in, change a role or remove an account.
 
 Proved of each operation:
 
@@ -116,7 +116,8 @@ Proved of each operation:
   no band or test has changed (4).
 
 Checked on every call: each proposal is no sooner and no faster than the test, and is put through
-the same check before it's offered. The searches themselves aren't proved.
+the same check before it's offered. The searches themselves aren't proved, and nor is it proved that
+they end.
 
 Where the proofs stop:
 
@@ -128,15 +129,15 @@ Where the proofs stop:
 - They share the length of an hour, and the quotas' numbers, with the code. Tests check those.
 - Rules 1 and 5 aren't checked again when the data is loaded.
 
-Only tested: that each route passes on what it was sent, and the JSON of everything but a proposal's
-`test`; that a later start is the earliest and a slower period the shortest (against a model that
-counts each millisecond, and by sampling at real sizes); that a test at short notice gets just the
-proposals that it would with two minutes'; that of equal hours the earliest is reported; accounts,
-including that an officer can shut out another, who then stays out and changes nothing, even by a
-request that was under way (8); requests that arrive together, such as officers shutting each other
-out (9); and that an approval outlasts crashes, power losses and retries (7). The whole server is
-also compared with a plain model, through random changes, waits and power losses. test/run.stet runs
-the largest tests through the built server.
+Only tested: that each route passes on what it was sent and the time on the clock; the JSON of
+everything but a proposal's `test`; that a later start is the earliest and a slower period the
+shortest (against a model that counts each millisecond, and by sampling at real sizes); that a test
+at short notice gets just the proposals that it would with two minutes'; that of equal hours the
+earliest is reported; accounts, including that an officer can shut out another, who then stays out
+and changes nothing, even by a request that was under way (8); requests that arrive together, such
+as officers shutting each other out (9); and that an approval outlasts crashes, power losses and
+retries (7). The whole server is also compared with a plain model, through random changes, waits and
+power losses. test/run.stet runs the largest tests through the built server.
 
 At the quotas in NOTES.md, a check took about a second, during which other changes wait, and a search
 took up to 4 seconds and 200 MB. Searches run side by side: 40 of the largest at once took 2.5 GB, and
