@@ -11,10 +11,13 @@ None.
 4. A proposal that's sent back within a minute of its reply, with nothing else changed, is approved.
    So is one that's sent back later, up to its own start.
 5. Airtime that has been used keeps counting, even if its test is canceled.
-6. Only a compliance officer changes a limit, and only an officer or its engineer cancels a test.
+6. Only a compliance officer changes a limit or the site's calendar, and only an officer or its
+   engineer cancels a test.
 7. An approval that was acknowledged is never lost.
 8. Once a member has been shut out, they change nothing more.
 9. At least one officer is always left who isn't shut out, however many requests arrive at once.
+10. No approved test, unless it's canceled, has time still to run that the calendar forbids it, however
+    many requests arrive at once.
 
 ## Other rules
 - Times and lengths are whole milliseconds. A fraction gets 400 and isn't rounded, so an engineer
@@ -46,6 +49,10 @@ None.
 - A test has at most 1,000,000 bursts and 1,000 hops. The schedule has at most 100 bands, 1,000 tests
   and 2,000,000 bursts, where a burst is counted once for each band that it's in. A test leaves
   those totals an hour after its last burst.
+- A time zone's name is case-sensitive, and may be one of IANA's old names, such as `US/Eastern`. A
+  time of day has two digits on each side of its colon.
+- A closure's times are whole milliseconds, from 1970 to 9999. Unlike a test's `start`, they're shown
+  just as they were written, and aren't converted to UTC.
 - Engineers are trusted staff, and have no quota of their own.
 - An officer may shut out any other member, including another officer. One who tries to shut
   themselves out gets 403.
