@@ -635,6 +635,24 @@ test "a request whose body is held back until its member is shut out changes not
   })
 }
 
+fn unattended(body: Str, value: Str = "true") -> Text {
+  body.replace("]}", "],\"unattended\":{value}}")
+}
+
+test "unattended is shown only if it's true, and a proposal keeps it" with scenarios {
+  with_server(() => {
+    (_, ann) = open_lab()
+    body = bursts("10:00:00", 36)
+    expect ann.post("/tests", unattended(body, each("null", "1", `"true"`))).status() == 400
+    expect ann.post("/tests", unattended(body, "false")).json_at("test") == body
+
+    proposed = ann.post("/tests", unattended(body)).json_at("proposals.0.test")
+    expect proposed == unattended(bursts("11:00:00", 36))
+    expect ann.post("/tests", proposed).json_at("test") == proposed
+    expect ann.get("/tests").json_at("tests.0.test") == proposed
+  })
+}
+
 const minute_ms = 60_000
 
 data Asked is json.Json {

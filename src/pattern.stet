@@ -21,6 +21,7 @@ pub data Pattern {
   count: BurstCount,
   width_hz: WidthHz,
   hops_hz: Hops,
+  unattended: Bool = false,  // It may run outside the site's hours.
 } where burst_ms <= period_ms, start + (count - 1) * period_ms + burst_ms <= last_ms
 
 // When the last burst ends.
@@ -58,15 +59,16 @@ pub spec fn is_retiming(changed: Pattern, original: Pattern) -> Bool {
     and changed.count == original.count
     and changed.width_hz == original.width_hz
     and changed.hops_hz == original.hops_hz
+    and changed.unattended == original.unattended
 }
 
-// The longest period with which it would still end before the calendar does.
+// The longest period with which it would still end before the year 10000.
 pub fn Pattern.longest_period_ms(self) -> LengthMs {
   if @count == 1 { return max_period_ms }
   min(max_period_ms, (last_ms - @start - @burst_ms) / (@count - 1))
 }
 
-// Returns none if the period is too long, or the pattern would run past the end of the calendar.
+// Returns none if the period is too long, or the pattern would run into the year 10000.
 pub fn Pattern.retimed(self, start: Int, period_ms: Int) -> Pattern? {
   require start >= @start, period_ms >= @period_ms
   claim (result is not none)

@@ -6,7 +6,7 @@ import ./pattern { BurstCount, Hops, LengthMs, Pattern, TimeMs, last_ms }
 import ./spectrum { WidthHz }
 import ./state { TestName }
 
-pub data TestBody is Json {
+pub data TestBody {
   name: TestName,
   start: Timestamp,
   burst_ms: LengthMs,
@@ -14,7 +14,10 @@ pub data TestBody is Json {
   count: BurstCount,
   width_hz: WidthHz,
   hops_hz: Hops,
+  unattended: Bool = false,
 }
+
+pub TestBody is Json { omits_defaults = true }
 
 // The body asks for just this pattern.
 pub spec fn TestBody.asks_for(self, wanted: Pattern) -> Bool {
@@ -24,6 +27,7 @@ pub spec fn TestBody.asks_for(self, wanted: Pattern) -> Bool {
     and @count == wanted.count
     and @width_hz == wanted.width_hz
     and @hops_hz == wanted.hops_hz
+    and @unattended == wanted.unattended
 }
 
 // Fails with 400 if the fields don't make a pattern.
@@ -33,7 +37,7 @@ pub fn TestBody.pattern(self) -> Pattern {
     if @asks_for(wanted) { succeeds and result == wanted }
   }
 
-  TestBody { burst_ms, period_ms, count, width_hz, hops_hz, .. } = self
+  TestBody { burst_ms, period_ms, count, width_hz, hops_hz, unattended, .. } = self
   start = error.check_field("start", TimeMs.of(@start.moment().ms()), "must be in 1970 or later")
   error.check(Timestamp.of(Moment.from_ms(start)) == @start, "start has to be a whole millisecond.")
   error.check(burst_ms <= period_ms, "burst_ms can't be longer than period_ms.")
@@ -41,13 +45,13 @@ pub fn TestBody.pattern(self) -> Pattern {
     start + (count - 1) * period_ms + burst_ms <= last_ms,
     "The test has to end before the year 10000.",
   )
-  Pattern { start, burst_ms, period_ms, count, width_hz, hops_hz }
+  Pattern { start, burst_ms, period_ms, count, width_hz, hops_hz, unattended }
 }
 
 pub fn TestBody.of(name: TestName, pattern: Pattern) -> TestBody {
   claim result.name == name and result.asks_for(pattern)
 
-  Pattern { start, burst_ms, period_ms, count, width_hz, hops_hz } = pattern
+  Pattern { start, burst_ms, period_ms, count, width_hz, hops_hz, unattended } = pattern
   TestBody {
     name,
     start: Timestamp.of(Moment.from_ms(start)),
@@ -56,5 +60,6 @@ pub fn TestBody.of(name: TestName, pattern: Pattern) -> TestBody {
     count,
     width_hz,
     hops_hz,
+    unattended,
   }
 }
