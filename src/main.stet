@@ -11,6 +11,7 @@ import server/members
 import server/saved_state
 import ./accounts
 import ./band_routes
+import ./site_routes
 import ./state { database, officer_role }
 import ./test_routes
 
@@ -25,6 +26,7 @@ fn add_routes(edit router: http.Router<Text>) {
   // quotas that keep a change short, so a search may compute for all of its time limit.
   router.with(http.Options { cpu: 60s, memory: 1 << 30, time_limit: 60s }, group => {
     band_routes.add_routes(edit group)
+    site_routes.add_routes(edit group)
     test_routes.add_routes(edit group)
   })
 }

@@ -7,6 +7,7 @@ import server/access_test { Customer }
 import server/request_search
 import server/scenarios { Reply, TestClient, anonymous, as_user, kill, move_clock, start }
 import ./plain_lab { PlainBand, PlainBurst, PlainLab, PlainTest }
+import ./plain_site { PlainSite, closed, days, ms_of, open_on }
 import ./stopped_clock { Dial, StoppedDial }
 
 with Dial = StoppedDial()
@@ -571,10 +572,19 @@ test "when officers shut each other out at once, one is always left" with scenar
 }
 
 fn all_data(officer: TestClient) -> List<Text> {
-  ["/bands", "/tests", "/members"].map(path => officer.get(path).body)
+  ["/bands", "/site", "/tests", "/members"].map(path => officer.get(path).body)
 }
 
-type Write = set_band | remove_band | submit | cancel | add_member | shut_out | password | login
+type Write =
+  | set_band
+  | remove_band
+  | set_site
+  | submit
+  | cancel
+  | add_member
+  | shut_out
+  | password
+  | login
 
 test "a request that's under way changes nothing once its member is shut out" with scenarios {
   write = each(Write.all)
@@ -590,6 +600,7 @@ test "a request that's under way changes nothing once its member is shut out" wi
         () => match write {
           :set_band => put_band(olga, "g1", 868_000_000, 868_600_000, 3_600_000)
           :remove_band => olga.delete("/bands/g2")
+          :set_site => put_site(olga, usual_site())
           :submit => olga.post("/tests", bursts("10:00:00", 1))
           :cancel => cancel(olga, approved)
           :add_member => olga.post("/members", credentials("spare"))
@@ -650,6 +661,138 @@ test "unattended is shown only if it's true, and a proposal keeps it" with scena
     expect proposed == unattended(bursts("11:00:00", 36))
     expect ann.post("/tests", proposed).json_at("test") == proposed
     expect ann.get("/tests").json_at("tests.0.test") == proposed
+  })
+}
+
+fn usual_site(until: Str = "18:00") -> PlainSite {
+  PlainSite { hours: open_on(days[..5], "08:00", until) }
+}
+
+// A time in March 2040, such as "01T07:00:00". The 1st is a Thursday, when the usual site is open
+// from 07:00 until 17:00 UTC. Its clocks go forward on the 25th.
+fn march(time: Str) -> Int { ms_of("2040-03-{time}Z") }
+
+fn march_bursts(time: Str, count: Int, period_ms: Int = 10_000) -> Text {
+  bursts(time, count, period_ms).replace("2027-03-01T", "2040-03-")
+}
+
+fn usual_site_but(from: Str, until: Str) -> PlainSite {
+  PlainSite { ..usual_site(), closures: [closed(march(from), march(until))] }
+}
+
+fn put_site(client: TestClient, site: PlainSite) -> Reply { client.put("/site", json.encode(site)) }
+
+fn open_site(site: PlainSite = usual_site()) -> (TestClient, TestClient) {
+  (olga, ann) = open_lab()
+  expect put_site(olga, site).status() == 200
+  (olga, ann)
+}
+
+test "the site is always open until an officer sets its calendar, which is shown as it was sent"
+    with scenarios {
+  with_server(() => {
+    (olga, ann) = open_lab()
+    expect ann.get("/site").body
+      == json.encode(PlainSite { time_zone: "UTC", hours: open_on(days, "00:00", "24:00") })
+
+    var site = usual_site_but("26T00:00:00", "26T09:30:00")
+    site.hours = open_on(["sun", "mon", "mon"], "07:05", "24:00") + site.hours
+    site.closures.push(plain_site.PlainClosure {
+      from: "2040-03-25T12:00:00+02:00",
+      until: "2040-03-26T00:00:00.5Z",
+    })
+
+    expect put_site(ann, site).status() == 403 and anonymous().get("/site").status() == 401
+    expect put_site(olga, site).body == json.encode(site)
+    expect ann.get("/site").body == json.encode(site)
+  })
+}
+
+test "a calendar that makes no sense changes nothing" with scenarios {
+  with_server(() => {
+    (olga, _) = open_site()
+    body = json.encode(usual_site_but("26T00:00:00", "26T09:30:00"))
+    for (right, wrong) in [
+      ("Berlin", "Atlantis"),
+      ("Europe/Berlin", "CET-1CEST"),
+      (`"mon"`, `"monday"`),
+      (`"08:00","until":"18:00"`, `"18:00","until":"08:00"`),
+      (`"18:00"`, `"08:00"`),
+      (`"18:00"`, `"24:01"`),
+      ("T09:30", "T00:00"),
+      ("09:30:00.000", "09:30:00.0001"),
+      ("2040-03-26T00", "1969-03-26T00"),
+    ] {
+      expect olga.put("/site", body.replace(right, wrong)).status() == 400
+    }
+
+    for incomplete in [
+      `{"time_zone":"UTC","hours":[]}`,
+      `{"time_zone":"UTC","closures":[]}`,
+      `{"hours":[],"closures":[]}`,
+      `{"time_zone":"UTC","hours":null,"closures":[]}`,
+    ] {
+      expect olga.put("/site", incomplete).status() == 400
+    }
+
+    expect olga.get("/site").body == json.encode(usual_site())
+  })
+}
+
+test "a calendar has up to 50 entries of hours and 1,000 closures" with scenarios {
+  (entries, closures, status) = each((50, 1000, 200), (51, 1000, 400), (50, 1001, 400))
+  with_server(() => {
+    site = PlainSite {
+      hours: List.filled(entries, usual_site().hours[0]),
+      closures: List.filled(closures, closed(1, 2)),
+    }
+
+    expect put_site(log_in("olga"), site).status() == status
+  })
+}
+
+fn expect_in_the_way(refused: Reply, approved: [Reply]) {
+  expect refused.status() == 409 and refused.text_at("error") == "tests_in_the_way"
+  expect json.decode<List<Text>>(refused.json_at("test_ids")).sorted()
+    == approved.map(reply => reply.text_at("id")).sorted()
+}
+
+test "a calendar is refused until the tests in its way are canceled" with scenarios {
+  with_server(() => {
+    (olga, ann) = open_site()
+    a = ann.post("/tests", march_bursts("01T16:30:00", 10))
+    b = ann.post("/tests", unattended(march_bursts("01T16:40:00", 10)))
+    expect_in_the_way(put_site(olga, usual_site_but("01T00:00:00", "02T00:00:00")), [a, b])
+    expect_in_the_way(put_site(olga, usual_site("17:00")), [a])
+    expect olga.get("/site").body == json.encode(usual_site())
+
+    expect cancel(olga, a).status() == 200
+    expect put_site(olga, usual_site("17:00")).status() == 200
+    scenarios.power_loss()
+    start([])
+    expect olga.get("/site").body == json.encode(usual_site("17:00"))
+  })
+}
+
+test "only a test's time from now on is in a calendar's way" with scenarios {
+  with_stopped_clock(() => {
+    approved = open_lab().1.post("/tests", march_bursts("01T06:00:00", 2, 7_200_000))
+    Dial.set_ms(march(each("01T06:59:59", "01T06:59:59.999")))
+    olga = log_in("olga")
+    expect_in_the_way(put_site(olga, usual_site()), [approved])
+
+    Dial.set_ms(march("01T07:00:00"))
+    expect put_site(olga, usual_site()).status() == 200
+  })
+}
+
+test "a canceled test isn't in the way, even while its last burst is on the air" with scenarios {
+  with_stopped_clock(() => {
+    (olga, ann) = open_lab()
+    approved = ann.post("/tests", bursts("10:00:00", 2))
+    Dial.set("10:00:00.500")
+    expect cancel(ann, approved).int_at("canceled.bursts_begun") == 1
+    expect put_site(olga, PlainSite { hours: [] }).status() == 200
   })
 }
 
@@ -865,6 +1008,11 @@ fn set_up_engineer(name: Str) -> Customer {
   olga = log_in("olga")
   _ = put_band(olga, "g1", 868_000_000, 868_600_000, 36_000)
   _ = put_band(olga, "spare-{name}", 100, 200, 1000)
+  for day in days {
+    hours = open_on([day, "mon"], "08:00", "18:00")
+    _ = put_site(olga, PlainSite { hours, closures: [closed(1, 2), closed(3, 4)] })
+  }
+
   same_password =
     json.object().put("old_password", "{name} password").put("password", "{name} password")
   _ = add_engineer(olga, name).post("/password", same_password.finish())
@@ -880,7 +1028,7 @@ fn set_up_engineer(name: Str) -> Customer {
   Customer {
     people: [engineer],
     staff: [olga],
-    staff_only: ["/members/*", "PUT DELETE /bands/:name"],
+    staff_only: ["/members/*", "PUT DELETE /bands/:name", "PUT /site"],
     refused: [(leaver, "/* except /login /healthz")],
   }
 }
@@ -890,6 +1038,7 @@ test "one engineer can't change another's tests, or use an officer's routes" wit
   access_test.run(with_server, set_up_engineer, [
     :shared("GET /tests/*"),
     :shared("GET /bands"),
+    :shared("GET /site"),
     :shared_reply("POST /checks"),
     :shared_reply("POST /tests"),
   ])

@@ -73,6 +73,7 @@ data RefusalView is Json {
   message: Text,
   bands: List<BandView>? = none,
   proposals: List<ProposalView>? = none,
+  test_ids: List<Text>? = none,
 }
 
 fn names_over_limit(loads: [Load]) -> Text {
@@ -99,6 +100,17 @@ fn refusal_view(refusal: Refusal) -> RefusalView {
 }
 
 pub fn refused(refusal: Refusal) -> Response { http.json(409, json.encode(refusal_view(refusal))) }
+
+// Refuses a calendar that these tests would break.
+pub fn blocked(take test_ids: List<Text>) -> Response {
+  view = RefusalView {
+    error: "tests_in_the_way",
+    message: "Approved tests would run while the site is closed.",
+    test_ids,
+  }
+
+  http.json(409, json.encode(view))
+}
 
 // The test that the server gets if a client copies this proposal's JSON into a request.
 fn sent_back(proposal: ProposalView) -> Pattern {

@@ -4,6 +4,7 @@ part proofs/state
 import error
 import server/saved_state { Tx }
 import server/store
+import ./calendar { Calendar }
 import ./ledger
 import ./pattern { Pattern, TimeMs }
 import ./schedule { Load, Schedule, Verdict }
@@ -38,6 +39,11 @@ pub fn RadioTest.counted(self) -> Pattern? {
   if @canceled is some(canceled) { @pattern.begun_by(canceled.at.ms()) } else { @pattern }
 }
 
+fn RadioTest.is_in_the_way(self, calendar: Calendar, now: TimeMs) -> Bool {
+  @canceled is none
+    and not calendar.permits(max(@pattern.start, now), @pattern.end(), @pattern.unattended)
+}
+
 pub data TestIndexes { end: store.Index<Int> }
 
 TestIndexes is store.Indexes<Text, RadioTest> {
@@ -51,11 +57,18 @@ TestIndexes is store.Indexes<Text, RadioTest> {
 pub type State {
   pub readonly bands: store.Table<Text, Band> = store.Table(),
   pub readonly tests: store.Table<Text, RadioTest, store.InMemory, TestIndexes> = store.Table(),
+
+  // It has one row at most. A plain field would be copied by every change.
+  pub readonly calendars: store.Table<Text, Calendar> = store.Table(),
 }
 
 pub State is store.Tables
 
 pub const database = saved_state.Database<State>.new()
+
+const calendar_key = "site"
+
+pub fn State.calendar(self) -> Calendar { @calendars.get(calendar_key) else Calendar.always_open() }
 
 pub spec fn State.saved_bands(self) -> [Band] { @bands.entries().map(row => row.1) }
 pub spec fn State.saved_tests(self) -> [RadioTest] { @tests.entries().map(row => row.1) }
@@ -209,6 +222,14 @@ pub fn State.remove_band(edit self, name: Str, now: Moment) -> Verdict {
   verdict
 }
 
+// Returns the ids of the tests that would break the calendar, and saves it if there are none.
+pub fn State.put_calendar(edit self, calendar: Calendar, now: Moment) -> List<Text> {
+  pending = @tests.all_by(it => it.end).after(now.ms()).to_list()
+  in_the_way = pending.filter(row => row.1.is_in_the_way(calendar, TimeMs(now.ms())))
+  if in_the_way.is_empty() { @calendars.put(calendar_key, calendar) }
+  in_the_way.map(row => row.0)
+}
+
 // This needs no check, since it only takes airtime away.
 pub fn State.cancel(edit self, tx: Tx, id: Str) -> RadioTest {
   spec now = tx.now.ms()
@@ -282,12 +303,16 @@ pub State is saved_state.Stored {
 
   // Each of these guards every change, and is also proved for every route.
   fn rules(before: State, after: State, edit tx: Tx) {
-    State { bands, tests } = after  // A new table won't compile until it's listed here.
+    State { bands, tests, calendars } = after  // A new table won't compile until it's listed here.
     is_officer = tx.role >= officer_role
 
     only_officers = bands.all_changes(before.bands, (_, _, _) => is_officer)
     kept_only_officers = tx.keeps_rule("only an officer changes a band", only_officers)
     proved require kept_only_officers
+
+    set_by_officer = calendars.all_changes(before.calendars, (_, _, _) => is_officer)
+    kept_set_by_officer = tx.keeps_rule("only an officer changes the calendar", set_by_officer)
+    proved require kept_set_by_officer
 
     under_own_name =
       bands.all_changes(before.bands, (name, _, now) => now is none or now?.name == name)

@@ -44,6 +44,12 @@ test "only an officer changes a band" {
     == is_officer
 }
 
+test "only an officer changes the calendar" {
+  user_id = each("olga", "ann", "")
+  expect is_allowed(user_id, state => state.calendars.put(calendar_key, Calendar.always_open()))
+    == (user_id == "olga")
+}
+
 test "a band is stored under its own name" {
   expect not is_allowed("olga", state => state.bands.put("g2", band))
   expect not is_allowed("olga", state => state.bands.put("g1", Band { ..band, name: "g2" }))

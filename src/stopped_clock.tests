@@ -28,6 +28,7 @@ fn first_day_at(time_of_day: Str) -> Moment {
 
 pub fn StoppedDial.new() -> StoppedDial { StoppedDial { at: first_day_at("09:00:00") } }
 pub fn StoppedDial.set(edit self, time_of_day: Str) { @at = first_day_at(time_of_day) }
+pub fn StoppedDial.set_ms(edit self, ms: Int) { @at = Moment.from_ms(ms) }
 
 // Sets the time in the middle of a request, once the clock has been read this many more times.
 pub fn StoppedDial.set_after(edit self, readings: Int, time_of_day: Str) {
