@@ -22,13 +22,14 @@ pub type Advice {
     is_retiming(proposal, @asked) and @schedule.check_test(proposal) is :fits(_)
   }
   claim every proposal in @proposals { proposal.start >= @schedule.now + 120_000 }
-  claim if @verdict is :refused(:over_limit(_)) and with_notice(@asked, @schedule) is some(moved) {
-    if @schedule.check_test(moved) is :fits(_) {
-      @proposals == [moved]
-    } else if can_be_helped(@schedule, moved) {
-      not @proposals.is_empty()
-    }
-  }
+  claim if @verdict is :refused(:over_limit(_) | :site_closed(_))
+      and with_notice(@asked, @schedule) is some(moved) {
+        if @schedule.check_test(moved) is :fits(_) {
+          @proposals == [moved]
+        } else if can_be_helped(@schedule, moved) {
+          not @proposals.is_empty()
+        }
+      }
 
 // The test as it would be with two minutes' notice, or none if it would run into the year 10000.
 spec fn with_notice(asked: Pattern, schedule: Schedule) -> Pattern? {
@@ -39,7 +40,7 @@ pub fn Advice.new(take schedule: Schedule, asked: Pattern) -> Advice {
   claim result.schedule == old schedule and result.asked == asked
 
   verdict = schedule.check_test(asked)
-  proposals = if verdict is :refused(:over_limit(_)) {
+  proposals = if verdict is :refused(refusal) and refusal.gets_proposals() {
     propose_with_notice(schedule, asked)
   } else {
     []

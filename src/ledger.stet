@@ -96,7 +96,7 @@ pub spec fn is_right(verdict: Verdict, bands: [Band], tests: [RadioTest], now: I
       and are_real(loads, bands, tests, now)
     :refused(:outside_bands(_)) => any test in tests { not stays_in_bands(test, bands, now) }
     :refused(:over_quota) => not keeps_quotas(bands, tests, now)
-    :refused(:start_passed) => false
+    :refused(:start_passed | :site_closed(_)) => false
   }
 }
 

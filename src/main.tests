@@ -796,6 +796,50 @@ test "a canceled test isn't in the way, even while its last burst is on the air"
   })
 }
 
+test "a test has to end by closing time, unless it's unattended" with scenarios {
+  with_server(() => {
+    (_, ann) = open_site()
+    expect ann.post("/checks", march_bursts("01T16:58:29", 10)).status() == 200
+
+    late = march_bursts("01T16:58:29.001", 10)
+    refused = ann.post("/checks", late)
+    expect refused.status() == 409 and refused.text_at("error") == "site_closed"
+    expect refused.int_at("bands.0.busiest_hour.airtime_ms") == 10_000
+    expect ann.post("/tests", late).body == refused.body
+
+    approved = ann.post("/tests", unattended(late))
+    expect approved.status() == 201
+    scenarios.power_loss()
+    start([])
+    expect ann.get("/tests/{approved.text_at("id")}").json_at("test") == unattended(late)
+  })
+}
+
+test "any other refusal comes before site_closed" with scenarios {
+  with_server(() => {
+    (_, ann) = open_site(PlainSite { hours: [] })
+    expect outcome(ann.post("/tests", bursts("08:00:00", 1))) == "start_passed"
+    expect outcome(ann.post("/tests", bursts("10:00:00", 1, hops_hz: [1]))) == "outside_bands"
+    expect outcome(ann.post("/tests", bursts("10:00:00", 37))) == "over_limit"
+  })
+}
+
+test "when the site is closed as tests are submitted, none is left in the closure" with scenarios {
+  with_server(() => {
+    (olga, ann) = open_site()
+    outcomes = simulate(only: [], () => tasks.map_index(3, i => {
+      if i == 0 {
+        outcome(put_site(olga, usual_site_but("01T00:00:00", "02T00:00:00")))
+      } else {
+        outcome(ann.post("/tests", march_bursts("01T10:00:00", 10)))
+      }
+    }))
+
+    expect outcomes == ["ok", "site_closed", "site_closed"]
+      or outcomes == ["tests_in_the_way", "ok", "ok"]
+  })
+}
+
 const minute_ms = 60_000
 
 data Asked is json.Json {

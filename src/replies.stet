@@ -87,6 +87,11 @@ fn refusal_view(refusal: Refusal) -> RefusalView {
       message: "An hour would be over the limit in {names_over_limit(loads)}.",
       bands: loads.map(band_view),
     }
+    :site_closed(loads) => RefusalView {
+      error: "site_closed",
+      message: "The test would run while the site is closed.",
+      bands: loads.map(band_view),
+    }
     :outside_bands(channel) => RefusalView {
       error: "outside_bands",
       message: "Part of the {channel.width_hz} Hz channel at {channel.center_hz} Hz would be in no band.",
@@ -117,9 +122,9 @@ fn sent_back(proposal: ProposalView) -> Pattern {
   json.decode_strict<TestBody>(json.encode(proposal.test)).pattern()
 }
 
-// Returns the JSON that refuses a test for being over a limit, with the proposals that can still be
-// submitted a minute after `now`.
-fn over_limit_body(found: Advice, loads: [Load], name: TestName, now: Moment) -> Text {
+// Returns the JSON that refuses a test, with the proposals that can still be submitted a minute
+// after `now`.
+fn proposing_body(found: Advice, refusal: Refusal, name: TestName, now: Moment) -> Text {
   claim json.try_decode<RefusalView>(result) is some(view)
     and view.proposals is some(offered)
     and offered.size == found.proposals.count(proposal => proposal.start >= now.ms() + 60_000)
@@ -131,7 +136,7 @@ fn over_limit_body(found: Advice, loads: [Load], name: TestName, now: Moment) ->
         and sent_back(proposal).start >= now.ms() + 60_000
     }
 
-  var view = refusal_view(:over_limit(copy loads))
+  var view = refusal_view(refusal)
   view.proposals = found.open_at(now).map(proposal => proposal_view(name, found.asked, proposal))
   json.encode(view)
 }
@@ -140,15 +145,16 @@ fn over_limit_body(found: Advice, loads: [Load], name: TestName, now: Moment) ->
 pub fn advised(found: Advice, name: TestName, now: Moment) -> Response {
   proved require not found.has_lapsed(now)
   claim result.status == if found.schedule.check_test(found.asked) is :fits(_) { 200 } else { 409 }
-  claim if found.verdict is :refused(:over_limit(loads)) {
+  claim if found.verdict is :refused(refusal) and refusal is :over_limit(_) | :site_closed(_) {
     last http.json(_, body) returned sent
       and identical(sent, result)
-      and body == over_limit_body(found, loads, name, now)
+      and body == proposing_body(found, refusal, name, now)
   }
 
   match found.verdict {
     :fits(loads) => http.json_of(200, band_list(loads))
-    :refused(:over_limit(loads)) => http.json(409, over_limit_body(found, loads, name, now))
+    :refused(refusal) if refusal.gets_proposals() =>
+      http.json(409, proposing_body(found, refusal, name, now))
     :refused(refusal) => refused(refusal)
   }
 }

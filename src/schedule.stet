@@ -1,5 +1,6 @@
 // The one check that every test, proposal and change of a band has to pass.
 import ./airtime { Window, is_pending }
+import ./calendar { Calendar }
 import ./pattern { LengthMs, Pattern, TimeMs, all_in_band }
 import ./spectrum { Band, Channel, hour_ms, lies_in }
 
@@ -8,19 +9,34 @@ pub const max_bands = 100
 pub const max_tests = 1000
 pub const max_bursts = 2_000_000
 
-// The bands, and the tests that count against them as of `now`.
+// The bands, the tests that count against them as of `now`, and when a new test may run.
 pub data Schedule {
   bands: List<Band>,
   patterns: List<Pattern>,
   now: TimeMs,
+  calendar: Calendar = Calendar.always_open(),
   window_ms: LengthMs = hour_ms,  // Only tests shorten it.
 }
 
 // A band has no busiest window if nothing is still to be sent in it.
 pub data Load { band: Band, busiest: Window? }
 
-pub type Refusal = over_limit(List<Load>) | outside_bands(Channel) | over_quota | start_passed
+pub type Refusal =
+  | over_limit(List<Load>)
+  | site_closed(List<Load>)
+  | outside_bands(Channel)
+  | over_quota
+  | start_passed
+
 pub type Verdict = fits(List<Load>) | refused(Refusal)
+
+// Whether another start or period might cure it.
+pub fn Refusal.gets_proposals(self) -> Bool { self is :over_limit(_) | :site_closed(_) }
+
+// What the verdict would be if the site never closed.
+pub spec fn Verdict.if_open(self) -> Verdict {
+  if self is :refused(:site_closed(loads)) { :fits(loads) } else { self }
+}
 
 // No window in which something is still to be sent is over the band's limit.
 pub spec fn Schedule.keeps_limit(self, band: Band) -> Bool {
@@ -80,7 +96,7 @@ pub spec fn Schedule.is_verdict(self, verdict: Verdict) -> Bool {
       @keeps_quotas() and @stays_in_bands() and not @is_permitted() and @are_loads(loads)
     :refused(:outside_bands(_)) => @keeps_quotas() and not @stays_in_bands()
     :refused(:over_quota) => not @keeps_quotas()
-    :refused(:start_passed) => false
+    :refused(:start_passed | :site_closed(_)) => false
   }
 }
 
@@ -141,7 +157,7 @@ pub fn Schedule.adding(self, test: Pattern) -> Schedule {
   Schedule { ..self, patterns: @patterns + [test] }
 }
 
-// Nothing but a limit on airtime could stand in the test's way.
+// Nothing but the calendar or a limit on airtime could stand in the test's way.
 pub spec fn Schedule.is_eligible(self, test: Pattern) -> Bool {
   test.start >= @now
     and @bands.size <= max_bands
@@ -152,16 +168,28 @@ pub spec fn Schedule.is_eligible(self, test: Pattern) -> Bool {
     and every number in 0..test.count { lies_in(test.channel(number), @bands) }
 }
 
+pub spec fn Schedule.is_open_for(self, test: Pattern) -> Bool {
+  @calendar.allows(test.start, test.end(), test.unattended)
+}
+
 // Decides whether one more test may be approved.
 pub fn Schedule.check_test(self, test: Pattern) -> Verdict {
-  claim (result is :fits(_))
+  claim (result.if_open() is :fits(_))
     == (test.start >= @now and @adding(test).keeps_quotas() and @adding(test).is_permitted())
-  claim (result is :fits(_) | :refused(:over_limit(_))) == @is_eligible(test)
+  claim (result is :fits(_)) == (result.if_open() is :fits(_) and @is_open_for(test))
+  claim (result.if_open() is :fits(_) | :refused(:over_limit(_))) == @is_eligible(test)
   claim if test.start < @now {
     result is :refused(:start_passed)
   } else {
-    result == @adding(test).check()
+    result.if_open() == @adding(test).check()
   }
 
-  if test.start < @now { :refused(:start_passed) } else { @adding(test).check() }
+  if test.start < @now { return :refused(:start_passed) }
+
+  verdict = @adding(test).check()
+  if verdict is :fits(loads) and not @calendar.permits(test.start, test.end(), test.unattended) {
+    return :refused(:site_closed(loads))
+  }
+
+  verdict
 }

@@ -95,6 +95,7 @@ pub fn State.schedule(self, now: Moment) -> Schedule {
     bands: @bands.all().values(),
     patterns: recent.values().filter_map(test => test.counted()),
     now: TimeMs(now.ms()),
+    calendar: @calendar(),
   }
 }
 

@@ -60,7 +60,7 @@ fn submit(caller: SignedIn<Text>, request: Request, body: TestBody) -> Response 
   }
 }
 
-// Returns none if the test is over a limit.
+// Returns none if the test is refused, and the reply needs proposals.
 fn approve(
   caller: SignedIn<Text>,
   request: Request,
@@ -75,13 +75,13 @@ fn approve(
         approved: format.Flat(test_view(id, test)),
         bands: loads.map(replies.band_view),
       })
-      :refused(:over_limit(_)) => {
+      :refused(refusal) if refusal.gets_proposals() => {
         tx.rollback()  // This lets the request write again.
-        fail error.conflict(code: "over_limit")
+        fail error.conflict(code: "needs_proposals")
       }
       :refused(refusal) => replies.refused(refusal)
     }
-  }) catch error.Error { code: "over_limit", .. } {
+  }) catch error.Error { code: "needs_proposals", .. } {
     return none
   }
 }
