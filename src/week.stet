@@ -75,3 +75,19 @@ pub fn next_closed(hours: [Hours], from: Int) -> Int? {
 
   none
 }
+
+// Returns how long it is from `local` until an entry begins, or none if there are no entries.
+pub fn wait_to_open_ms(hours: [Hours], local: Int) -> Int? {
+  hours.map(entry => (entry.opens() - time_of_week(local)).floor_mod(week_ms)).min()
+}
+
+// Returns the longest that the hours stay open, or none if they fill the week.
+pub fn longest_open_ms(hours: [Hours]) -> Int? {
+  var longest_ms = 0
+  for entry in hours {
+    opens = entry.opens() - time_of_week(0)
+    longest_ms = max(longest_ms, (try next_closed(hours, opens)) - opens)
+  }
+
+  longest_ms
+}
