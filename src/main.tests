@@ -342,8 +342,8 @@ fn with_stopped_clock(scene: fn()) {
   )
 }
 
-fn expect_only_proposal(refused: Reply, kind: Str, body: Str) {
-  expect refused.text_at("error") == "over_limit" and refused.int_at("proposals.size") == 1
+fn expect_only_proposal(refused: Reply, kind: Str, body: Str, error: Str = "over_limit") {
+  expect refused.text_at("error") == error and refused.int_at("proposals.size") == 1
   expect refused.text_at("proposals.0.kind") == kind
   expect refused.json_at("proposals.0.test") == body
 }
@@ -796,6 +796,11 @@ test "a canceled test isn't in the way, even while its last burst is on the air"
   })
 }
 
+fn expect_closed_until(refused: Reply, proposed: Str) {
+  expect refused.status() == 409
+  expect_only_proposal(refused, "later_start", proposed, error: "site_closed")
+}
+
 test "a test has to end by closing time, unless it's unattended" with scenarios {
   with_server(() => {
     (_, ann) = open_site()
@@ -803,7 +808,7 @@ test "a test has to end by closing time, unless it's unattended" with scenarios 
 
     late = march_bursts("01T16:58:29.001", 10)
     refused = ann.post("/checks", late)
-    expect refused.status() == 409 and refused.text_at("error") == "site_closed"
+    expect_closed_until(refused, march_bursts("02T07:00:00", 10))
     expect refused.int_at("bands.0.busiest_hour.airtime_ms") == 10_000
     expect ann.post("/tests", late).body == refused.body
 
@@ -837,6 +842,89 @@ test "when the site is closed as tests are submitted, none is left in the closur
 
     expect outcomes == ["ok", "site_closed", "site_closed"]
       or outcomes == ["tests_in_the_way", "ok", "ok"]
+  })
+}
+
+test "a test that's over a limit waits for the morning, unless it's unattended" with scenarios {
+  with_server(() => {
+    (_, ann) = open_site()
+    long = march_bursts("01T16:00:00", 1, 36_000).replace(`"burst_ms":1000`, `"burst_ms":36000`)
+    expect ann.post("/tests", long).status() == 201
+
+    body = march_bursts("01T16:10:00", 10)
+    expect_only_proposal(ann.post("/tests", body), "later_start", march_bursts("02T07:00:00", 10))
+
+    tonight = unattended(march_bursts("01T17:00:00", 10))
+    expect_only_proposal(ann.post("/tests", unattended(body)), "later_start", tonight)
+    expect ann.post("/tests", tonight).status() == 201
+  })
+}
+
+test "a slower repetition moves if it would pass closing time, and may fit no day" with scenarios {
+  with_server(() => {
+    (_, ann) = open_site()
+    for (asked, count, kind, proposed) in [
+      ("01T14:00:00", 100, "slower_repetition", "01T14:00:00"),
+      ("01T15:00:00", 100, "later_and_slower", "02T07:00:00"),
+      ("01T15:00:00", 360, "later_and_slower", "02T07:00:00"),
+    ] {
+      refused = ann.post("/checks", march_bursts(asked, count))
+      expect_only_proposal(refused, kind, march_bursts(proposed, count, 100_000))
+    }
+
+    too_long = ann.post("/checks", march_bursts("01T15:00:00", 361))
+    expect outcome(too_long) == "over_limit" and too_long.json_at("proposals") == "[]"
+  })
+}
+
+test "a proposal waits out a weekend, a change of the clocks and a closure" with scenarios {
+  with_server(() => {
+    (olga, ann) = open_site()
+    friday = march_bursts("23T17:30:00", 10)
+    expect_closed_until(ann.post("/tests", friday), march_bursts("26T06:00:00", 10))
+
+    expect put_site(olga, usual_site_but("26T00:00:00", "26T09:30:00")).status() == 200
+    expect_closed_until(ann.post("/tests", friday), march_bursts("26T09:30:00", 10))
+
+    // Neither burst is in the closure, but the gap between them is.
+    expect_closed_until(
+      ann.post("/tests", unattended(march_bursts("25T23:00:00", 2, 43_200_000))),
+      unattended(march_bursts("26T09:30:00", 2, 43_200_000)),
+    )
+  })
+}
+
+test "hours that touch at midnight act as one, and no hours leave nothing to propose"
+    with scenarios {
+  with_server(() => {
+    friday = open_on(["fri"], "00:00", "06:00")
+    (olga, ann) = open_site(PlainSite { hours: friday + open_on(["thu"], "22:00", "24:00") })
+    body = march_bursts("01T22:30:00", 2, 3_600_000)
+    expect ann.post("/checks", body).status() == 200
+
+    with_gap = PlainSite { hours: friday + open_on(["thu"], "22:00", "23:59") }
+    expect put_site(olga, with_gap).status() == 200
+    expect_closed_until(ann.post("/checks", body), march_bursts("01T23:00:00", 2, 3_600_000))
+
+    expect put_site(olga, PlainSite { hours: [] }).status() == 200
+    refused = ann.post("/checks", body)
+    expect outcome(refused) == "site_closed" and refused.json_at("proposals") == "[]"
+  })
+}
+
+test "a proposal keeps both its notice and the hours, and is approved a minute later"
+    with scenarios {
+  (sent, asked, proposed) = each(
+    ("01T06:59:00", "01T06:59:30", "01T07:01:00"),
+    ("01T16:58:00", "01T16:59:00", "02T07:00:00"),
+  )
+  with_stopped_clock(() => {
+    Dial.set_ms(march(sent))
+    (_, ann) = open_site()
+    expect_closed_until(ann.post("/tests", march_bursts(asked, 10)), march_bursts(proposed, 10))
+
+    Dial.set_ms(march(sent) + 60_000)
+    expect ann.post("/tests", march_bursts(proposed, 10)).status() == 201
   })
 }
 

@@ -62,12 +62,6 @@ pub spec fn is_retiming(changed: Pattern, original: Pattern) -> Bool {
     and changed.unattended == original.unattended
 }
 
-// The longest period with which it would still end before the year 10000.
-pub fn Pattern.longest_period_ms(self) -> LengthMs {
-  if @count == 1 { return max_period_ms }
-  min(max_period_ms, (last_ms - @start - @burst_ms) / (@count - 1))
-}
-
 // Returns none if the period is too long, or the pattern would run into the year 10000.
 pub fn Pattern.retimed(self, start: Int, period_ms: Int) -> Pattern? {
   require start >= @start, period_ms >= @period_ms

@@ -1,12 +1,14 @@
-// Alternatives to a test that's over a limit. The searches here aren't proved, so whatever they
-// find is put through the schedule's own check before it's offered.
+// Alternatives to a test that's over a limit or breaks the calendar. The searches here aren't
+// proved, so whatever they find is put through the schedule's own check before it's offered.
 part proofs/proposals
 
 import ./airtime
 import ./curve { Curve, Peak }
-import ./pattern { Burst, Pattern, is_retiming, last_ms }
+import ./openings { Openings }
+import ./pattern { Burst, Pattern, is_retiming, last_ms, max_period_ms }
 import ./schedule { Schedule }
 import ./spectrum { Band, shares_spectrum }
+import ./week
 
 // How many corners of curves a search may visit before it settles for a rougher answer.
 const usual_effort = 50_000_000
@@ -14,7 +16,13 @@ const usual_effort = 50_000_000
 // A band that the test uses, with the test's bursts in it as they were submitted.
 data Contest { limit_ms: Size, approved: Curve, bursts: List<Burst> }
 
-data Search { test: Pattern, bands: List<Contest>, window_ms: pattern.LengthMs, effort: Int }
+data Search {
+  test: Pattern,
+  bands: List<Contest>,
+  openings: Openings,
+  window_ms: pattern.LengthMs,
+  effort: Int,
+}
 
 fn Search.new(schedule: Schedule, test: Pattern, effort: Int = usual_effort) -> Search {
   claim result.test == test
@@ -29,15 +37,24 @@ fn Search.new(schedule: Schedule, test: Pattern, effort: Int = usual_effort) -> 
     Contest { limit_ms: band.limit_ms, approved, bursts }
   })
 
-  Search { test, bands, window_ms: schedule.window_ms, effort }
+  openings = Openings(schedule.calendar, test.unattended)
+  Search { test, bands, openings, window_ms: schedule.window_ms, effort }
 }
 
 // A burst makes up to four corners.
 fn Contest.test_corners(self) -> Int { 4 * @bursts.size }
 
-// How many periods the effort pays for, if each visits every corner.
+// How many periods the effort pays for, if each visits every corner. It's at least the seven that
+// come within one percent.
 fn Search.tries(self) -> Int {
-  @effort / (1 + @bands.sum(band => band.approved.size() + band.test_corners()))
+  max(7, @effort / (1 + @bands.sum(band => band.approved.size() + band.test_corners())))
+}
+
+// The longest period at which the test lasts no more than `room_ms`. It may be below its own.
+fn Search.period_filling(self, room_ms: Int) -> Int {
+  if room_ms < @test.burst_ms { return 0 }
+  if @test.count == 1 { return max_period_ms }
+  min(max_period_ms, (room_ms - @test.burst_ms) / (@test.count - 1))
 }
 
 // The test's own curve in a band, at this period, from the first window that it's in.
@@ -82,9 +99,13 @@ fn Search.later_start(self, period_ms: Int) -> Pattern? {
     clear_ms = max(clear_ms, band.approved.end() - curves[i].start())
   }
 
+  length_ms = (@test.count - 1) * period_ms + @test.burst_ms
+
   // The next clash is likely to be in the same band as the last, and in the same part of the test.
   var delay_ms = 0, least_step = 1, effort = @effort
   loop {
+    start = try @openings.next_start(@test.start + delay_ms, length_ms, edit effort)
+    delay_ms = start - @test.start
     tried_ms = delay_ms
     for i, band in @bands {
       var part = curves[i].start()
@@ -96,31 +117,34 @@ fn Search.later_start(self, period_ms: Int) -> Pattern? {
       }
     }
 
-    if delay_ms == tried_ms { return @test.retimed(@test.start + delay_ms, period_ms) }
+    if delay_ms == tried_ms { return @test.retimed(start, period_ms) }
   }
 }
 
-// Lengthens the period from `least_ms` until it fits every band, and then closes in on where it
-// began to. It goes by steps of one percent until `fine_effort` is spent, and then doubles.
-fn Search.period_where(
-  self,
+// Lengthens the period from `least_ms` toward `most_ms` until it fits, and then takes up to `tries`
+// to close in on where it began to. It goes by steps of one percent until `fine_effort` is spent,
+// and then doubles.
+fn period_where(
   least_ms: Int,
+  most_ms: Int,
   fine_effort: Int,
-  fits: fn(Contest, Curve, edit Int) -> Bool,
+  tries: Int,
+  fits: fn(Int, edit Int) -> Bool,
 ) -> Int? {
+  if least_ms > most_ms { return none }
+
   var too_short = least_ms - 1, enough = least_ms, effort = fine_effort
-  while not @fits_all(enough, edit effort, fits) {
-    if enough == @test.longest_period_ms() { return none }
+  while not fits(enough, edit effort) {
+    if enough == most_ms { return none }
     too_short = enough
     step = if effort > 0 { max(1, enough / 100) } else { enough }
-    enough = min(enough + step, @test.longest_period_ms())
+    enough = min(enough + step, most_ms)
   }
 
-  // Seven tries come within one percent.
-  for _ in 0..max(@tries(), 7) {
+  for _ in 0..tries {
     if enough - too_short == 1 { break }
     middle = (too_short + enough) / 2
-    if @fits_all(middle, edit effort, fits) { enough = middle } else { too_short = middle }
+    if fits(middle, edit effort) { enough = middle } else { too_short = middle }
   }
 
   enough
@@ -144,7 +168,12 @@ fn Search.fits_all(
 // Returns the shortest period at which the test would fit an empty schedule. Every longer one does
 // too, so doubling passes over nothing.
 fn Search.period_alone(self) -> Int? {
-  @period_where(@test.period_ms, 0, (band, test, _) => test.highest() <= band.limit_ms)
+  // If the site ever closes, a millisecond too many may leave the test with no room at all.
+  tries = if @openings.never_close() { @tries() } else { Int.max_value() }
+  most_ms = @period_filling(last_ms - @test.start)
+  period_where(@test.period_ms, most_ms, 0, tries, (period_ms, effort) => {
+    @fits_all(period_ms, edit effort, (band, test, _) => test.highest() <= band.limit_ms)
+  })
 }
 
 // Returns the test with the same start, and a period of `least_ms` or more. A slower test can run
@@ -152,8 +181,11 @@ fn Search.period_alone(self) -> Int? {
 fn Search.slower_repetition(self, least_ms: Int) -> Pattern? {
   claim if result is some(slower) { is_retiming(slower, @test) }
 
-  period_ms = try @period_where(least_ms, @effort, (band, test, effort) => {
-    band.clash(test, 0, test.start(), edit effort) is none
+  most_ms = @period_filling(@openings.room_at(@test.start))
+  period_ms = try period_where(least_ms, most_ms, @effort, @tries(), (tried_ms, effort) => {
+    @fits_all(tried_ms, edit effort, (band, test, effort_left) => {
+      band.clash(test, 0, test.start(), edit effort_left) is none
+    })
   })
 
   @test.retimed(@test.start, period_ms)
@@ -189,33 +221,41 @@ pub spec fn each_burst_fits(schedule: Schedule, test: Pattern) -> Bool {
   }
 }
 
-// At one burst a window, and starting a window after every other test, it ends before the year
-// 10000.
+// At one burst a window, and starting after every closure and a window after every other test, it
+// ends before the year 10000.
 pub spec fn has_time_for(schedule: Schedule, test: Pattern) -> Bool {
   length_ms = (test.count - 1) * max(test.period_ms, schedule.window_ms) + test.burst_ms
   test.start + length_ms <= last_ms
     and every other in schedule.patterns { other.end() + schedule.window_ms + length_ms <= last_ms }
+    and every closure in schedule.calendar.closures { closure.until.ms + length_ms <= last_ms }
 }
 
-// Waits until the test shares no window with another, and slows it to one burst a window.
+// Waits until the closures are over and the test shares no window with another, and slows it to one
+// burst a window.
 fn last_resort(schedule: Schedule, test: Pattern) -> Pattern? {
   claim (result is not none) == has_time_for(schedule, test)
   claim if result is some(apart) { is_retiming(apart, test) and is_set_apart(schedule, apart) }
+  claim if result is some(apart) {
+    every closure in schedule.calendar.closures { closure.until.ms <= apart.start }
+  }
 
   var start = Int(test.start)
   for other in schedule.patterns { start = max(start, other.end() + schedule.window_ms) }
+  for closure in schedule.calendar.closures { start = max(start, closure.until.ms) }
   test.retimed(start, max(test.period_ms, schedule.window_ms))
 }
 
-// Whether the test is refused only for its airtime, and a proposal is owed for it.
+// Whether the last resort is sure to work. Where the hours bind a test, only a search finds it
+// room.
 pub spec fn can_be_helped(schedule: Schedule, test: Pattern) -> Bool {
   schedule.is_eligible(test)
     and schedule.is_permitted()
     and each_burst_fits(schedule, test)
     and has_time_for(schedule, test)
+    and (test.unattended or every local: Int { week.is_open(schedule.calendar.hours, local) })
 }
 
-// Returns alternatives to a test that was refused for being over a limit.
+// Returns alternatives to a test that was refused for being over a limit or breaking the calendar.
 pub fn propose(schedule: Schedule, test: Pattern, effort: Int = usual_effort) -> List<Pattern> {
   claim every proposal in result { schedule.check_test(proposal) is :fits(_) }
   claim every proposal in result { is_retiming(proposal, test) }

@@ -1,4 +1,5 @@
 import random
+import ./plain_site { PlainClosure, PlainSite, closed, days, open_on }
 import ./small_lab { Hop, Limit, SmallTest, Start, empty_lab, plainly_fits, window_ms }
 import ./spectrum { Band, hour_ms }
 
@@ -127,20 +128,22 @@ fn random_test(edit rng: random.Rng) -> SmallTest {
   }
 }
 
+fn busy_dispute(edit rng: random.Rng) -> Dispute {
+  Dispute {
+    lower_limit: 4 + rng.below(10),
+    upper_limit: 4 + rng.below(10),
+    earlier: List.filled_by(6, _ => random_test(edit rng)),
+    now: rng.below(40),
+    test: random_test(edit rng),
+  }
+}
+
 // Generated laboratories are often empty or have no room at all, so this tries busy ones too, and
 // makes sure that each kind of proposal comes up.
 test "in a busy laboratory, every proposal fits and a later start is the earliest" {
   var rng = random.new(1), later_count = 0, slower_count = 0, both_count = 0
   for _ in 0..400 {
-    dispute = Dispute {
-      lower_limit: 4 + rng.below(10),
-      upper_limit: 4 + rng.below(10),
-      earlier: List.filled_by(6, _ => random_test(edit rng)),
-      now: rng.below(40),
-      test: random_test(edit rng),
-    }
-
-    (lab, test) = dispute.set_up() else continue
+    (lab, test) = busy_dispute(edit rng).set_up() else continue
     proposals = propose(lab, test)
     expect not proposals.is_empty() and proposals == searched(lab, test)
     for proposal in proposals {
@@ -255,4 +258,68 @@ test "in a laboratory of a real size, no wide run of periods fits below the slow
   }
 
   expect slower_count >= 100
+}
+
+fn closing(lab: Schedule, closures: List<PlainClosure>) -> Schedule {
+  site = PlainSite { hours: open_on(days, "00:00", "24:00"), closures }
+  Schedule { ..lab, calendar: site.calendar() }
+}
+
+fn random_closures(edit rng: random.Rng) -> List<PlainClosure> {
+  List.filled_by(1 + rng.below(3), _ => {
+    from = rng.below(200)
+    closed(from, from + 1 + rng.below(20))
+  })
+}
+
+// In a small laboratory, every test and closure is over by then, unless it closes for good.
+const horizon_ms = 300
+
+fn plain_later(lab: Schedule, test: Pattern) -> Pattern? {
+  for start in test.start..horizon_ms {
+    if plainly_fits(lab, Pattern { ..test, start }) { return Pattern { ..test, start } }
+  }
+
+  none
+}
+
+fn plain_slower(lab: Schedule, test: Pattern) -> Pattern? {
+  for period_ms in test.period_ms..horizon_ms {
+    if plainly_fits(lab, Pattern { ..test, period_ms }) { return Pattern { ..test, period_ms } }
+  }
+
+  none
+}
+
+fn plain_proposals(lab: Schedule, test: Pattern) -> List<Pattern> {
+  found = [plain_later(lab, test), plain_slower(lab, test)].filter_map(proposal => proposal)
+  if not found.is_empty() { return found }
+
+  empty = Schedule { bands: lab.bands, patterns: [], now: lab.now, window_ms }
+  alone = plain_slower(empty, test) else return []
+  [plain_later(lab, alone) else return []]
+}
+
+test "among closures, the proposals are those that trying each start and period finds" {
+  set_time_limit(120s)
+  var rng = random.new(1), kinds = Map<(Bool, Bool), Int>()
+  for _ in 0..400 {
+    (open, test) = busy_dispute(edit rng).set_up() else continue
+    lab = closing(open, random_closures(edit rng))
+    proposals = propose(lab, test)
+    expect proposals == plain_proposals(lab, test)
+    for proposal in proposals {
+      kinds.increment((proposal.start > test.start, proposal.period_ms > test.period_ms))
+    }
+  }
+
+  expect kinds.size == 3 and kinds.all((_, count) => count >= 20)
+}
+
+test "even with no effort to spend, it finds the one period that has room in the hours" {
+  site = PlainSite { time_zone: "UTC", hours: open_on(days, "08:00", "18:01") }
+  lab = Schedule { ..lab_with_limit(60_000, []), calendar: site.calendar() }
+  test = Pattern { ..blip, burst_ms: 60_000, period_ms: 60_001, count: 11 }
+  expect propose(lab, test, effort: 0)
+    == [Pattern { ..test, start: 8 * hour_ms, period_ms: hour_ms }]
 }

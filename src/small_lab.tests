@@ -69,7 +69,12 @@ pub fn plain_peak(patterns: [Pattern], band: Band, now: Int) -> Int {
   peak
 }
 
+// A small laboratory may have closures, but its hours fill the week.
 pub fn plainly_fits(lab: Schedule, test: Pattern) -> Bool {
+  end = test.start + (test.count - 1) * test.period_ms + test.burst_ms
   test.start >= lab.now
+    and lab.calendar.closures.all(
+      closure => closure.until.ms <= test.start or end <= closure.from.ms
+    )
     and lab.bands.all(band => plain_peak(lab.patterns + [test], band, lab.now) <= band.limit_ms)
 }
