@@ -87,9 +87,16 @@ fn Contest.least_wait(self, test: Curve, delay_ms: Int, peak: Peak, edit effort:
   max(for_part, for_window)
 }
 
-// Returns the test at this period, with the earliest start that fits. Once the effort is spent, the
-// steps double, so the start still fits but may not be the earliest.
+// Returns the test at this period, with the earliest start that fits.
 fn Search.later_start(self, period_ms: Int) -> Pattern? {
+  claim if result is some(later) { is_retiming(later, @test) }
+
+  var effort = @effort
+  @later_start_within(period_ms, edit effort)
+}
+
+// Once the effort is spent, the steps double, so the start still fits but may not be the earliest.
+fn Search.later_start_within(self, period_ms: Int, edit effort: Int) -> Pattern? {
   claim if result is some(later) { is_retiming(later, @test) }
 
   curves = @bands.map(band => @curve(band, period_ms))
@@ -102,7 +109,7 @@ fn Search.later_start(self, period_ms: Int) -> Pattern? {
   length_ms = (@test.count - 1) * period_ms + @test.burst_ms
 
   // The next clash is likely to be in the same band as the last, and in the same part of the test.
-  var delay_ms = 0, least_step = 1, effort = @effort
+  var delay_ms = 0, least_step = 1
   loop {
     start = try @openings.next_start(@test.start + delay_ms, length_ms, edit effort)
     delay_ms = start - @test.start
@@ -191,6 +198,25 @@ fn Search.slower_repetition(self, least_ms: Int) -> Pattern? {
   @test.retimed(@test.start, period_ms)
 }
 
+// Returns the test at `least_ms`, with the earliest start that fits. If the site closes for good
+// before the other tests are over, there may be no such start, though a slower test would fit
+// beside them. So then it tries longer periods.
+fn Search.later_and_slower(self, least_ms: Int) -> Pattern? {
+  claim if result is some(both) { is_retiming(both, @test) }
+
+  var found = @later_start(least_ms)
+  if found is not none or @openings.never_close() { return found }
+
+  most_ms = @period_filling(@openings.most_room_from(@test.start))
+  _ = period_where(least_ms + 1, most_ms, @effort, @tries(), (period_ms, effort) => {
+    effort -= @bands.sum(band => band.test_corners())
+    found = @later_start_within(period_ms, edit effort) else return false
+    true
+  })
+
+  found
+}
+
 // Returns what the searches find. It changes both the start and the period only if it finds that
 // neither does alone.
 fn searched(schedule: Schedule, test: Pattern, effort: Int = usual_effort) -> List<Pattern> {
@@ -207,7 +233,7 @@ fn searched(schedule: Schedule, test: Pattern, effort: Int = usual_effort) -> Li
   // No period moves the first burst.
   first_fits = schedule.check_test(Pattern { ..test, count: 1 }) is :fits(_)
   if first_fits and search.slower_repetition(alone_ms) is some(slower) { found.push(slower) }
-  if found.is_empty() and search.later_start(alone_ms) is some(both) { found.push(both) }
+  if found.is_empty() and search.later_and_slower(alone_ms) is some(both) { found.push(both) }
 
   found.filter(proposal => schedule.check_test(proposal) is :fits(_))
 }

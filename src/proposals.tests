@@ -323,3 +323,44 @@ test "even with no effort to spend, it finds the one period that has room in the
   expect propose(lab, test, effort: 0)
     == [Pattern { ..test, start: 8 * hour_ms, period_ms: hour_ms }]
 }
+
+test "if the site closes for good, a test is slowed to fit beside one that lasts until then" {
+  soak = Pattern { ..blip, period_ms: 200_000, count: 180 }  // This uses half of the limit.
+  lab = closing(lab_with_limit(36_000, [soak]), [
+    closed(0, 2 * hour_ms),
+    closed(soak.end(), last_ms),
+  ])
+  test = Pattern { ..blip, count: 100 }
+  proposals = propose(lab, test)
+  expect proposals.size == 1 and proposals[0].period_ms == 200_000 and fits(lab, proposals[0])
+}
+
+test "if the site closes for good, there's a proposal exactly when some start and period fit" {
+  set_time_limit(120s)
+  var rng = random.new(1), longer_count = 0, none_count = 0
+  for _ in 0..1500 {
+    var dispute = busy_dispute(edit rng)
+    dispute.earlier.truncate(1)
+    (open, test) = dispute.set_up() else continue
+    soak = Pattern { ..blip, burst_ms: 1, period_ms: 5 + rng.below(10), count: 30, width_hz: 20 }
+    if open.adding(soak).check() is not :fits(_) { continue }
+
+    last_open = 80 + rng.below(60)
+    lab = closing(open.adding(soak), random_closures(edit rng) + [closed(last_open, last_ms)])
+    if not plain_proposals(lab, test).is_empty() {
+      expect propose(lab, test) == plain_proposals(lab, test)
+      continue
+    }
+
+    var expected = List<Pattern>()
+    for period_ms in test.period_ms..last_open {
+      expected.push(plain_later(lab, Pattern { ..test, period_ms }) else continue)
+      break
+    }
+
+    expect propose(lab, test) == expected
+    if expected.is_empty() { none_count += 1 } else { longer_count += 1 }
+  }
+
+  expect longer_count >= 20 and none_count >= 20
+}
