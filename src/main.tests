@@ -751,10 +751,13 @@ test "a calendar has up to 50 entries of hours and 1,000 closures" with scenario
   })
 }
 
+fn test_ids(refused: Reply) -> List<Text> {
+  json.decode<List<Text>>(refused.json_at("test_ids")).sorted()
+}
+
 fn expect_in_the_way(refused: Reply, approved: [Reply]) {
   expect refused.status() == 409 and refused.text_at("error") == "tests_in_the_way"
-  expect json.decode<List<Text>>(refused.json_at("test_ids")).sorted()
-    == approved.map(reply => reply.text_at("id")).sorted()
+  expect test_ids(refused) == approved.map(reply => reply.text_at("id")).sorted()
 }
 
 test "a calendar is refused until the tests in its way are canceled" with scenarios {
@@ -938,6 +941,7 @@ data Asked is json.Json {
   count: Int,
   width_hz: Int,
   hops_hz: List<Int>,
+  unattended: Bool = false,
 }
 
 fn Asked.plain(self, engineer: Str, id: Str = "") -> PlainTest {
@@ -952,7 +956,7 @@ fn Asked.plain(self, engineer: Str, id: Str = "") -> PlainTest {
     }
   })
 
-  PlainTest { id, engineer, end: all[@count - 1].end, bursts: all }
+  PlainTest { id, engineer, end: all[@count - 1].end, bursts: all, unattended: @unattended }
 }
 
 // Bursts begin on the ten minutes and last up to three, and the clock is kept at five past. So the
@@ -966,6 +970,7 @@ fn random_test(edit rng: random.Rng, now: Int) -> Asked {
     count: 1 + rng.below(6),
     width_hz: 4,
     hops_hz: List.filled_by(1 + rng.below(2), _ => 15 + 5 * rng.below(3)),
+    unattended: rng.below(2) == 0,
   }
 }
 
@@ -976,6 +981,18 @@ fn random_band(edit rng: random.Rng) -> PlainBand {
     low_hz,
     high_hz: low_hz + if rng.below(5) == 0 { 6 } else { 10 },
     limit_ms: (2 + rng.below(14)) * minute_ms,
+  }
+}
+
+// It closes for a few hours each day, and once more within three hours, all on the ten minutes.
+fn random_site(edit rng: random.Rng, now: Int) -> PlainSite {
+  closes = 1 + rng.below(20)
+  opens = closes + 1 + rng.below(3)
+  from = now + (rng.below(18) * 10 - 15) * minute_ms
+  PlainSite {
+    hours: open_on(days, "00:00", "{closes.zero_pad(2)}:30")
+      + open_on(days, "{opens.zero_pad(2)}:00", "24:00"),
+    closures: [closed(from, from + (1 + rng.below(6)) * 10 * minute_ms)],
   }
 }
 
@@ -1013,7 +1030,7 @@ fn compare_with_model(seed: u32, steps: Int) -> Set<Text> {
   var lab = PlainLab { now: time.Timestamp.parse("2027-03-01T09:05:00Z").moment().ms() }
   for step in 0..steps {
     (name, client) = people[rng.below(3)]
-    match if step < 4 { 0 } else { rng.below(16) } {
+    match if step < 4 { 0 } else { rng.below(18) } {
       0..=2 => {
         band = random_band(edit rng)
         reply = put_band(olga, band.name, band.low_hz, band.high_hz, band.limit_ms)
@@ -1031,7 +1048,10 @@ fn compare_with_model(seed: u32, steps: Int) -> Set<Text> {
         reply = client.post("/tests", json.encode(asked))
         id = if reply.status() == 201 { reply.text_at("id") } else { "" }
         expect outcome(reply) == lab.submit(asked.plain(name, id))
-        if outcome(reply) == "over_limit" { expect_proposals_fit(client, reply, lab) }
+        if outcome(reply) is "over_limit" | "site_closed" {
+          expect_proposals_fit(client, reply, lab)
+        }
+
         seen.add("submit {outcome(reply)}")
       }
       10..=12 => {
@@ -1045,6 +1065,13 @@ fn compare_with_model(seed: u32, steps: Int) -> Set<Text> {
         wait_ms = (1 + rng.below(6)) * 10 * minute_ms
         move_clock(Duration.from_ms(wait_ms))
         lab.now += wait_ms
+      }
+      15..=16 => {
+        site = random_site(edit rng, lab.now)
+        reply = put_site(olga, site)
+        expect outcome(reply) == lab.put_site(site)
+        if reply.status() == 409 { expect test_ids(reply) == lab.in_the_way_of(site).sorted() }
+        seen.add("site {outcome(reply)}")
       }
       else => {
         scenarios.power_loss()
@@ -1066,7 +1093,7 @@ test "the server agrees with a plain model, through changes, waits and power los
 test "a long comparison with the model meets every kind of answer" with scenarios {
   set_time_limit(120s)
   with_server(() => {
-    expect compare_with_model(1, 250).keys().sorted() == [
+    expect compare_with_model(1, 400).keys().sorted() == [
       "cancel already_canceled",
       "cancel ended",
       "cancel forbidden",
@@ -1077,9 +1104,12 @@ test "a long comparison with the model meets every kind of answer" with scenario
       "remove not_found",
       "remove ok",
       "remove outside_bands",
+      "site ok",
+      "site tests_in_the_way",
       "submit ok",
       "submit outside_bands",
       "submit over_limit",
+      "submit site_closed",
       "submit start_passed",
     ]
   })

@@ -1,5 +1,6 @@
 // A plain model of the whole service, to compare the server with. It's written from SPEC.md and
 // NOTES.md, keeps every burst for good, and calls none of the server's code.
+import ./plain_site { PlainSite }
 
 const hour_ms = 3_600_000
 
@@ -11,10 +12,16 @@ pub data PlainTest {
   engineer: Text,
   end: Int,
   bursts: List<PlainBurst>,
+  unattended: Bool,
   is_canceled: Bool = false,
 }
 
-pub data PlainLab { bands: List<PlainBand> = [], tests: List<PlainTest> = [], now: Int }
+pub data PlainLab {
+  bands: List<PlainBand> = [],
+  tests: List<PlainTest> = [],
+  site: PlainSite? = none,
+  now: Int,
+}
 
 // The most airtime in any hour in which something is still to be sent, or 0 if there's none.
 pub fn PlainLab.peak(self, band: PlainBand) -> Int {
@@ -45,6 +52,13 @@ fn PlainLab.covers(self, burst: PlainBurst) -> Bool {
   every hz in burst.low_hz..burst.high_hz { @bands.any(band => band.low_hz <= hz < band.high_hz) }
 }
 
+pub fn PlainLab.in_the_way_of(self, site: PlainSite) -> List<Text> {
+  @tests
+    .filter(test => not test.is_canceled and test.end > @now)
+    .filter(test => not site.allows(max(test.bursts[0].start, @now), test.end, test.unattended))
+    .map(test => test.id)
+}
+
 // Returns "ok", or the error that refuses a change to this.
 pub fn PlainLab.verdict(self) -> Text {
   for test in @tests {
@@ -52,7 +66,8 @@ pub fn PlainLab.verdict(self) -> Text {
     if has_more and not test.bursts.all(burst => @covers(burst)) { return "outside_bands" }
   }
 
-  if @bands.any(band => @peak(band) > band.limit_ms) { "over_limit" } else { "ok" }
+  if @bands.any(band => @peak(band) > band.limit_ms) { return "over_limit" }
+  if @site is some(site) and not @in_the_way_of(site).is_empty() { "site_closed" } else { "ok" }
 }
 
 // Each of these returns "ok" if it made the change, and otherwise the error.
@@ -74,6 +89,12 @@ pub fn PlainLab.put_band(edit self, band: PlainBand) -> Text {
 pub fn PlainLab.remove_band(edit self, name: Str) -> Text {
   if not @bands.any(band => band.name == name) { return "not_found" }
   @become(PlainLab { ..self, bands: @bands.filter(band => band.name != name) })
+}
+
+pub fn PlainLab.put_site(edit self, site: PlainSite) -> Text {
+  if not @in_the_way_of(site).is_empty() { return "tests_in_the_way" }
+  @site = site
+  "ok"
 }
 
 // Olga is the only officer.
