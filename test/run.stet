@@ -68,6 +68,43 @@ fn submit_at_short_notice(api: web.Client, notice: Duration) {
   }
 }
 
+data Hours is Json { day: Text, from: Text, until: Text }
+data Closure is Json { from: Moment, until: Moment }
+
+// The most entries and closures, with most entries just before the clocks change on a Sunday, where
+// a search can't skip them.
+fn largest_calendar() -> Text {
+  var hours = ["mon", "tue", "wed"].map(day => Hours { day, from: "00:00", until: "24:00" })
+  for i in 0..47 {
+    tens = "{(i / 2).zero_pad(2)}:{i % 2 * 3}"
+    hours.push(Hours { day: "sat", from: "{tens}0", until: "{tens}5" })
+  }
+
+  closures = List.filled_by(1000, day => {
+    from = Moment.from_seconds(7_258_118_400) + 24h * day  // from the start of 2200
+    Closure { from, until: from + 1s }
+  })
+
+  json.object()
+    .put("time_zone", "Europe/Berlin")
+    .put("hours", hours)
+    .put("closures", closures)
+    .finish()
+}
+
+// Slowed to fit its band, the test takes over 11 days, so the hours have no room for it in any
+// year.
+fn submit_under_largest_calendar(api: web.Client) {
+  _ = call(api, "PUT", "/site", largest_calendar(), 200)
+  dense = largest_test(1, 1)
+  if call(api, "POST", "/tests", dense, 409).at("proposals").json() != "[]" {
+    panic("a proposal is outside the hours")
+  }
+
+  refused = call(api, "POST", "/tests", dense.replace("]}", `],"unattended":true}`), 409)
+  _ = call(api, "POST", "/tests", refused.at("proposals").item(0).at("test").json(), 201)
+}
+
 fn main() {
   url = settings.url("URL") else panic("URL isn't set")
   var api = web.Client { site: web.site(url) }, server = start()
@@ -112,5 +149,6 @@ fn main() {
     }
   }
 
+  submit_under_largest_calendar(api)
   if exec.stop(server, :term, 10s) is not :exited(0) { panic("the server didn't stop cleanly") }
 }
