@@ -35,6 +35,8 @@ pub type Closures = List<Closure> where it.size <= 1000
 pub data Calendar is Json { time_zone: ZoneName, hours: WeeklyHours, closures: Closures }
 
 pub fn Calendar.always_open() -> Calendar {
+  claim every at: TimeMs { result.allows_at(at, false) }
+
   Calendar { time_zone: "UTC", hours: Day.all.map(day => Hours.whole(day)), closures: [] }
 }
 

@@ -3,6 +3,7 @@
 part proofs/ledger
 
 import ./airtime { Window }
+import ./calendar { Calendar }
 import ./pattern { Pattern }
 import ./schedule { Load, Schedule, Verdict }
 import ./spectrum { Band, hour_ms, lies_in, shares_spectrum }
@@ -131,5 +132,13 @@ pub spec fn keeps_past(before: [RadioTest], after: [RadioTest], now: Int) -> Boo
 pub spec fn adds_nothing(before: [RadioTest], after: [RadioTest]) -> Bool {
   every band: Band, from: Int, to: Int {
     used(after, band, from, to) <= used(before, band, from, to)
+  }
+}
+
+// Rule 10: unless the test is canceled, the calendar allows all of the time that it has still to
+// run, including the gaps between its bursts.
+pub spec fn keeps_calendar(test: RadioTest, calendar: Calendar, now: Int) -> Bool {
+  test.canceled is not none or every at in test.pattern.start..test.pattern.end() {
+    if at >= now { calendar.allows_at(at, test.pattern.unattended) }
   }
 }

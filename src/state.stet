@@ -40,6 +40,8 @@ pub fn RadioTest.counted(self) -> Pattern? {
 }
 
 fn RadioTest.is_in_the_way(self, calendar: Calendar, now: TimeMs) -> Bool {
+  claim result == not ledger.keeps_calendar(self, calendar, now)
+
   @canceled is none
     and not calendar.permits(max(@pattern.start, now), @pattern.end(), @pattern.unattended)
 }
@@ -75,7 +77,7 @@ pub spec fn State.saved_tests(self) -> [RadioTest] { @tests.entries().map(row =>
 
 pub fn State.schedule(self, now: Moment) -> Schedule {
   claim result.now == now.ms() and result.window_ms == hour_ms
-  claim result.bands == @saved_bands()
+  claim result.bands == @saved_bands() and result.calendar == @calendar()
   claim is_permutation(result.patterns, ledger.recent(@saved_tests(), now.ms()))
   claim result.is_permitted() == @is_permitted(now.ms()) by {
     ledger.same_answers(result, @saved_tests())
@@ -113,6 +115,14 @@ pub spec fn State.is_permitted(self, now: Int) -> Bool {
   ledger.is_permitted(@saved_bands(), @saved_tests(), now)
 }
 
+pub spec fn State.keeps_calendar(self, now: Int) -> Bool {
+  every id: Text {
+    if @tests.row(id) is some(test) and @calendars.row(calendar_key) is some(calendar) {
+      ledger.keeps_calendar(test, calendar, now)
+    }
+  }
+}
+
 // Saves the test if it fits.
 pub fn State.approve(edit self, id: Str, take test: RadioTest) -> Verdict {
   proved require test.canceled is none
@@ -120,9 +130,12 @@ pub fn State.approve(edit self, id: Str, take test: RadioTest) -> Verdict {
   claim if old test.pattern.start < now {
     result is :refused(:start_passed)
   } else {
-    ledger.is_right(result, old @saved_bands(), old @saved_tests() + [old test], now)
+    ledger.is_right(result.if_open(), old @saved_bands(), old @saved_tests() + [old test], now)
   }
 
+  claim (result is :fits(_))
+    == (result.if_open() is :fits(_) and ledger.keeps_calendar(old test, old @calendar(), now))
+  claim if (old self).keeps_calendar(now) { @keeps_calendar(now) }
   claim if result is :fits(_) { @is_permitted(now) }
   claim ledger.keeps_past(old @saved_tests(), @saved_tests(), now)
   claim if result is :fits(_) {
@@ -139,7 +152,7 @@ pub fn State.approve(edit self, id: Str, take test: RadioTest) -> Verdict {
   proof {
     if test.pattern.start >= now {
       ledger.one_more_is_loaded(loaded.patterns, @saved_tests(), test, now)
-      ledger.check_is_right(loaded.adding(test.pattern), @saved_tests() + [test], verdict)
+      ledger.check_is_right(loaded.adding(test.pattern), @saved_tests() + [test], verdict.if_open())
     }
   }
 
@@ -225,10 +238,39 @@ pub fn State.remove_band(edit self, name: Str, now: Moment) -> Verdict {
 
 // Returns the ids of the tests that would break the calendar, and saves it if there are none.
 pub fn State.put_calendar(edit self, calendar: Calendar, now: Moment) -> List<Text> {
-  pending = @tests.all_by(it => it.end).after(now.ms()).to_list()
-  in_the_way = pending.filter(row => row.1.is_in_the_way(calendar, TimeMs(now.ms())))
+  claim every id: Text {
+    result.has(id)
+      == (@tests.row(id) is some(test) and not ledger.keeps_calendar(test, calendar, now.ms()))
+  }
+
+  claim identical(@bands, old @bands) and identical(@tests, old @tests)
+  claim if result.is_empty() {
+    @calendars.row(calendar_key) == calendar and @keeps_calendar(now.ms())
+  } else {
+    identical(self, old self)
+  }
+
+  // The index leaves out only tests that have ended or been canceled.
+  prove every test: RadioTest {
+    ledger.keeps_calendar(test, calendar, now.ms())
+      or (test.counted() is some(counted) and counted.end() > now.ms())
+  }
+
+  var in_the_way = @tests.all_by(it => it.end).after(now.ms()).to_map()
+  prove every id: Text {
+    if @tests.row(id) is some(test) and not ledger.keeps_calendar(test, calendar, now.ms()) {
+      in_the_way.get(id) == test
+    }
+  }
+
+  spec pending = in_the_way
+  in_the_way.retain((_, test) => test.is_in_the_way(calendar, TimeMs(now.ms())))
+  prove every id, test in pending {
+    in_the_way.has(id) == not ledger.keeps_calendar(test, calendar, now.ms())
+  }
+
   if in_the_way.is_empty() { @calendars.put(calendar_key, calendar) }
-  in_the_way.map(row => row.0)
+  in_the_way.keys()
 }
 
 // This needs no check, since it only takes airtime away.
@@ -255,6 +297,7 @@ pub fn State.cancel(edit self, tx: Tx, id: Str) -> RadioTest {
   claim ledger.keeps_past(old @saved_tests(), @saved_tests(), now)
   claim ledger.adds_nothing(old @saved_tests(), @saved_tests())
   claim if (old self).is_permitted(now) { @is_permitted(now) }
+  claim if (old self).keeps_calendar(now) { @keeps_calendar(now) }
 
   var test = error.found(@tests.get(id))
   if tx.user_id != test.engineer_id and tx.role < officer_role { fail error.forbidden() }
@@ -272,14 +315,22 @@ pub fn State.cancel(edit self, tx: Tx, id: Str) -> RadioTest {
 
 pub spec fn State.is_valid(self, now: Int) -> Bool { @names_its_bands() and @is_permitted(now) }
 
-// A new server is valid, and it stays so as time passes. `rules` says that each change keeps it so.
-pub proof fn starts_valid(now: Int) { claim State {}.is_valid(now) }
+// A new server is valid and keeps its calendar, and both stay true as time passes. `rules` says
+// that each change keeps them so.
+pub proof fn starts_valid(now: Int) {
+  claim State {}.is_valid(now) and State {}.keeps_calendar(now)
+}
 
 pub proof fn stays_valid(state: State, now: Int, later: Int) {
   require state.is_valid(now), now <= later
   claim state.is_valid(later)
 
   ledger.time_is_harmless(state.saved_bands(), state.saved_tests(), now, later)
+}
+
+pub proof fn still_keeps_calendar(state: State, now: Int, later: Int) {
+  require state.keeps_calendar(now), now <= later
+  claim state.keeps_calendar(later)
 }
 
 // Rule 4: a test that passes the check at `now` is still approved later, up to its own start. This
@@ -344,11 +395,12 @@ pub State is saved_state.Stored {
     kept_by_right = tx.keeps_rule("only an officer or its engineer cancels a test", by_right)
     proved require kept_by_right
 
-    // Rules 1 and 5 are only proved, since they'd take too long to test. The `if` leaves out the
-    // tests that break a rule on purpose.
+    // Rules 1, 5 and 10 are only proved, since they'd take too long to test. The `if` leaves out
+    // the tests that break a rule on purpose.
     if not tx.skips_proof {
       proved require if before.is_valid(tx.now.ms()) { after.is_valid(tx.now.ms()) }
       proved require ledger.keeps_past(before.saved_tests(), after.saved_tests(), tx.now.ms())
+      proved require if before.keeps_calendar(tx.now.ms()) { after.keeps_calendar(tx.now.ms()) }
     }
   }
 }
