@@ -216,15 +216,6 @@ proof fn canceled_test_uses(
   claim if to <= now {
     used_by(test, band, from, to) == used_by(was, band, from, to)
   }
-
-  numbers = range_list(0, was.pattern.count)
-  if to <= now {
-    sum_same(
-      numbers,
-      number => used_by_burst(test, number, band, from, to),
-      number => used_by_burst(was, number, band, from, to),
-    )
-  }
 }
 
 proof fn canceled_tests_use(
