@@ -1,7 +1,9 @@
 # Notes
 
 ## Open questions
-None.
+- Does a closure that lasts until the year 9999 come under the allowance for the year 10000? We take
+  it that it does. The search still tries later starts and longer periods before that closure. But
+  where it would otherwise settle for a later start or a longer period, it may then propose nothing.
 
 ## Rules that must always hold
 1. No approved burst that's still to be sent falls in an hour that's over its band's limit, wherever

@@ -1,9 +1,10 @@
 # Test Radio Airtime
 
 An HTTP service for a laboratory that may transmit for only part of any hour in each frequency band.
-A compliance officer enters the limits, and engineers submit tests as repeating bursts. The service
-adds each test to those already approved, and finds the busiest sliding hour in each band. It then
-approves the test, or proposes a later start or a slower repetition.
+A compliance officer enters the limits and the site's calendar, and engineers submit tests as
+repeating bursts. The service adds each test to those already approved, and finds the busiest sliding
+hour in each band. It approves the test if that fits and the site is open, and otherwise proposes a
+later start or a slower repetition.
 
 ## Running it
 
@@ -39,6 +40,8 @@ Starting it with another `OFFICER_NAME` adds another officer. In a second shell:
 | `POST /tests/:id/cancel` | its engineer, or an officer | Frees the bursts that haven't begun |
 | `GET /bands` | any member | Lists the bands, each with its `busiest_hour` |
 | `PUT /bands/:name`, `DELETE /bands/:name` | an officer | Sets or removes a band, unless an approved test would no longer fit (409) |
+| `GET /site` | any member | Shows the site's calendar |
+| `PUT /site` | an officer | Replaces the calendar, unless an approved test would break it (409) |
 | `POST /members`, `GET /members`, `DELETE /members/:id` | an officer | Adds an engineer by `name` and `password`, lists the members, or shuts out any other member, including an officer, for good |
 | `POST /login` | anyone | Gives a `token` for a `name` and `password` |
 | `POST /logout`, `POST /password` | any member | Ends the session, or changes `old_password` to `password` |
@@ -49,13 +52,16 @@ A test is `count` bursts of `burst_ms`, one beginning every `period_ms` from `st
 header to make a retry safe.
 
 A 409 for a test or a band has an `error` of `over_limit`, `outside_bands`, `start_passed` or
-`over_quota`. With `over_limit` come the `bands` as they would have been, and for a test, its
-`proposals`. Each has a `test` that can be submitted as it is, and a `kind`:
+`over_quota`. A test that breaks nothing but the calendar gets `site_closed`. With that or
+`over_limit` come the `bands` as they would have been, and for a test, its `proposals`. Each has a
+`test` that keeps the limits and the calendar and can be submitted as it is, and a `kind`:
 
 - `later_start` is the earliest start that fits, to the millisecond.
 - `slower_repetition` keeps the start and the number of bursts, and has the shortest period that
   fits, though it may miss a run of such periods that's under 1% wide.
-- `later_and_slower` changes both, and is offered if neither of those is found.
+- `later_and_slower` changes both, and is offered if neither of those is found. It has the shortest
+  period that would keep the limits with no other tests, and the earliest start for that period. If
+  that has no start, as when the site closes for good, longer periods are tried.
 
 No proposal starts sooner than two minutes after the test was checked, which leaves a minute for the
 search and a minute to send it back. If the test's own start is sooner, its proposals are worked out
@@ -66,14 +72,37 @@ test as it was sent, and one that fits is approved at any start that hasn't pass
 
 Among tens of thousands of bursts, or thousands of gaps that are just too short, a search may
 settle for a later start or a longer period than was needed. If the searches find nothing, the last
-resort is to start an hour after every other test, at no more than one burst an hour. There are no
-proposals if one burst is over a limit by itself.
+resort is to start after every closure and an hour after every other test, at no more than one burst
+an hour. There are no proposals if one burst is over a limit by itself, or if the site is never again
+open for as long as the test needs.
+
+### The calendar
+
+    api /site -X PUT --json '{"time_zone": "Europe/Berlin",
+      "hours": [{"day": "thu", "from": "08:00", "until": "18:00"}],
+      "closures": [{"from": "2040-03-26T00:00:00Z", "until": "2040-03-26T09:30:00Z"}]}'
+
+All three fields are required. `time_zone` is an IANA name. There are up to 50 entries of `hours`,
+with days from `mon` to `sun` and times from `00:00` to `24:00`, and up to 1,000 `closures`, in a body
+of up to 512 KiB. The hours repeat weekly, and go by what the local clock shows, also when it changes.
+Each range includes its `from` and excludes its `until`, and ranges that touch or overlap act as one.
+Until the calendar is set, the site is always open.
+
+A test runs from its start until its last burst ends. All of that time, including the gaps, has to be
+in the hours and in no closure. A test that says `"unattended": true` is free of the hours, but not of
+closures.
+
+If approved tests have time still to run that a new calendar forbids, it gets `tests_in_the_way`, and
+`test_ids` lists the tests to cancel first.
 
 ## Limits
 
 - **Canceling after the clock was set back can free bursts that did go out.** The service follows the
   clock, so it takes them as still to be sent. Their airtime can then be approved again, and a real
   hour can go over its limit. Before you cancel such a test, wait for the clock to pass those bursts.
+- **The time zones' rules are built into the program.** If the site's country changes its clocks, build
+  it again with a newer Stet. Approved tests keep their UTC times, so then send the same calendar to
+  `PUT /site`, which lists any that are now outside the hours.
 - **Saved tests can fill the memory.** Every approved test stays in memory for good, even if it's
   canceled, at up to 10 KB each. When the data takes three quarters of the memory limit, new tests
   get 507. To raise the limit, restart with a larger `STET_MEMORY`, as in `STET_MEMORY=8G`. If that
@@ -89,31 +118,37 @@ Proved of the saved data, for every route, including any that's added later:
 - No hour in which something is still to be sent is over its band's limit, whichever millisecond it
   begins at, and every test with more to send stays inside the bands (1). That's true of a new
   server, and stays true through each change and as time passes.
+- No test, unless it's canceled, has a millisecond still to run that's in a closure, or that's outside
+  the hours if it isn't unattended (10). That too stays true through each change and as time passes.
 - No change alters the airtime that was used before it (5).
-- Only an officer changes a band, and only an officer or its engineer cancels a test. An approved
-  test is never removed, and changes only by being canceled, once (6). These are checked as each
-  change runs, too.
+- Only an officer changes a band or the calendar, and only an officer or its engineer cancels a test.
+  An approved test is never removed, and changes only by being canceled, once (6). These are checked
+  as each change runs, too.
 - Only an officer shuts a member out, and never themselves (9). The compiler also checks that
   nothing calls the library's functions to let a member back in, change a role or remove an account.
 
 Proved of each operation:
 
 - A burst counts for its whole length in each band that its channel overlaps, and in no other (2).
-- A test is saved exactly when its start hasn't passed, and the saved tests with it would keep rule
-  1 and the quotas. A band is set or removed exactly when they would keep those afterward. A
-  refusal's `error` is true, and a refusal changes no test or band (3).
+- A test is saved exactly when its start hasn't passed, it keeps the calendar, and the saved tests
+  with it would keep rule 1 and the quotas. A band is set or removed exactly when they would keep
+  those two afterward. A refusal's `error` is true, it's `site_closed` only if nothing else is wrong,
+  and a refusal changes no test or band (3). A new server's calendar forbids nothing.
+- A calendar is saved exactly when no test would break it from now on. Otherwise nothing changes, and
+  the tests that are found in its way are just those that would.
 - A band's busiest hour has the airtime that's found for it, counting all of the saved tests and any
   that's being checked. Of the hours in which something is still to be sent, none has more (3).
 - Its engineer or an officer can cancel a test until it ends. That stops exactly the bursts that
   hadn't begun, and adds no airtime anywhere (5).
-- A test that gets `over_limit` gets at least one proposal, unless one burst is over a limit by itself,
-  the last resort, with two minutes' notice, would run into the year 10000, or the saved tests already
-  break rule 1. If it fits once it's given that notice, that's its only proposal.
+- If a test is unattended or the hours fill the week, `over_limit` and `site_closed` come with at least
+  one proposal, unless one burst is over a limit by itself, the last resort, with two minutes' notice,
+  would run into the year 10000, or the saved tests already break rule 1. Finding a test room within
+  shorter hours is only tested. If a test fits once it's given that notice, that's its only proposal.
 - Each proposal starts at least two minutes after the time of its check, and at least a minute after
   the time on the clock once the search is over (4).
 - A proposal's JSON, when it's read back, is just the test that was checked, with the same name,
-  bursts and channels. A test that passed the check still does at any later time up to its start, if
-  no band or test has changed (4).
+  bursts, channels and `unattended`. A test that passed the check still does at any later time up to
+  its start, if the bands, the tests and the calendar haven't changed (4).
 
 Checked on every call: each proposal is no sooner and no faster than the test, and is put through
 the same check before it's offered. The searches themselves aren't proved, and nor is it proved that
@@ -124,21 +159,25 @@ Where the proofs stop:
 - They take the libraries' word for the store's tables and index, for running changes one at a time,
   for who the caller is, and for refusing a change whose caller has just been shut out. Rules 8 and 9
   rest on that. They don't cover a request that panics or runs out of time or memory.
+- They take the libraries' word for a time zone's offsets, and for when those change.
 - They take the machine's clock to be right. If it's set back, each approval and change of a band is
   still checked against every saved test, but see Limits, above.
 - They share the length of an hour, and the quotas' numbers, with the code. Tests check those.
-- Rules 1 and 5 aren't checked again when the data is loaded.
+- Rules 1, 5 and 10 aren't checked again when the data is loaded.
 
 Only tested: that each route passes on what it was sent and the time on the clock; the JSON of
-everything but a proposal's `test`; that a later start is the earliest and a slower period the
-shortest (against a model that counts each millisecond, and by sampling at real sizes); that a test
-at short notice gets just the proposals that it would with two minutes'; that of equal hours the
-earliest is reported; accounts, including that an officer can shut out another, who then stays out
-and changes nothing, even by a request that was under way (8); requests that arrive together, such
-as officers shutting each other out (9); and that an approval outlasts crashes, power losses and
-retries (7). The whole server is also compared with a plain model, through random changes, waits and
-power losses. test/run.stet runs the largest tests through the built server.
+everything but a proposal's `test`, including how a calendar's times are read; that a later start is
+the earliest and a slower period the shortest (against a model that counts each millisecond, and by
+sampling at real sizes); that a search finds the first room in the hours (against a model that reads
+the local clock each minute, around its changes in seven zones); that a test at short notice gets
+just the proposals that it would with two minutes'; that of equal hours the earliest is reported;
+accounts, including that an officer can shut out another, who then stays out and changes nothing,
+even by a request that was under way (8); requests that arrive together, such as officers shutting
+each other out (9); and that an approval outlasts crashes, power losses and retries (7). The whole
+server is also compared with a plain model, through random changes, waits and power losses.
+test/run.stet runs the largest tests and calendar through the built server.
 
 At the quotas in NOTES.md, a check took about a second, during which other changes wait, and a search
 took up to 4 seconds and 200 MB. Searches run side by side: 40 of the largest at once took 2.5 GB, and
-one that finds no memory gets 500.
+one that finds no memory gets 500. Finding that a calendar has no room in any year took up to 2.5
+seconds.
