@@ -1,9 +1,9 @@
 # Notes
 
 ## Open questions
-- Does a closure that lasts until the year 9999 come under the allowance for the year 10000? We take
-  it that it does. The search still tries later starts and longer periods before that closure. But
-  where it would otherwise settle for a later start or a longer period, it may then propose nothing.
+- May an officer delete a test whose last burst was less than an hour ago, or is still on the air?
+  Forgetting it would break rules 1 and 5. We delete it, but keep its bursts counting, unseen, until
+  an hour after the last. The alternative is to refuse the deletion for that hour.
 
 ## Rules that must always hold
 1. No approved burst that's still to be sent falls in an hour that's over its band's limit, wherever
@@ -12,14 +12,16 @@
 3. A test that fits isn't refused for its airtime, and the busiest hour that we report is real.
 4. A proposal that's sent back within a minute of its reply, with nothing else changed, is approved.
    So is one that's sent back later, up to its own start.
-5. Airtime that has been used keeps counting, even if its test is canceled.
+5. Airtime that has been used keeps counting, even if its test is canceled or deleted.
 6. Only a compliance officer changes a limit or the site's calendar, and only an officer or its
    engineer cancels a test.
-7. An approval that was acknowledged is never lost.
+7. An approval that was acknowledged is never lost. Its test stays until an officer deletes it.
 8. Once a member has been shut out, they change nothing more.
 9. At least one officer is always left who isn't shut out, however many requests arrive at once.
 10. No approved test, unless it's canceled, has time still to run that the calendar forbids it, however
     many requests arrive at once.
+11. Only an officer deletes a test, and only one that has ended or been canceled.
+12. Once a deletion is acknowledged, the test is never shown again, even after a crash.
 
 ## Other rules
 - Times and lengths are whole milliseconds. A fraction gets 400 and isn't rounded, so an engineer
@@ -39,6 +41,9 @@
   1 to 200 characters.
 - A burst is no longer than its period, a period is at most 366 days, frequencies and widths are at
   most 3 THz, and a test ends before the year 10000. Nothing is proposed beyond those.
+- A closure that lasts until the year 9999 comes under that allowance for the year 10000. The search
+  still tries later starts and longer periods before the closure. But where it would otherwise settle
+  for a later start or a longer period, it may then propose nothing.
 - If over a minute goes by on the clock during a search, a proposal that no longer leaves a minute to
   answer is left out. If that's all of them, the test is checked again, and gets new proposals, or
   `start_passed` if its own start has gone by.
@@ -46,11 +51,14 @@
   there are none. It includes what was already sent in that hour. Of equals, it's the earliest.
 - An approved burst is taken to have been sent once its time comes. It counts against the bands as
   they are now, even one that was added since.
-- An approved test is never edited or deleted. It can be canceled once, until it ends, and a burst
-  that's on the air then counts whole. Its `test` and `end` still show what was approved.
+- An approved test is never edited. It can be canceled once, until it ends, and a burst that's on the
+  air then counts whole. Its `test` and `end` still show what was approved.
+- Once a test is deleted, a retry of its submission under the same `idempotency-key` gets 409
+  `already_done`, and doesn't submit it again. A retry of its cancellation gets 404, and a retry of the
+  deletion itself gets 204.
 - A test has at most 1,000,000 bursts and 1,000 hops. The schedule has at most 100 bands, 1,000 tests
   and 2,000,000 bursts, where a burst is counted once for each band that it's in. A test leaves
-  those totals an hour after its last burst.
+  those totals an hour after its last burst, whether or not it has been deleted.
 - A time zone's name is case-sensitive, and may be one of IANA's old names, such as `US/Eastern`. A
   time of day has two digits on each side of its colon.
 - A closure's times are whole milliseconds, from 1970 to 9999. Unlike a test's `start`, they're shown
