@@ -38,6 +38,7 @@ Starting it with another `OFFICER_NAME` adds another officer. In a second shell:
 | `GET /tests` | any member | Lists the tests, newest first. `pending=true` lists just those with more to send, in the order that they end. `limit` is a page's size, and `from` takes the last page's `next` |
 | `GET /tests/:id` | any member | Shows one test |
 | `POST /tests/:id/cancel` | its engineer, or an officer | Frees the bursts that haven't begun |
+| `DELETE /tests/:id` | an officer | Deletes a test that has ended or been canceled (204). Any other gets 409 `still_to_run` |
 | `GET /bands` | any member | Lists the bands, each with its `busiest_hour` |
 | `PUT /bands/:name`, `DELETE /bands/:name` | an officer | Sets or removes a band, unless an approved test would no longer fit (409) |
 | `GET /site` | any member | Shows the site's calendar |

@@ -1,5 +1,5 @@
 // What saved bands and tests mean, in the terms of NOTES.md. Only claims use this. It counts each
-// burst of every test that was ever approved, and knows nothing of the index or the sweep.
+// burst of every saved test, however old, and knows nothing of the index or the sweep.
 part proofs/ledger
 
 import ./airtime { Window }
@@ -8,6 +8,11 @@ import ./pattern { Pattern }
 import ./schedule { Load, Schedule, Verdict }
 import ./spectrum { Band, hour_ms, lies_in, shares_spectrum }
 import ./state { RadioTest }
+
+// What's left of a deleted test counts as a test of just those bursts would.
+pub spec fn as_test(sent: Pattern) -> RadioTest {
+  RadioTest { name: "deleted", pattern: sent, engineer_id: "", approved_at: Moment.epoch() }
+}
 
 // Whether the burst with this number has been sent or is going to be. Canceling a test stops only
 // the bursts that hadn't begun.
@@ -125,6 +130,16 @@ pub spec fn is_busiest(busiest: Window?, tests: [RadioTest], band: Band, now: In
 pub spec fn keeps_past(before: [RadioTest], after: [RadioTest], now: Int) -> Bool {
   every band: Band, from: Int, to: Int {
     if to <= now { used(after, band, from, to) == used(before, band, from, to) }
+  }
+}
+
+// Rule 5 for a change that forgets a test. No hour with more to send reaches back further than
+// this.
+pub spec fn keeps_last_hour(before: [RadioTest], after: [RadioTest], now: Int) -> Bool {
+  every band: Band, from: Int, to: Int {
+    if now - hour_ms <= from and to <= now {
+      used(after, band, from, to) == used(before, band, from, to)
+    }
   }
 }
 

@@ -931,6 +931,125 @@ test "a proposal keeps both its notice and the hours, and is approved a minute l
   })
 }
 
+fn test_path(approved: Reply) -> Text { "/tests/{approved.text_at("id")}" }
+fn delete(client: TestClient, approved: Reply) -> Reply { client.delete(test_path(approved)) }
+
+fn expect_gone(officer: TestClient, approved: Reply) {
+  for path in ["/tests", "/tests?pending=true"] {
+    expect not officer.get(path).json_at("tests").contains(approved.text_at("id"))
+  }
+
+  never_was = officer.get("/tests/nothing")
+  for reply in [
+    officer.get(test_path(approved)),
+    cancel(officer, approved),
+    delete(officer, approved),
+  ] {
+    expect reply.status() == 404 and reply.text_at("message") == never_was.text_at("message")
+  }
+}
+
+test "an officer deletes a canceled test for good, and its engineer can't" with scenarios {
+  with_server(() => {
+    (olga, ann) = open_lab()
+    a = ann.post("/tests", march_bursts("01T10:00:00", 10))
+    canceled = cancel(ann, a)
+    expect delete(ann, a).status() == 403 and delete(anonymous(), a).status() == 401
+    expect olga.delete("/tests/nothing").status() == 404
+    expect ann.get("/tests").json_at("tests") == "[{canceled.body}]"
+
+    deleted = delete(olga, a)
+    expect deleted.status() == 204 and deleted.body == ""
+    expect ann.get("/tests").json_at("tests") == "[]"
+    expect_gone(olga, a)
+
+    scenarios.power_loss()
+    start([])
+    expect_gone(olga, a)
+  })
+}
+
+test "deleting a test that has ended leaves the other tests and the bands alone" with scenarios {
+  with_stopped_clock(() => {
+    (_, ann) = open_lab()
+    a = ann.post("/tests", march_bursts("01T10:00:00", 10))
+    b = ann.get(test_path(ann.post("/tests", march_bursts("05T10:00:00", 10))))
+
+    Dial.set_ms(march("03T12:00:00"))
+    olga = log_in("olga")
+    bands = olga.get("/bands")
+    expect delete(olga, a).status() == 204
+    expect olga.get(each("/tests", "/tests?pending=true")).json_at("tests") == "[{b.body}]"
+    expect olga.get("/bands").body == bands.body
+    expect bands.int_at("bands.0.busiest_hour.airtime_ms") == 10_000
+  })
+}
+
+test "a test that isn't canceled can't be deleted until its last burst ends" with scenarios {
+  with_stopped_clock(() => {
+    Dial.set_ms(march("01T09:00:00"))
+    (olga, ann) = open_lab()
+    a = ann.post("/tests", march_bursts("01T10:00:00", 10))
+    for now in ["01T09:00:00", "01T10:00:05", "01T10:01:30.999"] {
+      Dial.set_ms(march(now))
+      before = all_data(olga)
+      refused = delete(olga, a)
+      expect refused.status() == 409 and refused.text_at("error") == "still_to_run"
+      expect all_data(olga) == before
+    }
+
+    Dial.set_ms(march("01T10:01:31"))
+    expect delete(olga, a).status() == 204
+  })
+}
+
+test "paging goes on from a test that has been deleted" with scenarios {
+  (query, order) = each(("limit=1", [2, 1, 0]), ("limit=1&pending=true", [0, 1, 2]))
+  with_server(() => {
+    (olga, ann) = open_lab()
+    approved = ["01", "05", "06"].map(day => ann.post("/tests", march_bursts("{day}T10:00:00", 10)))
+    first = ann.get("/tests?{query}")
+    expect first.text_at("tests.0.id") == approved[order[0]].text_at("id")
+
+    for i in order[..2] {
+      expect cancel(ann, approved[i]).status() == 200 and delete(olga, approved[i]).status() == 204
+    }
+
+    // This one comes before the others in both orders, so it would show if the paging began again.
+    expect ann.post("/tests", march_bursts("01T08:00:00", 10)).status() == 201
+    rest = ann.get("/tests?{query}&from={first.text_at("next")}")
+    expect rest.text_at("tests.0.id") == approved[order[2]].text_at("id")
+    expect rest.json_at("next") == "null"
+  })
+}
+
+test "a deleted test's airtime keeps counting, even that of a burst that's on the air"
+    with scenarios {
+  // It's canceled during a burst, is canceled between two, or has ended.
+  (now, sent) = each(("10:01:30.500", 10), ("10:01:35", 10), ("10:10:00", 30))
+  with_stopped_clock(() => {
+    (olga, ann) = open_lab()
+    approved = ann.post("/tests", bursts("10:00:00", 30))
+    Dial.set(now)
+    if sent < 30 {
+      expect cancel(ann, approved).int_at("canceled.bursts_begun") == sent
+    }
+
+    bands = ann.get("/bands")
+    refused = ann.post("/tests", bursts("10:20:00", 37 - sent))
+    expect outcome(refused) == "over_limit"
+
+    expect delete(olga, approved).status() == 204
+    scenarios.power_loss()
+    start([])
+    expect_gone(olga, approved)
+    expect ann.get("/bands").body == bands.body
+    expect ann.post("/tests", bursts("10:20:00", 37 - sent)).body == refused.body
+    expect ann.post("/tests", bursts("10:20:00", 36 - sent)).status() == 201
+    expect outcome(put_band(olga, "g1", 868_000_000, 868_600_000, 35_999)) == "over_limit"
+  })
+}
+
 const minute_ms = 60_000
 
 data Asked is json.Json {
@@ -1182,6 +1301,7 @@ fn set_up_engineer(name: Str) -> Customer {
   _ = engineer.post("/checks", bursts("10:00:00", 10))
   _ = engineer.post("/tests", bursts("10:00:00", 10))
   _ = cancel(engineer, engineer.post("/tests", bursts("10:30:00", 10)))
+  _ = delete(olga, cancel(engineer, engineer.post("/tests", bursts("10:30:00", 10))))
 
   leaver_id = olga.post("/members", credentials("{name}-leaver")).text_at("id")
   leaver = log_in("{name}-leaver")
@@ -1190,7 +1310,7 @@ fn set_up_engineer(name: Str) -> Customer {
   Customer {
     people: [engineer],
     staff: [olga],
-    staff_only: ["/members/*", "PUT DELETE /bands/:name", "PUT /site"],
+    staff_only: ["/members/*", "PUT DELETE /bands/:name", "PUT /site", "DELETE /tests/:id"],
     refused: [(leaver, "/* except /login /healthz")],
   }
 }

@@ -39,6 +39,10 @@ pub fn RadioTest.counted(self) -> Pattern? {
   if @canceled is some(canceled) { @pattern.begun_by(canceled.at.ms()) } else { @pattern }
 }
 
+fn RadioTest.is_finished(self, now: Moment) -> Bool {
+  @canceled is not none or @pattern.end() <= now.ms()
+}
+
 fn RadioTest.is_in_the_way(self, calendar: Calendar, now: TimeMs) -> Bool {
   claim result == not ledger.keeps_calendar(self, calendar, now)
 
@@ -54,6 +58,9 @@ TestIndexes is store.Indexes<Text, RadioTest> {
   }
 }
 
+// Whether any of these bursts can share an hour with something that's still to be sent.
+fn still_counts(sent: Pattern, now: Moment) -> Bool { sent.end() > now.ms() - hour_ms }
+
 // Other modules can't edit the tables, so the methods below, which check the airtime, are the only
 // way in. `rules` proves the outcome for every route, and doesn't run that check a second time.
 pub type State {
@@ -62,6 +69,9 @@ pub type State {
 
   // It has one row at most. A plain field would be copied by every change.
   pub readonly calendars: store.Table<Text, Calendar> = store.Table(),
+
+  // What deleted tests had sent, under their ids. It still counts, but no route can show it.
+  leftovers: store.Table<Text, Pattern> = store.Table(),
 }
 
 pub State is store.Tables
@@ -73,7 +83,13 @@ const calendar_key = "site"
 pub fn State.calendar(self) -> Calendar { @calendars.get(calendar_key) else Calendar.always_open() }
 
 pub spec fn State.saved_bands(self) -> [Band] { @bands.entries().map(row => row.1) }
-pub spec fn State.saved_tests(self) -> [RadioTest] { @tests.entries().map(row => row.1) }
+pub spec fn State.listed_tests(self) -> [RadioTest] { @tests.entries().map(row => row.1) }
+
+pub spec fn State.leftover_tests(self) -> [RadioTest] {
+  @leftovers.entries().map(row => ledger.as_test(row.1))
+}
+
+pub spec fn State.saved_tests(self) -> [RadioTest] { @listed_tests() + @leftover_tests() }
 
 pub fn State.schedule(self, now: Moment) -> Schedule {
   claim result.now == now.ms() and result.window_ms == hour_ms
@@ -95,7 +111,8 @@ pub fn State.schedule(self, now: Moment) -> Schedule {
   proof found_all_recent(self, recent, now.ms())
   Schedule {
     bands: @bands.all().values(),
-    patterns: recent.values().filter_map(test => test.counted()),
+    patterns: recent.values().filter_map(test => test.counted())
+      + @leftovers.all().values().filter(sent => still_counts(sent, now)),
     now: TimeMs(now.ms()),
     calendar: @calendar(),
   }
@@ -313,6 +330,17 @@ pub fn State.cancel(edit self, tx: Tx, id: Str) -> RadioTest {
   test
 }
 
+// Deleting a test frees no airtime (rule 5), so any of its bursts that still count are kept.
+pub fn State.delete(edit self, id: Str, now: Moment) {
+  test = error.found(@tests.get(id))
+  if not test.is_finished(now) {
+    fail error.conflict("The test has neither ended nor been canceled.", code: "still_to_run")
+  }
+
+  @tests.remove(id)
+  if test.counted() is some(sent) and still_counts(sent, now) { @leftovers.insert(id, sent) }
+}
+
 pub spec fn State.is_valid(self, now: Int) -> Bool { @names_its_bands() and @is_permitted(now) }
 
 // A new server is valid and keeps its calendar, and both stay true as time passes. `rules` says
@@ -355,7 +383,8 @@ pub State is saved_state.Stored {
 
   // Each of these guards every change, and is also proved for every route.
   fn rules(before: State, after: State, edit tx: Tx) {
-    State { bands, tests, calendars } = after  // A new table won't compile until it's listed here.
+    // A new table won't compile until it's listed here.
+    State { bands, tests, calendars, leftovers } = after
     is_officer = tx.role >= officer_role
 
     only_officers = bands.all_changes(before.bands, (_, _, _) => is_officer)
@@ -380,6 +409,7 @@ pub State is saved_state.Stored {
 
     only_canceled = tests.all_changes(before.tests, (_, was, now) => {
       approved = was else return true
+      if now is none { return true }
       approved.canceled is none
         and now == RadioTest { ..approved, canceled: Cancellation { by: tx.user_id, at: tx.now } }
     })
@@ -395,11 +425,32 @@ pub State is saved_state.Stored {
     kept_by_right = tx.keeps_rule("only an officer or its engineer cancels a test", by_right)
     proved require kept_by_right
 
+    rightly_deleted = tests.all_changes(before.tests, (_, was, now) => {
+      now is not none or (is_officer and was is some(test) and test.is_finished(tx.now))
+    })
+
+    kept_rightly_deleted = tx.keeps_rule(
+      "only an officer deletes a test, once it has ended or been canceled",
+      rightly_deleted,
+    )
+    proved require kept_rightly_deleted
+
+    truly_left = leftovers.all_changes(before.leftovers, (id, was, now) => {
+      was is none and not tests.has(id) and now == before.tests.get(id)?.counted()
+    })
+
+    kept_truly_left = tx.keeps_rule("a leftover is what a deleted test had sent", truly_left)
+    proved require kept_truly_left
+
     // Rules 1, 5 and 10 are only proved, since they'd take too long to test. The `if` leaves out
     // the tests that break a rule on purpose.
     if not tx.skips_proof {
       proved require if before.is_valid(tx.now.ms()) { after.is_valid(tx.now.ms()) }
-      proved require ledger.keeps_past(before.saved_tests(), after.saved_tests(), tx.now.ms())
+      proved require ledger.keeps_last_hour(before.saved_tests(), after.saved_tests(), tx.now.ms())
+      proved require if after.saved_tests().size >= before.saved_tests().size {
+        ledger.keeps_past(before.saved_tests(), after.saved_tests(), tx.now.ms())
+      }
+
       proved require if before.keeps_calendar(tx.now.ms()) { after.keeps_calendar(tx.now.ms()) }
     }
   }

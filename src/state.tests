@@ -21,14 +21,15 @@ const anns = RadioTest {
 }
 
 // Returns whether the rules let `user_id` make this edit. Only Olga is an officer.
-fn is_allowed(user_id: Str, make_edit: fn(edit State)) -> Bool {
+fn is_allowed(user_id: Str, make_edit: fn(edit State), at_ms: TimeMs = 0) -> Bool {
   var before = State {}
   before.bands.put(band.name, band)
   before.tests.put("t0", canceled("olga"))
   before.tests.put("t1", anns)
+  before.leftovers.put("gone", ten_bursts)
 
   role = if user_id == "olga" { officer_role } else { 0 }
-  var after = copy before, tx = saved_state.fake_tx(user_id, Moment.epoch(), role)
+  var after = copy before, tx = saved_state.fake_tx(user_id, Moment.from_ms(at_ms), role)
   make_edit(edit after)
   saved_state.run_rules(before, after, edit tx)
   tx.broken_rule is none
@@ -62,7 +63,7 @@ test "a new test says who submitted it, and when" {
   expect not is_allowed("ann", state => state.tests.put("t2", later))
 }
 
-test "an approved test is never edited or removed" {
+test "a test that's still to run is never edited or removed" {
   user_id = each("olga", "ann")
   shorter = RadioTest { ..anns, pattern: Pattern { ..ten_bursts, count: 1 } }
   expect not is_allowed(user_id, state => state.tests.put("t1", shorter))
@@ -86,13 +87,37 @@ test "a cancellation says who made it and when, and is final" {
   expect not is_allowed("ann", state => state.tests.put("t0", canceled("ann")))
 }
 
-test "a test that has ended counts until it's out of the last window" {
+test "only an officer deletes a test, once it has ended or been canceled" {
+  user_id = each("olga", "ann", "")
+  is_officer = user_id == "olga"
+  expect is_allowed(user_id, state => state.tests.remove("t0")) == is_officer
+  expect is_allowed(user_id, state => state.tests.remove("t1"), at_ms: 10_100) == is_officer
+  expect not is_allowed(user_id, state => state.tests.remove("t1"), at_ms: 10_099)
+}
+
+test "a leftover is what a deleted test had sent" {
+  sent = Pattern { ..ten_bursts, count: each(9, 10, 11) }
+  is_whole = sent.count == 10
+  expect is_whole == is_allowed("olga", state => state.leftovers.put("gone", sent))
+  expect not is_allowed("olga", state => state.leftovers.put("t1", sent))
+  expect not is_allowed("olga", state => state.leftovers.put("t2", sent))
+  expect is_whole == is_allowed("olga", state => state.replace_test("t1", sent), at_ms: 10_100)
+}
+
+fn State.replace_test(edit self, id: Str, leftover: Pattern) {
+  @tests.remove(id)
+  @leftovers.put(id, leftover)
+}
+
+test "a test that has ended counts until it's out of the last window, even if it's deleted" {
   var state = State {}
   state.bands.put(band.name, Band { ..band, limit_ms: 1 })
   state.tests.put("t1", anns)
 
   // Ann's last millisecond is the first of an hour whose last is `start`.
   start = TimeMs(ten_bursts.end() + hour_ms - 2)
+  if each(false, true) { state.delete("t1", Moment.from_ms(start)) }
+
   blip = Pattern { ..ten_bursts, start, burst_ms: 1, count: 1 }
   expect state.schedule(Moment.from_ms(start)).check_test(blip) is :refused(:over_limit(_))
   expect state.schedule(Moment.from_ms(start)).check_test(Pattern { ..blip, start: start + 1 })

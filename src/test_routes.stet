@@ -2,7 +2,7 @@
 import error
 import format
 import json { Json }
-import server/http { Request, Response, SignedIn }
+import server/http { Request, Response, SignedIn, Staff }
 import server/saved_state
 import server/verbs { Verbs }
 import ./advice { Advice }
@@ -17,6 +17,7 @@ pub fn add_routes(edit router: http.Router<Text>) {
   router.read("GET /tests", list)
   router.read("GET /tests/:id", show)
   router.write("POST /tests/:id/cancel", cancel)
+  router.write("DELETE /tests/:id", delete)
 }
 
 data TestView is Json {
@@ -145,4 +146,11 @@ fn cancel(caller: SignedIn<Text>, request: Request, id: Str) -> Response {
     caller,
     (state, tx) => http.json_of(200, test_view(id, state.cancel(tx, id))),
   )
+}
+
+fn delete(caller: Staff<Text>, request: Request, id: Str) -> Response {
+  database.write(request, caller, (state, tx) => {
+    state.delete(id, tx.now)
+    http.empty(204)
+  })
 }
