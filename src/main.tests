@@ -1050,6 +1050,24 @@ test "a deleted test's airtime keeps counting, even that of a burst that's on th
   })
 }
 
+test "nothing of a deleted test is stored once it stops counting, and other tests stay"
+    with scenarios {
+  with_server(() => {
+    (olga, ann) = open_lab()
+    approved = ["09:10:00", "09:10:00", "10:10:00"].map(at => ann.post("/tests", bursts(at, 1)))
+    move_clock(80m)
+    for reply in approved[1..] { expect delete(olga, reply).status() == 204 }
+    expect scenarios.stored_rows("leftovers").size == 1
+
+    start([])
+    scenarios.wait(49m)
+    expect scenarios.stored_rows("leftovers").size == 1
+    scenarios.wait(2m)
+    expect scenarios.stored_rows("leftovers").is_empty()
+    expect ann.get(test_path(approved[0])).status() == 200
+  })
+}
+
 const minute_ms = 60_000
 
 data Asked is json.Json {

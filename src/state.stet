@@ -2,6 +2,7 @@
 part proofs/state
 
 import error
+import server/jobs
 import server/saved_state { Tx }
 import server/store
 import ./calendar { Calendar }
@@ -61,6 +62,14 @@ TestIndexes is store.Indexes<Text, RadioTest> {
 // Whether any of these bursts can share an hour with something that's still to be sent.
 fn still_counts(sent: Pattern, now: Moment) -> Bool { sent.end() > now.ms() - hour_ms }
 
+pub data LeftoverIndexes { expires: store.Due }
+
+LeftoverIndexes is store.Indexes<Text, Pattern> {
+  fn add_keys(edit self, _id: Text, sent: Pattern) {
+    @expires.add(Moment.from_ms(sent.end() + hour_ms))
+  }
+}
+
 // Other modules can't edit the tables, so the methods below, which check the airtime, are the only
 // way in. `rules` proves the outcome for every route, and doesn't run that check a second time.
 pub type State {
@@ -71,7 +80,7 @@ pub type State {
   pub readonly calendars: store.Table<Text, Calendar> = store.Table(),
 
   // What deleted tests had sent, under their ids. It still counts, but no route can show it.
-  leftovers: store.Table<Text, Pattern> = store.Table(),
+  leftovers: store.Table<Text, Pattern, store.InMemory, LeftoverIndexes> = store.Table(),
 }
 
 pub State is store.Tables
@@ -341,6 +350,19 @@ pub fn State.delete(edit self, id: Str, now: Moment) {
   if test.counted() is some(sent) and still_counts(sent, now) { @leftovers.insert(id, sent) }
 }
 
+// Frees each leftover's memory once it stops counting. It runs until the server stops.
+pub fn forget_leftovers() {
+  jobs.when_due(
+    database,
+    state => state.leftovers.times(it => it.expires),
+    (state, tx, id) => { state.forget(id, tx.now) },
+  )
+}
+
+fn State.forget(edit self, id: Str, now: Moment) {
+  if @leftovers.get(id) is some(sent) and not still_counts(sent, now) { @leftovers.remove(id) }
+}
+
 pub spec fn State.is_valid(self, now: Int) -> Bool { @names_its_bands() and @is_permitted(now) }
 
 // A new server is valid and keeps its calendar, and both stay true as time passes. `rules` says
@@ -436,11 +458,18 @@ pub State is saved_state.Stored {
     proved require kept_rightly_deleted
 
     truly_left = leftovers.all_changes(before.leftovers, (id, was, now) => {
-      was is none and not tests.has(id) and now == before.tests.get(id)?.counted()
+      was is not none or (not tests.has(id) and now == before.tests.get(id)?.counted())
     })
 
     kept_truly_left = tx.keeps_rule("a leftover is what a deleted test had sent", truly_left)
     proved require kept_truly_left
+
+    only_expired = leftovers.all_changes(before.leftovers, (_, was, now) => {
+      was is not some(sent) or (now is none and not still_counts(sent, tx.now))
+    })
+
+    kept_only_expired = tx.keeps_rule("a leftover stays as it is until it expires", only_expired)
+    proved require kept_only_expired
 
     // Rules 1, 5 and 10 are only proved, since they'd take too long to test. The `if` leaves out
     // the tests that break a rule on purpose.

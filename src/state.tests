@@ -109,6 +109,11 @@ fn State.replace_test(edit self, id: Str, leftover: Pattern) {
   @leftovers.put(id, leftover)
 }
 
+test "a leftover stays until an hour after its last burst" {
+  expect not is_allowed("olga", state => state.leftovers.remove("gone"), at_ms: 3_610_099)
+  expect is_allowed("", state => state.leftovers.remove("gone"), at_ms: 3_610_100)
+}
+
 test "a test that has ended counts until it's out of the last window, even if it's deleted" {
   var state = State {}
   state.bands.put(band.name, Band { ..band, limit_ms: 1 })

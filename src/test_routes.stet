@@ -8,7 +8,7 @@ import server/verbs { Verbs }
 import ./advice { Advice }
 import ./pattern { Pattern }
 import ./replies { BandView }
-import ./state { RadioTest, TestName, database }
+import ./state { RadioTest, TestName, database, forget_leftovers }
 import ./test_body { TestBody }
 
 pub fn add_routes(edit router: http.Router<Text>) {
@@ -18,6 +18,7 @@ pub fn add_routes(edit router: http.Router<Text>) {
   router.read("GET /tests/:id", show)
   router.write("POST /tests/:id/cancel", cancel)
   router.write("DELETE /tests/:id", delete)
+  router.background(() => forget_leftovers())
 }
 
 data TestView is Json {
