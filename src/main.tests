@@ -1068,6 +1068,40 @@ test "nothing of a deleted test is stored once it stops counting, and other test
   })
 }
 
+test "a retry neither shows a deleted test nor brings it back" with scenarios {
+  with_server(() => {
+    (olga, ann) = open_lab()
+    submitter = ann.with_header("idempotency-key", "submit")
+    canceler = ann.with_header("idempotency-key", "cancel")
+    deleter = olga.with_header("idempotency-key", "delete")
+
+    body = bursts("10:00:00", 10)
+    approved = submitter.post("/tests", body)
+    canceled = cancel(canceler, approved)
+    expect submitter.post("/tests", body).body == approved.body
+    expect cancel(canceler, approved).body == canceled.body
+
+    expect delete(deleter, approved).status() == 204
+    if each(false, true) { start([]) }
+
+    retried = submitter.post("/tests", body)
+    expect retried.status() == 409 and retried.text_at("error") == "already_done"
+    expect cancel(canceler, approved).status() == 404
+    expect delete(deleter, approved).status() == 204
+    expect ann.get("/tests").json_at("tests") == "[]"
+  })
+}
+
+test "a retry that comes while its test is being saved isn't taken for a deleted test's"
+    with scenarios {
+  with_server(() => {
+    (_, ann) = open_lab()
+    scenarios.set_disk_fault(:slow(100ms))
+    replies = simulate(only: [], () => tasks.map_index(3, _ => submit_third(ann, 0)))
+    expect replies.all(reply => reply.status() == 201 and reply.body == replies[0].body)
+  })
+}
+
 const minute_ms = 60_000
 
 data Asked is json.Json {

@@ -47,6 +47,14 @@ fn test_view(id: Str, test: RadioTest) -> TestView {
   }
 }
 
+// A retry gets the reply that the store kept for its idempotency key, which can outlast the test.
+fn repeats_deleted_test(response: Response) -> Bool {
+  if not response.is_repeat or response.status >= 300 { return false }
+
+  view = json.parse(response.bytes() else panic("a kept reply has its bytes"))
+  not database.state().tests.has(view.at("id").text())
+}
+
 data Approval is Json { approved: format.Flat<TestView>, bands: List<BandView> }
 
 // Checking and saving are one change, so two tests can't both take the same airtime. The search for
@@ -54,7 +62,16 @@ data Approval is Json { approved: format.Flat<TestView>, bands: List<BandView> }
 fn submit(caller: SignedIn<Text>, request: Request, body: TestBody) -> Response {
   pattern = body.pattern()
   loop {
-    if approve(caller, request, body.name, pattern) is some(response) { return response }
+    if approve(caller, request, body.name, pattern) is some(response) {
+      if repeats_deleted_test(response) {
+        fail error.conflict(
+          "The test was approved, and has since been deleted.",
+          code: "already_done",
+        )
+      }
+
+      return response
+    }
 
     // If the test fits after all, then room was made just now, and it's tried again.
     advice = advise(request, body.name, pattern)
@@ -142,11 +159,13 @@ fn show(_: SignedIn<Text>, id: Str) -> TestView {
 }
 
 fn cancel(caller: SignedIn<Text>, request: Request, id: Str) -> Response {
-  database.write(
+  response = database.write(
     request,
     caller,
     (state, tx) => http.json_of(200, test_view(id, state.cancel(tx, id))),
   )
+  if repeats_deleted_test(response) { fail error.not_found() }
+  response
 }
 
 fn delete(caller: Staff<Text>, request: Request, id: Str) -> Response {
