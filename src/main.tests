@@ -1102,6 +1102,43 @@ test "a retry that comes while its test is being saved isn't taken for a deleted
   })
 }
 
+test "whatever fails, an acknowledged deletion lasts, and frees no airtime" with scenarios {
+  with_server(() => {
+    (olga, ann) = open_lab()
+    approved = List.filled_by(2, _ => ann.post("/tests", bursts("09:10:00", 18)))
+    move_clock(15m)
+    replies = simulate(() => tasks.map_index(2, i => delete(olga, approved[i])))
+
+    scenarios.power_loss()
+    start([])
+    for i, reply in replies {
+      if reply.end is :status(204) { expect_gone(olga, approved[i]) }
+    }
+
+    expect outcome(ann.post("/tests", bursts("10:09:00", 1))) == "over_limit"
+  })
+}
+
+test "when a test is deleted twice as it's canceled, at most one deletion goes through"
+    with scenarios {
+  with_server(() => {
+    (olga, ann) = open_lab()
+    approved = ann.post("/tests", bursts("10:00:00", 10))
+    outcomes = simulate(only: [], () => tasks.map_index(3, i => {
+      outcome(if i == 0 { cancel(ann, approved) } else { delete(olga, approved) })
+    }))
+
+    expect outcomes[0] == "ok"
+    if outcomes[1..].has("ok") {
+      expect outcomes[1..].sorted() is ["not_found", "ok"] | ["ok", "still_to_run"]
+      expect_gone(olga, approved)
+    } else {
+      expect outcomes[1..] == ["still_to_run", "still_to_run"]
+      expect ann.get(test_path(approved)).int_at("canceled.bursts_begun") == 0
+    }
+  })
+}
+
 const minute_ms = 60_000
 
 data Asked is json.Json {
@@ -1182,6 +1219,12 @@ fn expect_same_bands(client: TestClient, lab: PlainLab) {
   }
 }
 
+fn expect_same_tests(client: TestClient, lab: PlainLab) {
+  listed = json.parse(client.get("/tests?limit=200").body)
+  expect listed.at("tests").items().map(test => test.at("id").text())
+    == lab.tests.filter(test => not test.is_deleted).map(test => test.id).reversed()
+}
+
 fn expect_proposals_fit(client: TestClient, refused: Reply, lab: PlainLab) {
   for i in 0..refused.int_at("proposals.size") {
     body = refused.json_at("proposals.{i}.test")
@@ -1201,7 +1244,7 @@ fn compare_with_model(seed: u32, steps: Int) -> Set<Text> {
   var lab = PlainLab { now: time.Timestamp.parse("2027-03-01T09:05:00Z").moment().ms() }
   for step in 0..steps {
     (name, client) = people[rng.below(3)]
-    match if step < 4 { 0 } else { rng.below(18) } {
+    match if step < 4 { 0 } else { rng.below(21) } {
       0..=2 => {
         band = random_band(edit rng)
         reply = put_band(olga, band.name, band.low_hz, band.high_hz, band.limit_ms)
@@ -1244,6 +1287,14 @@ fn compare_with_model(seed: u32, steps: Int) -> Set<Text> {
         if reply.status() == 409 { expect test_ids(reply) == lab.in_the_way_of(site).sorted() }
         seen.add("site {outcome(reply)}")
       }
+      17..=19 => {
+        if lab.tests.is_empty() { continue }
+        index = max(0, lab.tests.size - 1 - rng.below(4))
+        (deleter, as_deleter) = people[rng.below(5) / 4]  // It's usually Olga.
+        reply = as_deleter.delete("/tests/{lab.tests[index].id}")
+        expect outcome(reply) == lab.delete(index, deleter)
+        seen.add("delete {outcome(reply)}")
+      }
       else => {
         scenarios.power_loss()
         start([])
@@ -1251,6 +1302,7 @@ fn compare_with_model(seed: u32, steps: Int) -> Set<Text> {
     }
 
     expect_same_bands(client, lab)
+    expect_same_tests(client, lab)
   }
 
   seen
@@ -1268,7 +1320,12 @@ test "a long comparison with the model meets every kind of answer" with scenario
       "cancel already_canceled",
       "cancel ended",
       "cancel forbidden",
+      "cancel not_found",
       "cancel ok",
+      "delete forbidden",
+      "delete not_found",
+      "delete ok",
+      "delete still_to_run",
       "put ok",
       "put outside_bands",
       "put over_limit",

@@ -14,6 +14,7 @@ pub data PlainTest {
   bursts: List<PlainBurst>,
   unattended: Bool,
   is_canceled: Bool = false,
+  is_deleted: Bool = false,
 }
 
 pub data PlainLab {
@@ -101,11 +102,24 @@ pub fn PlainLab.put_site(edit self, site: PlainSite) -> Text {
 pub fn PlainLab.cancel(edit self, index: Int, by: Str) -> Text {
   now = @now
   edit test = @tests[index]
+  if test.is_deleted { return "not_found" }
   if by != "olga" and by != test.engineer { return "forbidden" }
   if test.is_canceled { return "already_canceled" }
   if test.end <= now { return "ended" }
 
   test.is_canceled = true
   test.bursts.retain(burst => burst.start <= now)
+  "ok"
+}
+
+// The test is only hidden, so its bursts count as they did.
+pub fn PlainLab.delete(edit self, index: Int, by: Str) -> Text {
+  now = @now
+  edit test = @tests[index]
+  if by != "olga" { return "forbidden" }
+  if test.is_deleted { return "not_found" }
+  if not test.is_canceled and test.end > now { return "still_to_run" }
+
+  test.is_deleted = true
   "ok"
 }
