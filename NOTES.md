@@ -54,8 +54,8 @@
 - An approved test is never edited. It can be canceled once, until it ends, and a burst that's on the
   air then counts whole. Its `test` and `end` still show what was approved.
 - Once a test is deleted, a retry of its submission under the same `idempotency-key` gets 409
-  `already_done`, and doesn't submit it again. A retry of its cancellation gets 404, and a retry of the
-  deletion itself gets 204.
+  `already_done`, and doesn't submit it again. A retry of its cancellation gets 404. So does a retry
+  of the deletion, which ignores the key, since saving one can take more memory than a test frees.
 - A test has at most 1,000,000 bursts and 1,000 hops. The schedule has at most 100 bands, 1,000 tests
   and 2,000,000 bursts, where a burst is counted once for each band that it's in. A test leaves
   those totals an hour after its last burst, whether or not it has been deleted.

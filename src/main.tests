@@ -1087,7 +1087,7 @@ test "a retry neither shows a deleted test nor brings it back" with scenarios {
     retried = submitter.post("/tests", body)
     expect retried.status() == 409 and retried.text_at("error") == "already_done"
     expect cancel(canceler, approved).status() == 404
-    expect delete(deleter, approved).status() == 204
+    expect delete(deleter, approved).status() == 404
     expect ann.get("/tests").json_at("tests") == "[]"
   })
 }

@@ -3,6 +3,7 @@ import error
 import format
 import json { Json }
 import server/http { Request, Response, SignedIn, Staff }
+import server/rules
 import server/saved_state
 import server/verbs { Verbs }
 import ./advice { Advice }
@@ -168,8 +169,11 @@ fn cancel(caller: SignedIn<Text>, request: Request, id: Str) -> Response {
   response
 }
 
+// Saving an idempotency key could take more memory than the deletion frees, and a retry is
+// harmless.
 fn delete(caller: Staff<Text>, request: Request, id: Str) -> Response {
-  database.write(request, caller, (state, tx) => {
+  database.write(request, rules.staff(caller).ignore_idempotency_key(), (state, tx) => {
+    tx.allow_when_full()
     state.delete(id, tx.now)
     http.empty(204)
   })
