@@ -143,6 +143,13 @@ pub spec fn keeps_last_hour(before: [RadioTest], after: [RadioTest], now: Int) -
   }
 }
 
+// In any band, the two have the same airtime from an hour ago on, and a check sees the same bursts.
+pub spec fn counts_the_same(before: [RadioTest], after: [RadioTest], now: Int) -> Bool {
+  (every band: Band, from: Int, to: Int {
+    if now - hour_ms <= from { used(after, band, from, to) == used(before, band, from, to) }
+  }) and is_permutation(recent(after, now), recent(before, now))
+}
+
 // No stretch of time, however long, has more airtime than it had.
 pub spec fn adds_nothing(before: [RadioTest], after: [RadioTest]) -> Bool {
   every band: Band, from: Int, to: Int {

@@ -100,15 +100,10 @@ pub spec fn State.leftover_tests(self) -> [RadioTest] {
 
 pub spec fn State.saved_tests(self) -> [RadioTest] { @listed_tests() + @leftover_tests() }
 
-pub fn State.schedule(self, now: Moment) -> Schedule {
-  claim result.now == now.ms() and result.window_ms == hour_ms
-  claim result.bands == @saved_bands() and result.calendar == @calendar()
-  claim is_permutation(result.patterns, ledger.recent(@saved_tests(), now.ms()))
-  claim result.is_permitted() == @is_permitted(now.ms()) by {
-    ledger.same_answers(result, @saved_tests())
-  }
+// A test that ended over an hour ago shares no window with anything that's still to be sent.
+fn State.recent_listed(self, now: Moment) -> List<Pattern> {
+  claim is_permutation(result, ledger.recent(@listed_tests(), now.ms()))
 
-  // A test that ended over an hour ago shares no window with anything that's still to be sent.
   recent = @tests.all_by(it => it.end).after(now.ms() - hour_ms).to_map()
   prove every test: RadioTest {
     ledger.sends_after(test, now.ms() - hour_ms)
@@ -118,10 +113,32 @@ pub fn State.schedule(self, now: Moment) -> Schedule {
   }
 
   proof found_all_recent(self, recent, now.ms())
+  recent.values().filter_map(test => test.counted())
+}
+
+fn State.recent_leftovers(self, now: Moment) -> List<Pattern> {
+  claim result == ledger.recent(@leftover_tests(), now.ms())
+
+  all = @leftovers.all().values()
+  prove all.map(sent => ledger.as_test(sent)) == @leftover_tests()
+  proof recent_are_those_that_count(all, now)
+  all.filter(sent => still_counts(sent, now))
+}
+
+pub fn State.schedule(self, now: Moment) -> Schedule {
+  claim result.now == now.ms() and result.window_ms == hour_ms
+  claim result.bands == @saved_bands() and result.calendar == @calendar()
+  claim is_permutation(result.patterns, ledger.recent(@saved_tests(), now.ms()))
+  claim result.is_permitted() == @is_permitted(now.ms()) by {
+    ledger.same_answers(result, @saved_tests())
+  }
+
+  listed = @recent_listed(now)
+  left = @recent_leftovers(now)
+  proof ledger.both_are_loaded(listed, left, @listed_tests(), @leftover_tests(), now.ms())
   Schedule {
     bands: @bands.all().values(),
-    patterns: recent.values().filter_map(test => test.counted())
-      + @leftovers.all().values().filter(sent => still_counts(sent, now)),
+    patterns: listed + left,
     now: TimeMs(now.ms()),
     calendar: @calendar(),
   }
@@ -340,14 +357,31 @@ pub fn State.cancel(edit self, tx: Tx, id: Str) -> RadioTest {
 }
 
 // Deleting a test frees no airtime (rule 5), so any of its bursts that still count are kept.
-pub fn State.delete(edit self, id: Str, now: Moment) {
+pub fn State.delete(edit self, tx: Tx, id: Str) {
+  spec now = tx.now.ms()
+  claim succeeds
+    == (tx.role >= officer_role
+      and (old @tests).row(id) is some(was)
+      and (was.canceled is not none or was.pattern.end() <= now))
+  claim if fails { identical(self, old self) }
+  claim if succeeds {
+    @tests.row(id) is none and @tests.differs_only_at(old @tests, id)
+  }
+
+  claim identical(@bands, old @bands) and identical(@calendars, old @calendars)
+  claim ledger.counts_the_same(old @saved_tests(), @saved_tests(), now)
+  claim if (old self).is_permitted(now) { @is_permitted(now) }
+
+  if tx.role < officer_role { fail error.forbidden() }
   test = error.found(@tests.get(id))
-  if not test.is_finished(now) {
+  if not test.is_finished(tx.now) {
     fail error.conflict("The test has neither ended nor been canceled.", code: "still_to_run")
   }
 
   @tests.remove(id)
-  if test.counted() is some(sent) and still_counts(sent, now) { @leftovers.insert(id, sent) }
+  if test.counted() is some(sent) and still_counts(sent, tx.now) { @leftovers.insert(id, sent) }
+  proof deleting_keeps_recent(old self, self, id, test, tx.now)
+  proof ledger.only_recent_tests_count(@saved_bands(), old @saved_tests(), @saved_tests(), now)
 }
 
 // Frees each leftover's memory once it stops counting. It runs until the server stops.
@@ -360,7 +394,15 @@ pub fn forget_leftovers() {
 }
 
 fn State.forget(edit self, id: Str, now: Moment) {
-  if @leftovers.get(id) is some(sent) and not still_counts(sent, now) { @leftovers.remove(id) }
+  claim ledger.counts_the_same(old @saved_tests(), @saved_tests(), now.ms())
+  claim if (old self).is_permitted(now.ms()) { @is_permitted(now.ms()) }
+
+  sent = @leftovers.get(id) else panic("a leftover that's due is there")
+  if still_counts(sent, now) { return }
+
+  @leftovers.remove(id)
+  proof forgetting_keeps_recent(old self, self, id, sent, now)
+  proof ledger.only_recent_tests_count(@saved_bands(), old @saved_tests(), @saved_tests(), now.ms())
 }
 
 pub spec fn State.is_valid(self, now: Int) -> Bool { @names_its_bands() and @is_permitted(now) }
@@ -476,7 +518,8 @@ pub State is saved_state.Stored {
     if not tx.skips_proof {
       proved require if before.is_valid(tx.now.ms()) { after.is_valid(tx.now.ms()) }
       proved require ledger.keeps_last_hour(before.saved_tests(), after.saved_tests(), tx.now.ms())
-      proved require if after.saved_tests().size >= before.saved_tests().size {
+      proved require if tests.size() >= before.tests.size()
+          and leftovers.size() >= before.leftovers.size() {
         ledger.keeps_past(before.saved_tests(), after.saved_tests(), tx.now.ms())
       }
 

@@ -121,7 +121,9 @@ test "a test that has ended counts until it's out of the last window, even if it
 
   // Ann's last millisecond is the first of an hour whose last is `start`.
   start = TimeMs(ten_bursts.end() + hour_ms - 2)
-  if each(false, true) { state.delete("t1", Moment.from_ms(start)) }
+  if each(false, true) {
+    state.delete(saved_state.fake_tx("olga", Moment.from_ms(start), officer_role), "t1")
+  }
 
   blip = Pattern { ..ten_bursts, start, burst_ms: 1, count: 1 }
   expect state.schedule(Moment.from_ms(start)).check_test(blip) is :refused(:over_limit(_))

@@ -174,7 +174,7 @@ fn cancel(caller: SignedIn<Text>, request: Request, id: Str) -> Response {
 fn delete(caller: Staff<Text>, request: Request, id: Str) -> Response {
   database.write(request, rules.staff(caller).ignore_idempotency_key(), (state, tx) => {
     tx.allow_when_full()
-    state.delete(id, tx.now)
+    state.delete(tx, id)
     http.empty(204)
   })
 }

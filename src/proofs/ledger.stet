@@ -288,6 +288,86 @@ pub proof fn adding_keeps_past(
   }
 }
 
+pub proof fn recent_of_both(a: [RadioTest], b: [RadioTest], now: Int) {
+  claim recent(a + b, now) == recent(a, now) + recent(b, now)
+}
+
+pub proof fn both_are_loaded(
+  of_a: [Pattern],
+  of_b: [Pattern],
+  a: [RadioTest],
+  b: [RadioTest],
+  now: Int,
+) {
+  require is_permutation(of_a, recent(a, now)), of_b == recent(b, now)
+  claim is_permutation(of_a + of_b, recent(a + b, now))
+
+  recent_of_both(a, b, now)
+}
+
+proof fn recent_in_any_order(a: [RadioTest], b: [RadioTest], now: Int) {
+  require is_permutation(a, b)
+  claim is_permutation(recent(a, now), recent(b, now))
+
+  permutation_filter(a, b, test => sends_after(test, now - hour_ms))
+  permutation_map(
+    a.filter(test => sends_after(test, now - hour_ms)),
+    b.filter(test => sends_after(test, now - hour_ms)),
+    test => test.counted() else test.pattern,
+  )
+}
+
+pub proof fn recent_of_one_more(fewer: [RadioTest], more: [RadioTest], test: RadioTest, now: Int) {
+  require is_permutation(more, fewer + [test])
+  claim if test.counted() is some(sent) and sent.end() > now - hour_ms {
+    is_permutation(recent(more, now), recent(fewer, now) + [sent])
+  } else {
+    is_permutation(recent(more, now), recent(fewer, now))
+  }
+
+  counted_is_what_is_sent(test, now - hour_ms)
+  recent_in_any_order(more, fewer + [test], now)
+  recent_of_both(fewer, [test], now)
+  if test.counted() is some(sent) and sent.end() > now - hour_ms {
+    prove recent([test], now) == [sent]
+  } else {
+    prove recent([test], now).size == 0
+  }
+}
+
+// So a deletion needs no check, if it leaves the same recent bursts.
+pub proof fn only_recent_tests_count(
+  bands: [Band],
+  before: [RadioTest],
+  after: [RadioTest],
+  now: Int,
+) {
+  require is_permutation(recent(after, now), recent(before, now))
+  claim counts_the_same(before, after, now)
+  claim if is_permitted(bands, before, now) { is_permitted(bands, after, now) }
+
+  prove every band: Band, from: Int, to: Int {
+    if now - hour_ms <= from { used(after, band, from, to) == used(before, band, from, to) }
+  } by {
+    if now - hour_ms <= from {
+      recent_adds_up(before, band, now, from, to)
+      recent_adds_up(after, band, now, from, to)
+    }
+  }
+
+  if is_permitted(bands, before, now) {
+    recent_stay_inside(before, bands, now)
+    recent_stay_inside(after, bands, now)
+    prove every band in bands { keeps_limit(after, band, now) } by {
+      prove every at: Int {
+        if has_more_to_send(after, band, now, at) {
+          now - hour_ms <= at and has_more_to_send(before, band, now, at)
+        }
+      }
+    }
+  }
+}
+
 proof fn shorter_uses_less(tests: [RadioTest], band: Band, from: Int, later: Int, to: Int) {
   require from <= later
   claim used(tests, band, later, to) <= used(tests, band, from, to)

@@ -26,7 +26,7 @@ proof fn found_all_recent(state: State, found: Map<Text, RadioTest>, now: Int) {
 
   claim is_permutation(
     found.values().filter_map(test => test.counted()),
-    ledger.recent(state.saved_tests(), now),
+    ledger.recent(state.listed_tests(), now),
   )
 
   rows = found.entry_list().map(entry => (entry.key, entry.value))
@@ -46,10 +46,94 @@ proof fn one_more_test(before: State, after: State, id: Text, test: RadioTest) {
   require before.tests.row(id) is none,
     after.tests.row(id) == test,
     after.tests.differs_only_at(before.tests, id)
-  claim is_permutation(after.saved_tests(), before.saved_tests() + [test])
+  claim is_permutation(after.listed_tests(), before.listed_tests() + [test])
 
   same_rows(after.tests.entries(), before.tests.entries() + [(id, test)])
   permutation_map(after.tests.entries(), before.tests.entries() + [(id, test)], row => row.1)
+}
+
+proof fn one_more_leftover(before: State, after: State, id: Text, sent: Pattern) {
+  require before.leftovers.row(id) is none,
+    after.leftovers.row(id) == sent,
+    after.leftovers.differs_only_at(before.leftovers, id)
+  claim is_permutation(after.leftover_tests(), before.leftover_tests() + [ledger.as_test(sent)])
+
+  rows = before.leftovers.entries() + [(id, sent)]
+  same_rows(after.leftovers.entries(), rows)
+  permutation_map(after.leftovers.entries(), rows, row => ledger.as_test(row.1))
+}
+
+proof fn recent_are_those_that_count(leftovers: [Pattern], now: Moment) {
+  claim ledger.recent(leftovers.map(sent => ledger.as_test(sent)), now.ms())
+    == leftovers.filter(sent => still_counts(sent, now))
+  decreases leftovers.size
+
+  if leftovers.last() is some(last) {
+    recent_are_those_that_count(leftovers[..leftovers.size - 1], now)
+    ledger.counted_is_what_is_sent(ledger.as_test(last), now.ms() - hour_ms)
+  }
+}
+
+spec fn State.recent(self, now: Moment) -> [Pattern] { ledger.recent(@saved_tests(), now.ms()) }
+
+proof fn deleting_keeps_recent(
+  before: State,
+  after: State,
+  id: Text,
+  test: RadioTest,
+  now: Moment,
+) {
+  require before.tests.row(id) == test,
+    after.tests.row(id) is none,
+    after.tests.differs_only_at(before.tests, id)
+  require if test.counted() is some(sent) and still_counts(sent, now) {
+    before.leftovers.row(id) is none
+      and after.leftovers.row(id) == sent
+      and after.leftovers.differs_only_at(before.leftovers, id)
+  } else {
+    identical(after.leftovers, before.leftovers)
+  }
+
+  claim is_permutation(after.recent(now), before.recent(now))
+
+  one_more_test(after, before, id, test)
+  ledger.recent_of_one_more(after.listed_tests(), before.listed_tests(), test, now.ms())
+  if test.counted() is some(sent) and still_counts(sent, now) {
+    one_more_leftover(before, after, id, sent)
+    ledger.recent_of_one_more(
+      before.leftover_tests(),
+      after.leftover_tests(),
+      ledger.as_test(sent),
+      now.ms(),
+    )
+  }
+
+  ledger.recent_of_both(before.listed_tests(), before.leftover_tests(), now.ms())
+  ledger.recent_of_both(after.listed_tests(), after.leftover_tests(), now.ms())
+}
+
+proof fn forgetting_keeps_recent(
+  before: State,
+  after: State,
+  id: Text,
+  sent: Pattern,
+  now: Moment,
+) {
+  require before.leftovers.row(id) == sent,
+    after.leftovers.row(id) is none,
+    after.leftovers.differs_only_at(before.leftovers, id)
+  require identical(after.tests, before.tests), not still_counts(sent, now)
+  claim is_permutation(after.recent(now), before.recent(now))
+
+  one_more_leftover(after, before, id, sent)
+  ledger.recent_of_one_more(
+    after.leftover_tests(),
+    before.leftover_tests(),
+    ledger.as_test(sent),
+    now.ms(),
+  )
+  ledger.recent_of_both(before.listed_tests(), before.leftover_tests(), now.ms())
+  ledger.recent_of_both(after.listed_tests(), after.leftover_tests(), now.ms())
 }
 
 proof fn bands_after_change(before: State, after: State, name: Text) {
