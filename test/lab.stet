@@ -1,0 +1,67 @@
+// Starts and calls the built server. A script is run in an empty folder, with the program's path in
+// PROGRAM, a free port in PORT, and its address in URL.
+import exec
+import json { Json }
+import settings
+import web
+
+data Session is Json { token: Text }
+
+// Starts the server, and waits until it says that it's ready.
+pub fn start(more_settings: List<exec.EnvVar> = []) -> exec.Child {
+  program = settings.program("PROGRAM") else panic("PROGRAM isn't set")
+  options = exec.Start {
+    output: :pipe,
+    error: :inherit,
+    overrides: exec.any_environment(),
+    settings: [
+      exec.EnvVar { name: "OFFICER_NAME", value: "olga" },
+      exec.EnvVar { name: "OFFICER_PASSWORD", value: "a long password" },
+    ] + more_settings,
+  }
+
+  :started(server) = exec.start(program, options) else panic("the server didn't start")
+  if Exec.stream(server, :output)?.next() is none { panic("the server didn't start") }
+  server
+}
+
+pub fn log_in() -> web.Client {
+  url = settings.url("URL") else panic("URL isn't set")
+  var api = web.Client { site: web.site(url) }
+  session = api.post_json<Session>("/login", `{"name":"olga","password":"a long password"}`)
+  api.auth = web.bearer_from_secret(copy session.token, url)
+  api
+}
+
+pub fn send(api: web.Client, method: Str, path: Url, body: Str) -> web.Response {
+  request = web.Request { method, body: :bytes("application/json", body), timeout: 60s }
+  :response(response) = api.send(path, request) else panic("there was no response")
+  response
+}
+
+// Sends JSON, prints how long the reply took, and panics unless it has this status.
+pub fn call(api: web.Client, method: Str, path: Url, body: Str, status: Int) -> json.Doc {
+  began = Clock.monotonic()
+  response = send(api, method, path, body)
+  if response.status != status { panic("expected {status}, and got {response.status}") }
+  if method == "POST" { Console.print("{status} after {Clock.monotonic() - began}") }
+  json.parse(response.body)
+}
+
+// The most bursts and hops that a test may have, spread over this many of the bands.
+pub fn largest_test(period_ms: Int, band_count: Int, begins: Str = "2200-01-01T00:00:00Z") -> Text {
+  json.object()
+    .put("name", "endurance")
+    .put("start", begins)
+    .put("burst_ms", 1)
+    .put("period_ms", period_ms)
+    .put("count", 1_000_000)
+    .put("width_hz", 100)
+    .put("hops_hz", List.filled_by(1000, hop => hop % band_count * 1000 + 500))
+    .finish()
+}
+
+pub fn delete(api: web.Client, id: Str) {
+  status = send(api, "DELETE", "/tests/{id}", "").status
+  if status != 204 { panic("expected 204, and got {status}") }
+}
