@@ -120,7 +120,6 @@ fn State.recent_leftovers(self, now: Moment) -> List<Pattern> {
   claim result == ledger.recent(@leftover_tests(), now.ms())
 
   all = @leftovers.all().values()
-  prove all.map(sent => ledger.as_test(sent)) == @leftover_tests()
   proof recent_are_those_that_count(all, now)
   all.filter(sent => still_counts(sent, now))
 }

@@ -308,13 +308,6 @@ pub proof fn both_are_loaded(
 proof fn recent_in_any_order(a: [RadioTest], b: [RadioTest], now: Int) {
   require is_permutation(a, b)
   claim is_permutation(recent(a, now), recent(b, now))
-
-  permutation_filter(a, b, test => sends_after(test, now - hour_ms))
-  permutation_map(
-    a.filter(test => sends_after(test, now - hour_ms)),
-    b.filter(test => sends_after(test, now - hour_ms)),
-    test => test.counted() else test.pattern,
-  )
 }
 
 pub proof fn recent_of_one_more(fewer: [RadioTest], more: [RadioTest], test: RadioTest, now: Int) {
@@ -330,8 +323,6 @@ pub proof fn recent_of_one_more(fewer: [RadioTest], more: [RadioTest], test: Rad
   recent_of_both(fewer, [test], now)
   if test.counted() is some(sent) and sent.end() > now - hour_ms {
     prove recent([test], now) == [sent]
-  } else {
-    prove recent([test], now).size == 0
   }
 }
 
