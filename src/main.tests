@@ -581,6 +581,7 @@ type Write =
   | set_site
   | submit
   | cancel
+  | delete
   | add_member
   | shut_out
   | password
@@ -592,6 +593,7 @@ test "a request that's under way changes nothing once its member is shut out" wi
     (olga, ann) = open_lab()
     omar = add_officer("omar")
     approved = ann.post("/tests", bursts("10:00:00", 20))
+    if write is :delete { expect cancel(ann, approved).status() == 200 }
     (olgas_path, anns_path) = (member_path("olga"), member_path("ann"))
 
     (reply, when_shut_out) = simulate(
@@ -603,6 +605,7 @@ test "a request that's under way changes nothing once its member is shut out" wi
           :set_site => put_site(olga, usual_site())
           :submit => olga.post("/tests", bursts("10:00:00", 1))
           :cancel => cancel(olga, approved)
+          :delete => delete(olga, approved)
           :add_member => olga.post("/members", credentials("spare"))
           :shut_out => olga.delete(anns_path)
           :password =>
