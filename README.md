@@ -77,6 +77,12 @@ resort is to start after every closure and an hour after every other test, at no
 an hour. There are no proposals if one burst is over a limit by itself, or if the site is never again
 open for as long as the test needs.
 
+### Deleting tests
+
+A deleted test is in no list, and its id gets 404. Someone who's paging can go on from their last
+`next`. Deleting frees no airtime: the bursts that the test sent count against the limits and the
+quotas until an hour after the last of them, and are then forgotten.
+
 ### The calendar
 
     api /site -X PUT --json '{"time_zone": "Europe/Berlin",
@@ -101,18 +107,28 @@ If approved tests have time still to run that a new calendar forbids, it gets `t
 - **Canceling after the clock was set back can free bursts that did go out.** The service follows the
   clock, so it takes them as still to be sent. Their airtime can then be approved again, and a real
   hour can go over its limit. Before you cancel such a test, wait for the clock to pass those bursts.
+- **A deleted test can be forgotten too soon if the clock is fast.** That happens once the clock shows
+  an hour after its last burst, and setting the clock back doesn't undo it. So if you set the clock
+  back after deleting tests, let no new test start until a real hour after their last burst.
 - **The time zones' rules are built into the program.** If the site's country changes its clocks, build
   it again with a newer Stet. Approved tests keep their UTC times, so then send the same calendar to
   `PUT /site`, which lists any that are now outside the hours.
-- **Saved tests can fill the memory.** Every approved test stays in memory for good, even if it's
-  canceled, at up to 10 KB each. When the data takes three quarters of the memory limit, new tests
-  get 507. To raise the limit, restart with a larger `STET_MEMORY`, as in `STET_MEMORY=8G`. If that
-  isn't set, the limit is all of the container's or the machine's memory, so give it more of that.
+- **Saved tests can fill the memory.** Every approved test stays in memory until it's deleted, even if
+  it's canceled, at up to 10 KB each. When the data takes three quarters of the memory limit, new tests
+  get 507. To make room, have an officer clear out old tests with `DELETE /tests/:id`, which still
+  works then.
+  - Begin with the oldest. A test that sent in the last hour frees little until that hour is up, and
+    deleting one may get 507 too if the memory is nearly 80% full, as after the limit was lowered.
+    The room can take a few seconds to show, and a reply that's kept for an `idempotency-key` stays
+    for its day.
+  - Keep the limit at 112 MB or more, or nobody can log in while the memory is full.
+  - To raise the limit, restart with a larger `STET_MEMORY`, as in `STET_MEMORY=8G`. If that isn't
+    set, the limit is all of the container's or the machine's memory, so give it more of that.
 
 ## What's proved, and what's tested
 
 The numbers are those of the rules in NOTES.md. src/ledger.stet says what the saved rows mean, by
-counting each burst of every test that was ever approved.
+counting each burst of every saved test, however old, and of each deleted one until it's forgotten.
 
 Proved of the saved data, for every route, including any that's added later:
 
@@ -121,10 +137,11 @@ Proved of the saved data, for every route, including any that's added later:
   server, and stays true through each change and as time passes.
 - No test, unless it's canceled, has a millisecond still to run that's in a closure, or that's outside
   the hours if it isn't unattended (10). That too stays true through each change and as time passes.
-- No change alters the airtime that was used before it (5).
+- No change alters the airtime that was used in the hour before it, which is as far back as an hour
+  with more to send can reach. Only deleting or forgetting a test drops any that's older (5).
 - Only an officer changes a band or the calendar, and only an officer or its engineer cancels a test.
-  An approved test is never removed, and changes only by being canceled, once (6). These are checked
-  as each change runs, too.
+  An approved test changes only by being canceled, once (6). Only an officer deletes one, and only if
+  it has ended or been canceled (11). These are checked as each change runs, too.
 - Only an officer shuts a member out, and never themselves (9). The compiler also checks that
   nothing calls the library's functions to let a member back in, change a role or remove an account.
 
@@ -141,6 +158,9 @@ Proved of each operation:
   that's being checked. Of the hours in which something is still to be sent, none has more (3).
 - Its engineer or an officer can cancel a test until it ends. That stops exactly the bursts that
   hadn't begun, and adds no airtime anywhere (5).
+- An officer can delete any test that has ended or been canceled. That removes just that test, and
+  leaves the bands, the calendar and the bursts that a check counts as they were. A refusal changes
+  nothing (5, 11).
 - If a test is unattended or the hours fill the week, `over_limit` and `site_closed` come with at least
   one proposal, unless one burst is over a limit by itself, the last resort, with two minutes' notice,
   would run into the year 10000, or the saved tests already break rule 1. Finding a test room within
@@ -174,9 +194,10 @@ the local clock each minute, around its changes in seven zones); that a test at 
 just the proposals that it would with two minutes'; that of equal hours the earliest is reported;
 accounts, including that an officer can shut out another, who then stays out and changes nothing,
 even by a request that was under way (8); requests that arrive together, such as officers shutting
-each other out (9); and that an approval outlasts crashes, power losses and retries (7). The whole
-server is also compared with a plain model, through random changes, waits and power losses.
-test/run.stet runs the largest tests and calendar through the built server.
+each other out (9); that an approval outlasts crashes, power losses and retries (7); that none of
+those shows a deleted test again (12); and paging past one. The whole server is also compared with a
+plain model, through random changes, waits and power losses. test/run.stet runs the largest tests and
+calendar through the built server, and test/full_memory.stet makes room in a full one.
 
 At the quotas in NOTES.md, a check took about a second, during which other changes wait, and a search
 took up to 4 seconds and 200 MB. Searches run side by side: 40 of the largest at once took 2.5 GB, and
