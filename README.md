@@ -128,7 +128,8 @@ If approved tests have time still to run that a new calendar forbids, it gets `t
 ## What's proved, and what's tested
 
 The numbers are those of the rules in NOTES.md. src/ledger.stet says what the saved rows mean, by
-counting each burst of every saved test, however old, and of each deleted one until it's forgotten.
+counting each burst of every saved test, however old. A deleted test's bursts count until an hour
+after the last of them.
 
 Proved of the saved data, for every route, including any that's added later:
 
@@ -137,15 +138,15 @@ Proved of the saved data, for every route, including any that's added later:
   server, and stays true through each change and as time passes.
 - No test, unless it's canceled, has a millisecond still to run that's in a closure, or that's outside
   the hours if it isn't unattended (10). That too stays true through each change and as time passes.
-- No change alters the airtime that was used in the hour before it, which is as far back as an hour
-  with more to send can reach. Only deleting or forgetting a test drops any that's older (5).
+- Nothing changes the airtime that was used in the last hour. Older airtime no longer affects any
+  check, and is dropped only when a test is deleted, or its bursts are later forgotten (5).
 - Only an officer changes a band or the calendar, and only an officer or its engineer cancels a test.
   An approved test changes only by being canceled, once (6). Only an officer deletes one, and only if
   it has ended or been canceled (11). These are checked as each change runs, too.
 - Only an officer shuts a member out, and never themselves (9). The compiler also checks that
   nothing calls the library's functions to let a member back in, change a role or remove an account.
 
-Proved of each operation:
+Proved of each operation, if there's the memory and the disk space to save it:
 
 - A burst counts for its whole length in each band that its channel overlaps, and in no other (2).
 - A test is saved exactly when its start hasn't passed, it keeps the calendar, and the saved tests
@@ -158,9 +159,8 @@ Proved of each operation:
   that's being checked. Of the hours in which something is still to be sent, none has more (3).
 - Its engineer or an officer can cancel a test until it ends. That stops exactly the bursts that
   hadn't begun, and adds no airtime anywhere (5).
-- An officer can delete any test that has ended or been canceled. That removes just that test, and
-  leaves the bands, the calendar and the bursts that a check counts as they were. A refusal changes
-  nothing (5, 11).
+- An officer can delete any test that has ended or been canceled. That frees no airtime, and changes
+  no other test, no band and nothing in the calendar. A refused deletion changes nothing (5, 11).
 - If a test is unattended or the hours fill the week, `over_limit` and `site_closed` come with at least
   one proposal, unless one burst is over a limit by itself, the last resort, with two minutes' notice,
   would run into the year 10000, or the saved tests already break rule 1. Finding a test room within
@@ -179,25 +179,37 @@ Where the proofs stop:
 
 - They take the libraries' word for the store's tables and index, for running changes one at a time,
   for who the caller is, and for refusing a change whose caller has just been shut out. Rules 8 and 9
-  rest on that. They don't cover a request that panics or runs out of time or memory.
+  rest on that.
+- They don't cover a request that panics or runs out of time, memory or disk space. A full disk can
+  refuse even a deletion with 507. A full memory can refuse a cancellation that has an
+  `idempotency-key`, so send it again without one.
 - They take the libraries' word for a time zone's offsets, and for when those change.
 - They take the machine's clock to be right. If it's set back, each approval and change of a band is
   still checked against every saved test, but see Limits, above.
 - They share the length of an hour, and the quotas' numbers, with the code. Tests check those.
 - Rules 1, 5 and 10 aren't checked again when the data is loaded.
 
-Only tested: that each route passes on what it was sent and the time on the clock; the JSON of
-everything but a proposal's `test`, including how a calendar's times are read; that a later start is
-the earliest and a slower period the shortest (against a model that counts each millisecond, and by
-sampling at real sizes); that a search finds the first room in the hours (against a model that reads
-the local clock each minute, around its changes in seven zones); that a test at short notice gets
-just the proposals that it would with two minutes'; that of equal hours the earliest is reported;
-accounts, including that an officer can shut out another, who then stays out and changes nothing,
-even by a request that was under way (8); requests that arrive together, such as officers shutting
-each other out (9); that an approval outlasts crashes, power losses and retries (7); that none of
-those shows a deleted test again (12); and paging past one. The whole server is also compared with a
-plain model, through random changes, waits and power losses. test/run.stet runs the largest tests and
-calendar through the built server, and test/full_memory.stet makes room in a full one.
+Only tested:
+
+- Each route passes on what it was sent, and the time on the clock.
+- The JSON of everything but a proposal's `test` is right, including how a calendar's times are read.
+- A later start is the earliest, and a slower period the shortest. That's compared with a model that
+  counts each millisecond, and sampled at real sizes.
+- A search finds the first room in the hours. That's compared with a model that reads the local clock
+  each minute, around its changes in seven zones.
+- A test at short notice gets just the proposals that it would with two minutes' notice.
+- Of equally busy hours, the earliest is reported.
+- Accounts work as described. An officer can shut out another, who then stays out and changes
+  nothing, even by a request that was under way (8).
+- The rules hold when requests arrive together, as when officers shut each other out (9).
+- An approval outlasts crashes, power losses and retries (7).
+- A deleted test is never shown again, even after a crash, a power loss or a retry (12). Someone who's
+  paging can go on past it.
+- Deleting tests makes room in a full memory (test/full_memory.stet), and their bursts are forgotten
+  once they stop counting.
+
+The whole server is also compared with a plain model, through random changes, waits and power losses.
+test/run.stet runs the largest tests and calendar through the built server.
 
 At the quotas in NOTES.md, a check took about a second, during which other changes wait, and a search
 took up to 4 seconds and 200 MB. Searches run side by side: 40 of the largest at once took 2.5 GB, and
