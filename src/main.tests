@@ -1142,6 +1142,50 @@ test "when a test is deleted twice as it's canceled, at most one deletion goes t
   })
 }
 
+fn lasting(body: Str, burst_ms: Int) -> Text {
+  body.replace(`"burst_ms":1000`, "\"burst_ms\":{burst_ms}")
+}
+
+// It leaves 6 s of each hour in g1.
+fn year_long_test() -> Text {
+  unattended(lasting(march_bursts("01T10:00:00", 8760, 3_600_000), 30_000))
+}
+
+fn site_with_short_saturday() -> PlainSite {
+  PlainSite { time_zone: "UTC", hours: usual_site().hours + open_on(["sat"], "08:00", "09:00") }
+}
+
+fn expect_sooner_than_next_year(client: TestClient, asked: Str, proposed: Str) {
+  refused = client.post("/tests", march_bursts(asked, 10))
+  expect outcome(refused) == "over_limit"
+  expect offers(refused).map(offer => offer.kind) == ["later_start", "later_and_slower"]
+  expect refused.json_at("proposals.0.test")
+    == march_bursts("01T09:59:00", 10).replace("2040", "2041")
+  expect refused.json_at("proposals.1.test") == march_bursts(proposed, 10, 600_000)
+  expect client.post("/tests", refused.json_at("proposals.1.test")).status() == 201
+}
+
+test "beside a long test, one is slowed from the first opening that has room" with scenarios {
+  (asked, proposed) = each(("02T07:59:00", "02T08:00:00"), ("02T17:30:00", "05T08:00:00"))
+  with_server(() => {
+    (_, ann) = open_site(site_with_short_saturday())
+    early = ann.post("/tests", march_bursts("02T07:59:00", 10))
+    expect_closed_until(early, march_bursts("02T08:00:00", 10))
+
+    expect ann.post("/tests", year_long_test()).status() == 201
+    expect_sooner_than_next_year(ann, asked, proposed)
+  })
+}
+
+test "beside a long test, one is slowed from when its first burst fits" with scenarios {
+  with_server(() => {
+    (_, ann) = open_lab()
+    expect ann.post("/tests", year_long_test()).status() == 201
+    expect ann.post("/tests", lasting(march_bursts("02T08:10:00", 1), 6000)).status() == 201
+    expect_sooner_than_next_year(ann, "02T08:30:00", "02T09:10:00")
+  })
+}
+
 const minute_ms = 60_000
 
 data Asked is json.Json {
