@@ -291,13 +291,48 @@ fn plain_slower(lab: Schedule, test: Pattern) -> Pattern? {
   none
 }
 
-fn plain_proposals(lab: Schedule, test: Pattern) -> List<Pattern> {
+fn plain_usual(lab: Schedule, test: Pattern) -> List<Pattern> {
   found = [plain_later(lab, test), plain_slower(lab, test)].filter_map(proposal => proposal)
   if not found.is_empty() { return found }
 
   empty = Schedule { bands: lab.bands, patterns: [], now: lab.now, window_ms }
   alone = plain_slower(empty, test) else return []
   [plain_later(lab, alone) else return []]
+}
+
+// When the first burst alone first fits, and then each time that the site opens.
+fn plain_starts(lab: Schedule, test: Pattern) -> List<Int> {
+  first = plain_later(lab, Pattern { ..test, count: 1 }) else return []
+  var starts: List<Int> = [first.start], was_closed = false
+  for at in first.start..horizon_ms {
+    is_closed = lab.calendar.closures.any(closure => closure.from.ms <= at < closure.until.ms)
+    if was_closed and not is_closed { starts.push(at) }
+    was_closed = is_closed
+  }
+
+  starts
+}
+
+// The first of those starts that has a slower repetition, counting from 0, and that repetition.
+fn plain_slower_after_wait(lab: Schedule, test: Pattern) -> (Int, Pattern)? {
+  for i, start in plain_starts(lab, test) {
+    moved = Pattern { ..test, start, period_ms: test.period_ms + 1 }
+    if plain_slower(lab, moved) is some(slower) { return (i, slower) }
+  }
+
+  none
+}
+
+fn with_plain_sooner(lab: Schedule, test: Pattern, usual: List<Pattern>) -> List<Pattern> {
+  if usual.any(proposal => proposal.start == test.start) { return usual }
+
+  (openings, slower) = plain_slower_after_wait(lab, test) else return usual
+  ends_first = usual.all(proposal => slower.end() < proposal.end())
+  if openings <= 7 and ends_first { usual + [slower] } else { usual }
+}
+
+fn plain_proposals(lab: Schedule, test: Pattern) -> List<Pattern> {
+  with_plain_sooner(lab, test, plain_usual(lab, test))
 }
 
 test "among closures, the proposals are those that trying each start and period finds" {
@@ -347,7 +382,7 @@ test "if the site closes for good, there's a proposal exactly when some start an
 
     last_open = 80 + rng.below(60)
     lab = closing(open.adding(soak), random_closures(edit rng) + [closed(last_open, last_ms)])
-    if not plain_proposals(lab, test).is_empty() {
+    if not plain_usual(lab, test).is_empty() {
       expect propose(lab, test) == plain_proposals(lab, test)
       continue
     }
@@ -358,9 +393,47 @@ test "if the site closes for good, there's a proposal exactly when some start an
       break
     }
 
-    expect propose(lab, test) == expected
+    expect propose(lab, test) == with_plain_sooner(lab, test, expected)
     if expected.is_empty() { none_count += 1 } else { longer_count += 1 }
   }
 
   expect longer_count >= 20 and none_count >= 20
+}
+
+test "beside a long test, the first seven openings are tried for a slower repetition" {
+  set_time_limit(120s)
+  var rng = random.new(1), openings_needed = Set<Int>()
+  for _ in 0..600 {
+    var dispute = busy_dispute(edit rng)
+    dispute.earlier.truncate(1)
+    (open, test) = dispute.set_up() else continue
+    soak = Pattern { ..blip, burst_ms: 1, period_ms: 5 + rng.below(4), count: 30, width_hz: 20 }
+    if open.adding(soak).check() is not :fits(_) { continue }
+
+    // Some of these touch or overlap, and some leave less room than a burst needs.
+    lab = closing(
+      open.adding(soak),
+      List.filled_by(rng.below(20), _ => {
+        from = test.start + rng.below(100)
+        closed(from, from + 1 + rng.below(4))
+      }),
+    )
+
+    expect propose(lab, test) == plain_proposals(lab, test)
+    if plain_slower_after_wait(lab, test) is some((openings, _)) { openings_needed.add(openings) }
+  }
+
+  expect every openings in 0..=8 { openings_needed.has(openings) }
+}
+
+test "a test that could run slowly tomorrow isn't told to wait for a month's test" (seed: u32) {
+  var rng = random.new(seed)
+  site = PlainSite { time_zone: "UTC", hours: open_on(days, "08:00", "18:00") }
+  month = Pattern { ..blip, burst_ms: 20_000 + rng.below(12_000), period_ms: hour_ms, count: 720 }
+  lab = Schedule { ..lab_with_limit(36_000, [month]), calendar: site.calendar() }
+  test = Pattern { ..blip, start: rng.below(24 * hour_ms), count: 17 + rng.below(20) }
+
+  tomorrow = Pattern { ..test, start: 32 * hour_ms, period_ms: hour_ms / 4 }
+  expect not fits(lab, test) and fits(lab, tomorrow)
+  expect propose(lab, test).any(proposal => proposal.end() <= tomorrow.end())
 }
