@@ -44,6 +44,9 @@
 - A closure that lasts until the year 9999 comes under that allowance for the year 10000. The search
   still tries later starts and longer periods before the closure. But where it would otherwise settle
   for a later start or a longer period, it may then propose nothing.
+- The seven openings that are tried for a slower repetition are counted from when the first burst
+  fits. An opening is a moment when the test goes from being forbidden to being allowed, however
+  briefly. So a closure that ends outside the hours is one only for an unattended test.
 - If over a minute goes by on the clock during a search, a proposal that no longer leaves a minute to
   answer is left out. If that's all of them, the test is checked again, and gets new proposals, or
   `start_passed` if its own start has gone by.

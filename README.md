@@ -64,6 +64,12 @@ A 409 for a test or a band has an `error` of `over_limit`, `outside_bands`, `sta
   period that would keep the limits with no other tests, and the earliest start for that period. If
   that has no start, as when the site closes for good, longer periods are tried.
 
+When no slower repetition is found, other starts are tried for one, in this order: the earliest, from
+the test's start on, at which its first burst alone fits, and then each of the next seven times that
+the site opens for it, by its hours or at a closure's end. The first start that has a slower repetition
+is taken. If that ends before every other proposal, it's added last, as `later_and_slower`, even beside
+another of that kind.
+
 No proposal starts sooner than two minutes after the test was checked, which leaves a minute for the
 search and a minute to send it back. If the test's own start is sooner, its proposals are worked out
 as if it had asked for just that time, and if it fits then as it is, that's the only one. `kind` says

@@ -68,6 +68,12 @@ pub fn Openings.room_at(self, start: TimeMs) -> Int {
   end - start
 }
 
+// Returns the first time after `after` at which the site goes from closed to open.
+pub fn Openings.next_opening(self, after: TimeMs) -> TimeMs? {
+  var effort = 0
+  @next_start(after + @room_at(after), 1, edit effort)
+}
+
 // The most room that any start from `from` on has.
 pub fn Openings.most_room_from(self, from: TimeMs) -> Int {
   var most_ms = 0, reached = Int(from), effort = 0

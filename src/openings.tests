@@ -62,4 +62,13 @@ test "around a change of the clocks, it finds the first room that the plain mode
     expected = rooms.find_where(room => room >= length_ms).map(minute => from + minute * minute_ms)
     expect first_start(site, from, length_ms) == expected
   }
+
+  var reached = from
+  for minute in 1..is_open.size {
+    if is_open[minute - 1] or not is_open[minute] { continue }
+    expect openings.next_opening(reached) == from + minute * minute_ms
+    reached = from + minute * minute_ms
+  }
+
+  expect openings.next_opening(reached) is none
 }

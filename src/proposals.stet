@@ -5,13 +5,16 @@ part proofs/proposals
 import ./airtime
 import ./curve { Curve, Peak }
 import ./openings { Openings }
-import ./pattern { Burst, Pattern, is_retiming, last_ms, max_period_ms }
+import ./pattern { Burst, Pattern, TimeMs, is_retiming, last_ms, max_period_ms }
 import ./schedule { Schedule }
 import ./spectrum { Band, shares_spectrum }
 import ./week
 
 // How many corners of curves a search may visit before it settles for a rougher answer.
 const usual_effort = 50_000_000
+
+// How many of the site's openings a test may wait for, to get a slower repetition.
+const openings_tried = 7
 
 // A band that the test uses, with the test's bursts in it as they were submitted.
 data Contest { limit_ms: Size, approved: Curve, bursts: List<Burst> }
@@ -49,6 +52,8 @@ fn Contest.test_corners(self) -> Int { 4 * @bursts.size }
 fn Search.tries(self) -> Int {
   max(7, @effort / (1 + @bands.sum(band => band.approved.size() + band.test_corners())))
 }
+
+fn Search.length_ms(self, period_ms: Int) -> Int { (@test.count - 1) * period_ms + @test.burst_ms }
 
 // The longest period at which the test lasts no more than `room_ms`. It may be below its own.
 fn Search.period_filling(self, room_ms: Int) -> Int {
@@ -106,12 +111,10 @@ fn Search.later_start_within(self, period_ms: Int, edit effort: Int) -> Pattern?
     clear_ms = max(clear_ms, band.approved.end() - curves[i].start())
   }
 
-  length_ms = (@test.count - 1) * period_ms + @test.burst_ms
-
   // The next clash is likely to be in the same band as the last, and in the same part of the test.
   var delay_ms = 0, least_step = 1
   loop {
-    start = try @openings.next_start(@test.start + delay_ms, length_ms, edit effort)
+    start = try @openings.next_start(@test.start + delay_ms, @length_ms(period_ms), edit effort)
     delay_ms = start - @test.start
     tried_ms = delay_ms
     for i, band in @bands {
@@ -175,6 +178,8 @@ fn Search.fits_all(
 // Returns the shortest period at which the test would fit an empty schedule. Every longer one does
 // too, so doubling passes over nothing.
 fn Search.period_alone(self) -> Int? {
+  if @bands.any(band => min(@test.burst_ms, @window_ms) > band.limit_ms) { return none }
+
   // If the site ever closes, a millisecond too many may leave the test with no room at all.
   tries = if @openings.never_close() { @tries() } else { Int.max_value() }
   most_ms = @period_filling(last_ms - @test.start)
@@ -183,19 +188,23 @@ fn Search.period_alone(self) -> Int? {
   })
 }
 
-// Returns the test with the same start, and a period of `least_ms` or more. A slower test can run
-// into others that a faster one misses, so a step may pass over a period that fits.
-fn Search.slower_repetition(self, least_ms: Int) -> Pattern? {
+fn Search.keeps_limits(self, start: TimeMs, period_ms: Int, edit effort: Int) -> Bool {
+  @fits_all(period_ms, edit effort, (band, test, effort_left) => {
+    band.clash(test, start - @test.start, test.start(), edit effort_left) is none
+  })
+}
+
+// Returns the test at `start`, slowed to a period of `least_ms` or more. A slower test can run into
+// others that a faster one misses, so a step may pass over a period that fits.
+fn Search.slower_repetition(self, start: TimeMs, least_ms: Int) -> Pattern? {
   claim if result is some(slower) { is_retiming(slower, @test) }
 
-  most_ms = @period_filling(@openings.room_at(@test.start))
+  most_ms = @period_filling(@openings.room_at(start))
   period_ms = try period_where(least_ms, most_ms, @effort, @tries(), (tried_ms, effort) => {
-    @fits_all(tried_ms, edit effort, (band, test, effort_left) => {
-      band.clash(test, 0, test.start(), edit effort_left) is none
-    })
+    @keeps_limits(start, tried_ms, edit effort) and tried_ms > @test.period_ms
   })
 
-  @test.retimed(@test.start, period_ms)
+  @test.retimed(start, period_ms)
 }
 
 // Returns the test at `least_ms`, with the earliest start that fits. If the site closes for good
@@ -219,23 +228,50 @@ fn Search.later_and_slower(self, least_ms: Int) -> Pattern? {
 
 // Returns what the searches find. It changes both the start and the period only if it finds that
 // neither does alone.
-fn searched(schedule: Schedule, test: Pattern, effort: Int = usual_effort) -> List<Pattern> {
+fn searched(schedule: Schedule, search: Search, alone_ms: Int) -> List<Pattern> {
   claim every proposal in result { schedule.check_test(proposal) is :fits(_) }
-  claim every proposal in result { is_retiming(proposal, test) }
+  claim every proposal in result { is_retiming(proposal, search.test) }
 
-  search = Search(schedule, test, effort)
-  if search.bands.any(band => min(test.burst_ms, schedule.window_ms) > band.limit_ms) { return [] }
-
-  alone_ms = search.period_alone() else return []
+  test = search.test
   var found = List<Pattern>()
   if search.later_start(test.period_ms) is some(later) { found.push(later) }
 
   // No period moves the first burst.
   first_fits = schedule.check_test(Pattern { ..test, count: 1 }) is :fits(_)
-  if first_fits and search.slower_repetition(alone_ms) is some(slower) { found.push(slower) }
+  if first_fits and search.slower_repetition(test.start, alone_ms) is some(slower) {
+    found.push(slower)
+  }
+
   if found.is_empty() and search.later_and_slower(alone_ms) is some(both) { found.push(both) }
 
   found.filter(proposal => schedule.check_test(proposal) is :fits(_))
+}
+
+// Looks for a slower repetition from when the first burst fits, and then from each of the next
+// openings. Returns the first that it finds, if that ends before `to_beat`.
+fn slower_after_wait(schedule: Schedule, search: Search, alone_ms: Int, to_beat: Int) -> Pattern? {
+  claim if result is some(slower) {
+    is_retiming(slower, search.test) and schedule.check_test(slower) is :fits(_)
+  }
+
+  test = search.test
+  first_burst = Search(schedule, Pattern { ..test, count: 1 }, search.effort)
+  var start = try first_burst.later_start(test.period_ms)?.start, effort = 0
+  for _ in 0..=openings_tried {
+    if start + search.length_ms(alone_ms) >= to_beat { return none }
+
+    // The test's own start has been tried, and no period moves the first burst.
+    if start > test.start
+        and first_burst.keeps_limits(start, test.period_ms, edit effort)
+        and search.slower_repetition(start, alone_ms) is some(slower) {
+      is_better = slower.end() < to_beat and schedule.check_test(slower) is :fits(_)
+      return if is_better { slower } else { none }
+    }
+
+    start = try search.openings.next_opening(start)
+  }
+
+  none
 }
 
 // No burst of the test is over a limit by itself.
@@ -281,20 +317,38 @@ pub spec fn can_be_helped(schedule: Schedule, test: Pattern) -> Bool {
     and (test.unattended or every local: Int { week.is_open(schedule.calendar.hours, local) })
 }
 
+fn checked_last_resort(schedule: Schedule, test: Pattern) -> Pattern? {
+  claim if result is some(apart) {
+    is_retiming(apart, test) and schedule.check_test(apart) is :fits(_)
+  }
+
+  claim if can_be_helped(schedule, test) { result is not none }
+
+  apart = try last_resort(schedule, test)
+  verdict = schedule.check_test(apart)
+  prove if can_be_helped(schedule, test) { verdict is :fits(_) } by {
+    apart_fits(schedule, test, apart, schedule.adding(apart))
+  }
+
+  if verdict is :fits(_) { apart } else { none }
+}
+
 // Returns alternatives to a test that was refused for being over a limit or breaking the calendar.
 pub fn propose(schedule: Schedule, test: Pattern, effort: Int = usual_effort) -> List<Pattern> {
   claim every proposal in result { schedule.check_test(proposal) is :fits(_) }
   claim every proposal in result { is_retiming(proposal, test) }
   claim if can_be_helped(schedule, test) { not result.is_empty() }
 
-  found = searched(schedule, test, effort)
-  if not found.is_empty() { return found }
+  search = Search(schedule, test, effort)
+  period_alone = search.period_alone()
+  var found = List<Pattern>()
+  if period_alone is some(alone_ms) { found = searched(schedule, search, alone_ms) }
+  if found.is_empty() and checked_last_resort(schedule, test) is some(apart) { found.push(apart) }
 
-  apart = last_resort(schedule, test) else return []
-  verdict = schedule.check_test(apart)
-  prove if can_be_helped(schedule, test) { verdict is :fits(_) } by {
-    apart_fits(schedule, test, apart, schedule.adding(apart))
+  if period_alone is some(alone_ms) and found.all(proposal => proposal.start > test.start) {
+    to_beat = found.map(proposal => Int(proposal.end())).min() else Int.max_value()
+    if slower_after_wait(schedule, search, alone_ms, to_beat) is some(sooner) { found.push(sooner) }
   }
 
-  if verdict is :fits(_) { [apart] } else { [] }
+  found
 }

@@ -50,7 +50,7 @@ test "with no effort to spend, it still finds a start that fits" (dispute: Dispu
 test "a slower repetition fits, and wouldn't if it were any faster" (dispute: Dispute) {
   (lab, test) = dispute.set_up() else return
   search = Search(lab, test)
-  match search.slower_repetition(search.period_alone() else test.period_ms) {
+  match search.slower_repetition(test.start, search.period_alone() else test.period_ms) {
     some(slower) => {
       expect slower.start == test.start and plainly_fits(lab, slower)
       expect slower.period_ms > test.period_ms
@@ -62,10 +62,16 @@ test "a slower repetition fits, and wouldn't if it were any faster" (dispute: Di
   }
 }
 
+// The last resort mustn't hide a fault in a search.
+fn without_last_resort(lab: Schedule, test: Pattern, effort: Int = usual_effort) -> List<Pattern> {
+  search = Search(lab, test, effort)
+  searched(lab, search, search.period_alone() else return [])
+}
+
 test "there's a proposal unless a single burst is over a limit" (dispute: Dispute) {
   (lab, test) = dispute.set_up() else return
   proposals = propose(lab, test)
-  expect proposals == searched(lab, test)  // The last resort mustn't hide a fault in a search.
+  expect proposals == with_plain_sooner(lab, test, without_last_resort(lab, test))
   expect proposals.is_empty() == not fits_alone(lab, Pattern { ..test, period_ms: 1000 })
   expect proposals.all(proposal => plainly_fits(lab, proposal))
 }
@@ -112,7 +118,7 @@ test "a rough search that would pass the end of the calendar falls back on a bur
   first = Pattern { ..blip, start: pattern.last_ms - 2 * hour_ms - 2000 }
   lab = lab_with_limit(1000, [first])
   test = Pattern { ..first, count: 2, period_ms: 1001 }  // No rough step lands on exactly an hour.
-  expect searched(lab, test, effort: 0).is_empty()
+  expect without_last_resort(lab, test, effort: 0).is_empty()
   expect propose(lab, test, effort: 0)
     == [Pattern { ..test, start: first.end() + hour_ms, period_ms: hour_ms }]
 }
@@ -145,7 +151,8 @@ test "in a busy laboratory, every proposal fits and a later start is the earlies
   for _ in 0..400 {
     (lab, test) = busy_dispute(edit rng).set_up() else continue
     proposals = propose(lab, test)
-    expect not proposals.is_empty() and proposals == searched(lab, test)
+    expect not proposals.is_empty()
+    expect proposals == with_plain_sooner(lab, test, without_last_resort(lab, test))
     for proposal in proposals {
       expect plainly_fits(lab, proposal)
       for start in test.start..proposal.start {
@@ -436,4 +443,27 @@ test "a test that could run slowly tomorrow isn't told to wait for a month's tes
   tomorrow = Pattern { ..test, start: 32 * hour_ms, period_ms: hour_ms / 4 }
   expect not fits(lab, test) and fits(lab, tomorrow)
   expect propose(lab, test).any(proposal => proposal.end() <= tomorrow.end())
+}
+
+test "an unattended test counts only the ends of closures as openings" {
+  month = Pattern { ..blip, burst_ms: 30_000, period_ms: hour_ms, count: 720 }
+  reopens = 240 * hour_ms  // That's at midnight, and ten mornings on.
+  site = PlainSite {
+    time_zone: "UTC",
+    hours: open_on(days, "08:00", "18:00"),
+    closures: [closed(reopens - 1, reopens)],
+  }
+
+  lab = Schedule { ..lab_with_limit(36_000, [month]), calendar: site.calendar() }
+  test = Pattern { ..blip, period_ms: 100_000, count: 2000, unattended: true }
+  expect propose(lab, test)[1..] == [Pattern { ..test, start: reopens, period_ms: 600_000 }]
+}
+
+test "a sooner proposal is added even beside another that's later and slower" {
+  month = Pattern { ..blip, burst_ms: 30_000, period_ms: hour_ms, count: 720 }
+  lab = closing(lab_with_limit(36_000, [month]), [closed(0, 60_000)])
+  test = Pattern { ..blip, count: 100 }
+  proposals = propose(lab, test)
+  expect proposals[0].start > 700 * hour_ms and proposals[0].period_ms == 100_000
+  expect proposals[1..] == [Pattern { ..test, start: 60_000, period_ms: 600_000 }]
 }
