@@ -1186,6 +1186,40 @@ test "beside a long test, one is slowed from when its first burst fits" with sce
   })
 }
 
+fn light_test(time: Str, count: Int) -> Text { lasting(march_bursts(time, count, 1000), 1) }
+
+fn expect_too_many_bursts(refused: Reply, to_cancel: List<Text>) {
+  expect outcome(refused) == "over_quota" and refused.text_at("quota") == "bursts"
+  expect refused.json_at("test_ids") == json.encode(to_cancel)
+}
+
+test "over_quota says which tests to cancel" with scenarios {
+  set_time_limit(120s)
+  with_server(() => {
+    (_, ann) = open_lab()
+    a = ann.post("/tests", light_test("01T10:00:00", 999_995))
+    b = ann.post("/tests", light_test("21T10:00:00", 1_000_000))
+    body = march_bursts("20T10:00:00", 10).replace("2040-03", "2040-02")
+    expect_too_many_bursts(ann.post("/tests", body), [b.text_at("id"), a.text_at("id")])
+
+    expect cancel(ann, b).status() == 200
+    expect ann.post("/tests", body).status() == 201
+  })
+}
+
+test "over_quota names no test if there are too many bands" with scenarios {
+  with_server(() => {
+    olga = log_in("olga")
+    for i in 0..100 {
+      expect put_band(olga, "b{i}", 100, 200, 1000).status() == 200
+    }
+
+    refused = put_band(olga, "another", 100, 200, 1000)
+    expect outcome(refused) == "over_quota" and refused.text_at("quota") == "bands"
+    expect not refused.contains("test_ids")
+  })
+}
+
 const minute_ms = 60_000
 
 data Asked is json.Json {
