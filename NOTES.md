@@ -62,6 +62,8 @@
 - A test has at most 1,000,000 bursts and 1,000 hops. The schedule has at most 100 bands, 1,000 tests
   and 2,000,000 bursts, where a burst is counted once for each band that it's in. A test leaves
   those totals an hour after its last burst, whether or not it has been deleted.
+- `over_quota`'s `test_ids` has anyone's tests, whoever asks, and is empty if none can be canceled. A
+  test's size there includes the bursts that it has sent, and goes by the bands as they would have been.
 - A time zone's name is case-sensitive, and may be one of IANA's old names, such as `US/Eastern`. A
   time of day has two digits on each side of its colon.
 - A closure's times are whole milliseconds, from 1970 to 9999. Unlike a test's `start`, they're shown

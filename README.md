@@ -83,6 +83,13 @@ resort is to start after every closure and an hour after every other test, at no
 an hour. There are no proposals if one burst is over a limit by itself, or if the site is never again
 open for as long as the test needs.
 
+### A full schedule
+
+`over_quota` comes with a `quota`, which is the first of `bands`, `tests` and `bursts` that would be
+exceeded. NOTES.md has their sizes. For `bursts`, `test_ids` says what to cancel: of the tests that can
+still be canceled, the ten that would count the most bursts, or all if there are fewer. The largest
+comes first, and of equals, the one that was approved first.
+
 ### Deleting tests
 
 A deleted test is in no list, and its id gets 404. Someone who's paging can go on from their last

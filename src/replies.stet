@@ -3,7 +3,7 @@ import json { Json }
 import server/http { Response }
 import ./advice { Advice }
 import ./pattern { Pattern, is_retiming }
-import ./schedule { Load, Refusal, Schedule, max_bands, max_bursts, max_tests }
+import ./schedule { Load, Quota, Refusal, Schedule, max_bands, max_bursts, max_tests }
 import ./spectrum { hour_ms }
 import ./state { TestName }
 import ./test_body { TestBody }
@@ -73,6 +73,7 @@ data RefusalView is Json {
   message: Text,
   bands: List<BandView>? = none,
   proposals: List<ProposalView>? = none,
+  quota: Quota? = none,
   test_ids: List<Text>? = none,
 }
 
@@ -96,15 +97,18 @@ fn refusal_view(refusal: Refusal) -> RefusalView {
       error: "outside_bands",
       message: "Part of the {channel.width_hz} Hz channel at {channel.center_hz} Hz would be in no band.",
     }
-    :over_quota => RefusalView {
+    :over_quota(quota, _) => RefusalView {
       error: "over_quota",
       message: "The schedule holds {max_bands} bands, {max_tests} tests and {max_bursts} bursts at most.",
+      quota,
     }
     :start_passed => RefusalView { error: "start_passed", message: "The start is in the past." }
   }
 }
 
-pub fn refused(refusal: Refusal) -> Response { http.json(409, json.encode(refusal_view(refusal))) }
+pub fn refused(refusal: Refusal, to_cancel: List<Text>?) -> Response {
+  http.json(409, json.encode(RefusalView { ..refusal_view(refusal), test_ids: to_cancel }))
+}
 
 // Refuses a calendar that these tests would break.
 pub fn blocked(take test_ids: List<Text>) -> Response {
@@ -142,7 +146,7 @@ fn proposing_body(found: Advice, refusal: Refusal, name: TestName, now: Moment) 
 }
 
 // Advice that has lapsed would read as if nothing could help the test.
-pub fn advised(found: Advice, name: TestName, now: Moment) -> Response {
+pub fn advised(found: Advice, name: TestName, now: Moment, to_cancel: List<Text>?) -> Response {
   proved require not found.has_lapsed(now)
   claim result.status == if found.schedule.check_test(found.asked) is :fits(_) { 200 } else { 409 }
   claim if found.verdict is :refused(refusal) and refusal is :over_limit(_) | :site_closed(_) {
@@ -155,6 +159,6 @@ pub fn advised(found: Advice, name: TestName, now: Moment) -> Response {
     :fits(loads) => http.json_of(200, band_list(loads))
     :refused(refusal) if refusal.gets_proposals() =>
       http.json(409, proposing_body(found, refusal, name, now))
-    :refused(refusal) => refused(refusal)
+    :refused(refusal) => refused(refusal, to_cancel)
   }
 }

@@ -9,6 +9,8 @@ pub const max_bands = 100
 pub const max_tests = 1000
 pub const max_bursts = 2_000_000
 
+pub type Quota = bands | tests | bursts
+
 // The bands, the tests that count against them as of `now`, and when a new test may run.
 pub data Schedule {
   bands: List<Band>,
@@ -25,7 +27,7 @@ pub type Refusal =
   | over_limit(List<Load>)
   | site_closed(List<Load>)
   | outside_bands(Channel)
-  | over_quota
+  | over_quota(Quota, List<Band>)  // with the bands as they would have been
   | start_passed
 
 pub type Verdict = fits(List<Load>) | refused(Refusal)
@@ -67,6 +69,16 @@ pub spec fn Schedule.keeps_quotas(self) -> Bool {
     and @patterns.sum(test => pattern.quota_used(test, @bands)) <= max_bursts
 }
 
+pub spec fn is_first_exceeded(quota: Quota, bands: [Band], patterns: [Pattern]) -> Bool {
+  match quota {
+    :bands => bands.size > max_bands
+    :tests => bands.size <= max_bands and patterns.size > max_tests
+    :bursts => bands.size <= max_bands
+      and patterns.size <= max_tests
+      and patterns.sum(test => pattern.quota_used(test, bands)) > max_bursts
+  }
+}
+
 // The load has its band's busiest window, of those in which something is still to be sent.
 pub spec fn Schedule.is_load(self, load: Load) -> Bool {
   bursts = all_in_band(@patterns, load.band)
@@ -95,7 +107,8 @@ pub spec fn Schedule.is_verdict(self, verdict: Verdict) -> Bool {
     :refused(:over_limit(loads)) =>
       @keeps_quotas() and @stays_in_bands() and not @is_permitted() and @are_loads(loads)
     :refused(:outside_bands(_)) => @keeps_quotas() and not @stays_in_bands()
-    :refused(:over_quota) => not @keeps_quotas()
+    :refused(:over_quota(quota, bands)) =>
+      bands == @bands and is_first_exceeded(quota, @bands, @patterns)
     :refused(:start_passed | :site_closed(_)) => false
   }
 }
@@ -130,12 +143,14 @@ fn Schedule.channel_outside_bands(self) -> Channel? {
   none
 }
 
-fn Schedule.is_within_quotas(self) -> Bool {
-  claim result == @keeps_quotas()
+fn Schedule.exceeded_quota(self) -> Quota? {
+  claim (result is none) == @keeps_quotas()
+  claim if result is some(quota) { is_first_exceeded(quota, @bands, @patterns) }
 
-  @bands.size <= max_bands
-    and @patterns.size <= max_tests
-    and @patterns.sum(test => test.counted_bursts(@bands)) <= max_bursts
+  if @bands.size > max_bands { return :bands }
+  if @patterns.size > max_tests { return :tests }
+  if @patterns.sum(test => test.counted_bursts(@bands)) > max_bursts { return :bursts }
+  none
 }
 
 pub fn Schedule.check(self) -> Verdict {
@@ -143,7 +158,7 @@ pub fn Schedule.check(self) -> Verdict {
   claim @is_verdict(result)
   claim if result is :fits(loads) | :refused(:over_limit(loads)) { loads == @loads() }
 
-  if not @is_within_quotas() { return :refused(:over_quota) }
+  if @exceeded_quota() is some(quota) { return :refused(:over_quota(quota, @bands)) }
   if @channel_outside_bands() is some(channel) { return :refused(:outside_bands(channel)) }
 
   loads = @loads()

@@ -31,13 +31,24 @@ test "a channel has to be inside the bands until its test ends" {
 test "each quota may be reached, but not passed" {
   lab = empty_lab(20, 20)
   across = Pattern { ..pair, count: 1_000_000, hops_hz: [200] }
-  expect lab.adding(across).is_within_quotas()
-  expect lab.adding(across).check_test(Pattern { ..pair, count: 1 }) == :refused(:over_quota)
+  expect lab.adding(across).exceeded_quota() is none
+  expect lab.adding(across).check_test(Pattern { ..pair, count: 1 })
+    == :refused(:over_quota(:bursts, lab.bands))
 
   crowded = Schedule { ..lab, patterns: List.filled(1000, pair) }
-  expect crowded.is_within_quotas() and not crowded.adding(pair).is_within_quotas()
-  expect Schedule { ..lab, bands: List.filled(100, lab.bands[0]) }.is_within_quotas()
-  expect not Schedule { ..lab, bands: List.filled(101, lab.bands[0]) }.is_within_quotas()
+  expect crowded.exceeded_quota() is none and crowded.adding(pair).exceeded_quota() == :tests
+  expect Schedule { ..lab, bands: List.filled(100, lab.bands[0]) }.exceeded_quota() is none
+  expect Schedule { ..lab, bands: List.filled(101, lab.bands[0]) }.exceeded_quota() == :bands
+}
+
+test "of several quotas that are passed, the first is named" {
+  lab = Schedule {
+    ..empty_lab(20, 20),
+    patterns: List.filled(1001, Pattern { ..pair, count: 2000 }),
+  }
+
+  expect lab.exceeded_quota() == :tests
+  expect Schedule { ..lab, bands: List.filled(101, lab.bands[0]) }.exceeded_quota() == :bands
 }
 
 test "it approves what the plain check does, and reports the same airtime" (

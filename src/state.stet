@@ -8,7 +8,7 @@ import server/store
 import ./calendar { Calendar }
 import ./ledger
 import ./pattern { Pattern, TimeMs }
-import ./schedule { Load, Schedule, Verdict }
+import ./schedule { Load, Refusal, Schedule, Verdict }
 import ./spectrum { Band, hour_ms }
 
 // The role of a compliance officer. Every other member is an engineer.
@@ -151,6 +151,26 @@ pub fn State.loads(self, now: Moment) -> List<Load> {
   loads = loaded.loads()
   proof ledger.loads_are_real(loaded, @saved_tests(), loads)
   loads
+}
+
+// If the refusal is for too many bursts, returns the ids of the ten tests that would count the
+// most, of those that can still be canceled. Ids sort in the order that their tests were approved.
+pub fn State.tests_to_cancel(self, refusal: Refusal, now: Moment) -> List<Text>? {
+  claim (result is not none) == (refusal is :over_quota(:bursts, _))
+  claim if result is some(ids) {
+    every id in ids {
+      @tests.row(id) is some(test) and test.canceled is none and test.pattern.end() > now.ms()
+    }
+  }
+
+  :over_quota(:bursts, bands) = refusal else return none
+  var sizes = List<(Int, Text)>()
+  for id, test in @tests.all_by(it => it.end).after(now.ms()).to_map() {
+    if test.canceled is none { sizes.push((test.pattern.counted_bursts(bands), id)) }
+  }
+
+  sizes.sort_by(((bursts, id)) => (-bursts, id[..]))
+  sizes.first_items(10).map(((_, id)) => id)
 }
 
 pub spec fn State.is_permitted(self, now: Int) -> Bool {

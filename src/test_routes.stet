@@ -99,7 +99,7 @@ fn approve(
         tx.rollback()  // This lets the request write again.
         fail error.conflict(code: "needs_proposals")
       }
-      :refused(refusal) => replies.refused(refusal)
+      :refused(refusal) => replies.refused(refusal, state.tests_to_cancel(refusal, tx.now))
     }
   }) catch error.Error { code: "needs_proposals", .. } {
     return none
@@ -113,7 +113,7 @@ fn check_only(_: SignedIn<Text>, request: Request, body: TestBody) -> Response {
 // Checks the test without saving it.
 fn advise(request: Request, name: TestName, pattern: Pattern) -> Response {
   // The reply is as of a time that's read after the search.
-  claim before replies.advised(_, _, now) {
+  claim before replies.advised(_, _, now, _) {
     last Clock.now returned latest
       and latest == now
       and after saved_state.Database.read returned _ { Clock.now called }
@@ -123,9 +123,19 @@ fn advise(request: Request, name: TestName, pattern: Pattern) -> Response {
   // again.
   loop {
     began = Clock.now()
-    found = database.read(request, state => Advice(state.schedule(began), pattern))
+    (found, to_cancel) = database.read(request, state => {
+      advice = Advice(state.schedule(began), pattern)
+      ids = if advice.verdict is :refused(refusal) {
+        state.tests_to_cancel(refusal, began)
+      } else {
+        none
+      }
+
+      (advice, ids)
+    })
+
     ended = Clock.now()
-    if not found.has_lapsed(ended) { return replies.advised(found, name, ended) }
+    if not found.has_lapsed(ended) { return replies.advised(found, name, ended, to_cancel) }
   }
 }
 
