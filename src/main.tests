@@ -1006,6 +1006,30 @@ test "a test that isn't canceled can't be deleted until its last burst ends" wit
   })
 }
 
+test "a canceled test can't be deleted until its last begun burst ends" with scenarios {
+  with_stopped_clock(() => {
+    Dial.set_ms(march("01T09:00:00"))
+    (olga, ann) = open_lab()
+    expect put_band(olga, "g1", 868_000_000, 868_600_000, 3_600_000).status() == 200
+    long = ann.post("/tests", lasting(march_bursts("01T10:00:00", 1, 28_800_000), 28_800_000))
+    Dial.set_ms(march("01T10:05:00"))
+    canceled = cancel(ann, long)
+
+    for now in ["01T10:05:00", "01T17:59:00", "01T17:59:59.999"] {
+      Dial.set_ms(march(now))
+      refused = delete(olga, long)
+      expect refused.status() == 409 and refused.text_at("error") == "still_to_run"
+      for path in ["/tests", "/tests?pending=true"] {
+        expect ann.get(path).json_at("tests") == "[{canceled.body}]"
+      }
+    }
+
+    Dial.set_ms(march(each("01T18:00:00", "01T18:01:00")))
+    expect delete(olga, long).status() == 204
+    expect_gone(olga, long)
+  })
+}
+
 test "paging goes on from a test that has been deleted" with scenarios {
   (query, order) = each(("limit=1", [2, 1, 0]), ("limit=1&pending=true", [0, 1, 2]))
   with_server(() => {
