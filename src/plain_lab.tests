@@ -118,7 +118,7 @@ pub fn PlainLab.delete(edit self, index: Int, by: Str) -> Text {
   edit test = @tests[index]
   if by != "olga" { return "forbidden" }
   if test.is_deleted { return "not_found" }
-  if not test.is_canceled and test.end > now { return "still_to_run" }
+  if test.bursts.any(burst => burst.end > now) { return "still_to_run" }
 
   test.is_deleted = true
   "ok"

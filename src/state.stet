@@ -543,6 +543,13 @@ pub State is saved_state.Stored {
       }
 
       proved require if before.keeps_calendar(tx.now.ms()) { after.keeps_calendar(tx.now.ms()) }
+
+      // No test leaves the list while a burst of it is on the air, or still to come.
+      proved require every id: Text {
+        if before.tests.row(id) is some(test) and ledger.sends_after(test, tx.now.ms()) {
+          tests.row(id) is not none
+        }
+      }
     }
   }
 }
