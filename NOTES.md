@@ -1,9 +1,7 @@
 # Notes
 
 ## Open questions
-- May an officer delete a test whose last burst was less than an hour ago, or is still on the air?
-  Forgetting it would break rules 1 and 5. We delete it, but keep its bursts counting, unseen, until
-  an hour after the last. The alternative is to refuse the deletion for that hour.
+None.
 
 ## Rules that must always hold
 1. No approved burst that's still to be sent falls in an hour that's over its band's limit, wherever
@@ -20,8 +18,9 @@
 9. At least one officer is always left who isn't shut out, however many requests arrive at once.
 10. No approved test, unless it's canceled, has time still to run that the calendar forbids it, however
     many requests arrive at once.
-11. Only an officer deletes a test, and only one that has ended or been canceled.
-12. Once a deletion is acknowledged, the test is never shown again, even after a crash.
+11. Only an officer deletes a test, and only one that has ended or been canceled. No test is deleted
+    while one of its bursts is on the air.
+12. Once a deletion is acknowledged, the test is never shown again, not even by its id or after a crash.
 
 ## Other rules
 - Times and lengths are whole milliseconds. A fraction gets 400 and isn't rounded, so an engineer

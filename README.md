@@ -38,7 +38,7 @@ Starting it with another `OFFICER_NAME` adds another officer. In a second shell:
 | `GET /tests` | any member | Lists the tests, newest first. `pending=true` lists just those with more to send, in the order that they end. `limit` is a page's size, and `from` takes the last page's `next` |
 | `GET /tests/:id` | any member | Shows one test |
 | `POST /tests/:id/cancel` | its engineer, or an officer | Frees the bursts that haven't begun |
-| `DELETE /tests/:id` | an officer | Deletes a test that has ended or been canceled (204). Any other gets 409 `still_to_run` |
+| `DELETE /tests/:id` | an officer | Deletes a test that has ended, or a canceled one whose last begun burst has ended (204). Any other gets 409 `still_to_run` |
 | `GET /bands` | any member | Lists the bands, each with its `busiest_hour` |
 | `PUT /bands/:name`, `DELETE /bands/:name` | an officer | Sets or removes a band, unless an approved test would no longer fit (409) |
 | `GET /site` | any member | Shows the site's calendar |
@@ -155,7 +155,7 @@ Proved of the saved data, for every route, including any that's added later:
   check, and is dropped only when a test is deleted, or its bursts are later forgotten (5).
 - Only an officer changes a band or the calendar, and only an officer or its engineer cancels a test.
   An approved test changes only by being canceled, once (6). Only an officer deletes one, and only if
-  it has ended or been canceled (11). These are checked as each change runs, too.
+  none of its bursts is on the air or still to be sent (11). These are checked as each change runs, too.
 - Only an officer shuts a member out, and never themselves (9). The compiler also checks that
   nothing calls the library's functions to let a member back in, change a role or remove an account.
 
@@ -172,8 +172,9 @@ Proved of each operation, if there's the memory and the disk space to save it:
   that's being checked. Of the hours in which something is still to be sent, none has more (3).
 - Its engineer or an officer can cancel a test until it ends. That stops exactly the bursts that
   hadn't begun, and adds no airtime anywhere (5).
-- An officer can delete any test that has ended or been canceled. That frees no airtime, and changes
-  no other test, no band and nothing in the calendar. A refused deletion changes nothing (5, 11).
+- An officer can delete any test that has no burst on the air or still to be sent. That frees no
+  airtime, and changes no other test, no band and nothing in the calendar. A refused deletion changes
+  nothing (5, 11).
 - If a test is unattended or the hours fill the week, `over_limit` and `site_closed` come with at least
   one proposal, unless one burst is over a limit by itself, the last resort, with two minutes' notice,
   would run into the year 10000, or the saved tests already break rule 1. Finding a test room within

@@ -1050,7 +1050,7 @@ test "paging goes on from a test that has been deleted" with scenarios {
   })
 }
 
-test "a deleted test's airtime keeps counting, even that of a burst that's on the air"
+test "a deleted test's airtime keeps counting, even that of a burst that it was canceled in"
     with scenarios {
   // It's canceled during a burst, is canceled between two, or has ended.
   (now, sent) = each(("10:01:30.500", 10), ("10:01:35", 10), ("10:10:00", 30))
@@ -1060,6 +1060,11 @@ test "a deleted test's airtime keeps counting, even that of a burst that's on th
     Dial.set(now)
     if sent < 30 {
       expect cancel(ann, approved).int_at("canceled.bursts_begun") == sent
+    }
+
+    if now == "10:01:30.500" {
+      expect outcome(delete(olga, approved)) == "still_to_run"
+      Dial.set("10:01:31")
     }
 
     bands = ann.get("/bands")

@@ -41,7 +41,11 @@ pub fn RadioTest.counted(self) -> Pattern? {
 }
 
 fn RadioTest.is_finished(self, now: Moment) -> Bool {
-  @canceled is not none or @pattern.end() <= now.ms()
+  claim result == not ledger.sends_after(self, now.ms()) by {
+    ledger.counted_is_what_is_sent(self, now.ms())
+  }
+
+  @counted() is not some(sent) or sent.end() <= now.ms()
 }
 
 fn RadioTest.is_in_the_way(self, calendar: Calendar, now: TimeMs) -> Bool {
@@ -381,7 +385,7 @@ pub fn State.delete(edit self, tx: Tx, id: Str) {
   claim succeeds
     == (tx.role >= officer_role
       and (old @tests).row(id) is some(was)
-      and (was.canceled is not none or was.pattern.end() <= now))
+      and not ledger.sends_after(was, now))
   claim if fails { identical(self, old self) }
   claim if succeeds {
     @tests.row(id) is none and @tests.differs_only_at(old @tests, id)
@@ -394,7 +398,10 @@ pub fn State.delete(edit self, tx: Tx, id: Str) {
   if tx.role < officer_role { fail error.forbidden() }
   test = error.found(@tests.get(id))
   if not test.is_finished(tx.now) {
-    fail error.conflict("The test has neither ended nor been canceled.", code: "still_to_run")
+    fail error.conflict(
+      "The test has a burst that's on the air or still to come.",
+      code: "still_to_run",
+    )
   }
 
   @tests.remove(id)
@@ -513,7 +520,7 @@ pub State is saved_state.Stored {
     })
 
     kept_rightly_deleted = tx.keeps_rule(
-      "only an officer deletes a test, once it has ended or been canceled",
+      "only an officer deletes a test, once its last burst has ended",
       rightly_deleted,
     )
     proved require kept_rightly_deleted

@@ -26,6 +26,7 @@ fn is_allowed(user_id: Str, make_edit: fn(edit State), at_ms: TimeMs = 0) -> Boo
   before.bands.put(band.name, band)
   before.tests.put("t0", canceled("olga"))
   before.tests.put("t1", anns)
+  before.tests.put("cut", canceled("ann", at_ms: 2050))
   before.leftovers.put("gone", ten_bursts)
 
   role = if user_id == "olga" { officer_role } else { 0 }
@@ -87,12 +88,14 @@ test "a cancellation says who made it and when, and is final" {
   expect not is_allowed("ann", state => state.tests.put("t0", canceled("ann")))
 }
 
-test "only an officer deletes a test, once it has ended or been canceled" {
+test "only an officer deletes a test, once its last burst has ended" {
   user_id = each("olga", "ann", "")
   is_officer = user_id == "olga"
   expect is_allowed(user_id, state => state.tests.remove("t0")) == is_officer
   expect is_allowed(user_id, state => state.tests.remove("t1"), at_ms: 10_100) == is_officer
   expect not is_allowed(user_id, state => state.tests.remove("t1"), at_ms: 10_099)
+  expect is_allowed(user_id, state => state.tests.remove("cut"), at_ms: 2100) == is_officer
+  expect not is_allowed(user_id, state => state.tests.remove("cut"), at_ms: 2099)
 }
 
 test "a leftover is what a deleted test had sent" {
@@ -129,4 +132,14 @@ test "a test that has ended counts until it's out of the last window, even if it
   expect state.schedule(Moment.from_ms(start)).check_test(blip) is :refused(:over_limit(_))
   expect state.schedule(Moment.from_ms(start)).check_test(Pattern { ..blip, start: start + 1 })
     is :fits(_)
+}
+
+test "a burst that an earlier release deleted while it was on the air keeps counting" {
+  var state = State {}
+  state.bands.put(band.name, band)
+  state.leftovers.put("gone", ten_bursts)
+
+  lowered = Band { ..band, limit_ms: 999 }
+  expect state.put_band(lowered, Moment.from_ms(10_099)) is :refused(:over_limit(_))
+  expect state.put_band(lowered, Moment.from_ms(10_100)) is :fits(_)
 }
