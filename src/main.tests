@@ -1303,6 +1303,31 @@ test "on every route, the tests to cancel are the ten that would count the most"
   })
 }
 
+fn listed_ids(page: Reply) -> List<Text> {
+  listed = json.parse(page.body)
+  listed.at("tests").items().map(test => test.at("id").text())
+}
+
+test "a from that isn't this list's next gets 400, and a real one outlasts a restart"
+    with scenarios {
+  with_server(() => {
+    (_, ann) = open_lab()
+    ids = ["01", "02", "03"].map(
+      day => ann.post("/tests", march_bursts("{day}T10:00:00", 10)).text_at("id")
+    )
+    first = ann.get("/tests?limit=1")
+    expect listed_ids(first) == [ids[2]] and ann.get("/tests?limit=1&from=").body == first.body
+
+    next = first.text_at("next")
+    expect ann.get("/tests?from=null").status() == 400
+    expect ann.get("/tests?from={next[..next.size - 3]}").status() == 400
+    expect ann.get("/tests?from={next}&pending=true").status() == 400
+
+    start([])
+    expect listed_ids(ann.get("/tests?from={next}&limit=2")) == [ids[1], ids[0]]
+  })
+}
+
 const minute_ms = 60_000
 
 data Asked is json.Json {
@@ -1384,8 +1409,7 @@ fn expect_same_bands(client: TestClient, lab: PlainLab) {
 }
 
 fn expect_same_tests(client: TestClient, lab: PlainLab) {
-  listed = json.parse(client.get("/tests?limit=200").body)
-  expect listed.at("tests").items().map(test => test.at("id").text())
+  expect listed_ids(client.get("/tests?limit=200"))
     == lab.tests.filter(test => not test.is_deleted).map(test => test.id).reversed()
 }
 
