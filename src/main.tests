@@ -1328,6 +1328,53 @@ test "a from that isn't this list's next gets 400, and a real one outlasts a res
   })
 }
 
+// Near misses: every way to cut it short, and some ways to change or lengthen it.
+fn damaged(next: Str, edit rng: random.Rng) -> List<Text> {
+  var texts: List<Text> = ["{next}{next}"]
+  for at in 1..next.size { texts.push(next[..at]) }
+  for letter in ["", "0", "a", "A", "-", "_", "%20", "%C3%A9"] {
+    at = rng.below(next.size)
+    texts.extend(["{next[..at]}{letter}{next[at + 1..]}", "{letter}{next}", "{next}{letter}"])
+  }
+
+  texts.filter(text => text != next)
+}
+
+test "in either list, only a real next is taken, and it gives just what comes after" (seed: u32)
+    with scenarios {
+  with_server(() => {
+    var rng = random.new(seed)
+    (olga, ann) = open_lab()
+    for _ in 0..8 {
+      expect ann.post("/tests", bursts("1{rng.below(4)}:00:00", 1)).status() == 201
+    }
+
+    pending = rng.below(2) == 0
+    path = "/tests?pending={pending}"
+    all = listed_ids(ann.get(path))
+    seen = 1 + rng.below(7)
+    next = ann.get("{path}&limit={seen}").text_at("next")
+    for from in damaged(next, edit rng) + all {
+      refused = ann.get("{path}&from={from}")
+      expect refused.status() == 400 and all.all(id => not refused.contains(id))
+    }
+
+    expect ann.get("/tests?pending={not pending}&from={next}").status() == 400
+
+    // Some tests end, and some are deleted, before the next page is asked for.
+    for id in all.filter(_ => rng.below(3) == 0) {
+      expect delete(olga, ann.post("/tests/{id}/cancel", "")).status() == 204
+    }
+
+    move_clock(50m * rng.below(6))
+    start([])
+    left = listed_ids(ann.get(path))
+    limit = 1 + rng.below(8)
+    expect listed_ids(ann.get("{path}&from={next}&limit={limit}"))
+      == all[seen..].filter(id => left.has(id)).first_items(limit)
+  })
+}
+
 const minute_ms = 60_000
 
 data Asked is json.Json {
