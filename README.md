@@ -35,7 +35,7 @@ Starting it with another `OFFICER_NAME` adds another officer. In a second shell:
 |-|-|-|
 | `POST /tests` | any member | Approves and saves a test (201), or refuses it (409) |
 | `POST /checks` | any member | Answers the same way, but saves nothing, and gives 200 if it fits |
-| `GET /tests` | any member | Lists the tests, newest first. `pending=true` lists just those with more to send, in the order that they end. `limit` is a page's size, and `from` takes the last page's `next` |
+| `GET /tests` | any member | Lists the tests, newest first. `pending=true` lists just those with more to send, in the order that they end. `limit` is a page's size, and `from` takes the previous page's `next`, which is null on the last page. An empty `from` gives the first page, and any other that isn't a `next` of the same list gets 400 |
 | `GET /tests/:id` | any member | Shows one test |
 | `POST /tests/:id/cancel` | its engineer, or an officer | Frees the bursts that haven't begun |
 | `DELETE /tests/:id` | an officer | Deletes a test that has ended, or a canceled one whose last begun burst has ended (204). Any other gets 409 `still_to_run` |

@@ -1,4 +1,5 @@
 // The routes for radio tests. The airtime is everyone's, so every member sees every test.
+import crc
 import error
 import format
 import json { Json }
@@ -142,26 +143,39 @@ fn advise(request: Request, name: TestName, pattern: Pattern) -> Response {
 type PageSize = Int where 1 <= it <= 200
 data Wanted is http.Query { from: Text = "", limit: PageSize = 50, pending: Bool = false }
 
+// The store takes a cursor that it can't read for the start of the list. So a client gets each one
+// with a checksum, which also covers which list it's for.
+fn Wanted.with_checksum(self, cursor: Str) -> Text {
+  checksum = crc.crc32(0, "{@pending} {cursor}")
+  "{checksum.hex(8)}-{cursor}"
+}
+
+// Returns the store's cursor, or fails with 400 if `from` isn't one of this list's.
+fn Wanted.cursor(self) -> Text {
+  if @from.is_empty() { return "" }
+  if @from.cut('-').1 is some(cursor) and @from == @with_checksum(cursor) { return cursor }
+  fail error.bad_request("from has to be the next of an earlier page of the same list.")
+}
+
 data TestPage { tests: List<TestView>, next: Text? }
 TestPage is Json { writes_null = true }
 
 // The newest come first. With `pending`, it's just the tests that still have something to send, in
 // the order that they end.
 fn list(_: SignedIn<Text>, request: Request, wanted: Wanted) -> TestPage {
+  cursor = wanted.cursor()
   now = Clock.now()
   database.read(request, state => {
     page = if wanted.pending {
       state.tests
         .all_by(it => it.end)
         .after(now.ms())
-        .page(wanted.from, wanted.limit, (id, test) => test_view(id, test))
+        .page(cursor, wanted.limit, (id, test) => test_view(id, test))
     } else {
-      state.tests.all()
-        .reversed()
-        .page(wanted.from, wanted.limit, (id, test) => test_view(id, test))
+      state.tests.all().reversed().page(cursor, wanted.limit, (id, test) => test_view(id, test))
     }
 
-    TestPage { tests: page.items, next: page.next }
+    TestPage { tests: page.items, next: page.next.map(next => wanted.with_checksum(next)) }
   })
 }
 
