@@ -33,8 +33,14 @@ pub fn log_in() -> web.Client {
   api
 }
 
-pub fn send(api: web.Client, method: Str, path: Url, body: Str) -> web.Response {
-  request = web.Request { method, body: :bytes("application/json", body), timeout: 60s }
+pub fn send(
+  api: web.Client,
+  method: Str,
+  path: Url,
+  body: Str,
+  headers: [(Str, Str)] = [],
+) -> web.Response {
+  request = web.Request { method, headers, body: :bytes("application/json", body), timeout: 60s }
   :response(response) = api.send(path, request) else panic("there was no response")
   response
 }
@@ -59,6 +65,12 @@ pub fn largest_test(period_ms: Int, band_count: Int, begins: Str = "2200-01-01T0
     .put("width_hz", 100)
     .put("hops_hz", List.filled_by(1000, hop => hop % band_count * 1000 + 500))
     .finish()
+}
+
+// Returns the reply's status.
+pub fn cancel(api: web.Client, id: Str, key: Str? = none) -> Int {
+  headers: List<(Str, Str)> = if key is some(text) { [("idempotency-key", text)] } else { [] }
+  send(api, "POST", "/tests/{id}/cancel", "\{}", headers).status
 }
 
 pub fn delete(api: web.Client, id: Str) {
