@@ -3,11 +3,14 @@ import exec
 import json
 import tasks
 import web
-import ./lab { call, delete, largest_test, log_in, send, start }
+import ./lab { call, cancel, delete, largest_test, log_in, send, start }
 
 fn one_burst(begins: Moment) -> Text {
   largest_test(1000, 1, "{Moment.from_ms(begins.ms())}").replace(`"count":1000000`, `"count":1`)
 }
+
+// Some of the cancellations, at every level of the memory, have their test's id as a key.
+fn has_key(index: Int) -> Bool { index % 50 == 0 }
 
 // Submits and cancels `count` tests, or fewer if one gets 507, and returns their ids.
 fn add_canceled(api: web.Client, count: Int) -> List<Text> {
@@ -19,7 +22,9 @@ fn add_canceled(api: web.Client, count: Int) -> List<Text> {
     if response.status != 201 { panic("expected 201 or 507, and got {response.status}") }
 
     id = json.parse(response.body).at("id").text()
-    if send(api, "POST", "/tests/{id}/cancel", "\{}").status != 200 { panic("it wasn't canceled") }
+    var status = cancel(api, id, key: if has_key(ids.size) { id } else { none })
+    if status == 507 and has_key(ids.size) { status = cancel(api, id) }  // as README.md advises
+    if status != 200 { panic("it wasn't canceled") }
     ids.push(id)
   }
 
@@ -37,7 +42,14 @@ fn main() {
 
   _ = tasks.sleep(max(0s, soon + 1s - Clock.now()))
   delete(api, just_ended.at("id").text())
-  for id in canceled[..2000] { delete(api, id) }
+
+  // Those with keys go first, while the memory is fullest.
+  for index in List.filled_by(canceled.size, i => i).sorted_by(i => not has_key(i))[..2000] {
+    id = canceled[index]
+    delete(api, id)
+    status = cancel(api, id, key: id)
+    if status != 404 { panic("a retry for deleted test {index} got {status}") }
+  }
 
   // The room can take a few seconds to show.
   var added = 0
