@@ -49,8 +49,12 @@ Starting it with another `OFFICER_NAME` adds another officer. In a second shell:
 | `GET /healthz` | anyone | Says that the service is up |
 
 A test is `count` bursts of `burst_ms`, one beginning every `period_ms` from `start`. Each is
-`width_hz` wide, and is centered on the next of `hops_hz`, which repeat. Send an `idempotency-key`
-header to make a retry safe.
+`width_hz` wide, and is centered on the next of `hops_hz`, which repeat.
+
+Send an `idempotency-key` header to make a retry safe. A retry usually gets the first reply again. But
+once the memory is half full it may get 409 `already_done`, even for a test that's still approved, so
+**look in `GET /tests` before you submit it again.** A retried cancellation of a deleted test gets 404,
+however full the memory is.
 
 A 409 for a test or a band has an `error` of `over_limit`, `outside_bands`, `start_passed` or
 `over_quota`. A test that breaks nothing but the calendar gets `site_closed`. With that or

@@ -188,7 +188,12 @@ fn cancel(caller: SignedIn<Text>, request: Request, id: Str) -> Response {
     request,
     caller,
     (state, tx) => http.json_of(200, test_view(id, state.cancel(tx, id))),
-  )
+  ) catch e {
+    // A retry fails like this if the store was too full to keep its reply.
+    if e.cause is :already_done and not database.state().tests.has(id) { fail error.not_found() }
+    fail e
+  }
+
   if repeats_deleted_test(response) { fail error.not_found() }
   response
 }
