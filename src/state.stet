@@ -157,24 +157,45 @@ pub fn State.loads(self, now: Moment) -> List<Load> {
   loads
 }
 
-// If the refusal is for too many bursts, returns the ids of the ten tests that would count the
-// most, of those that can still be canceled. Ids sort in the order that their tests were approved.
-pub fn State.tests_to_cancel(self, refusal: Refusal, now: Moment) -> List<Text>? {
-  claim (result is not none) == (refusal is :over_quota(:bursts, _))
-  claim if result is some(ids) {
-    every id in ids {
-      @tests.row(id) is some(test) and test.canceled is none and test.pattern.end() > now.ms()
+fn State.cancelable(self, now: Moment) -> Map<Text, RadioTest> {
+  claim every id: Text {
+    result.get(id)
+      == if @tests.row(id) is some(test)
+          and test.canceled is none
+          and test.pattern.end() > now.ms() {
+            some(test)
+          } else {
+            none
+          }
+  }
+
+  var pending = @tests.all_by(it => it.end).after(now.ms()).to_map()
+  pending.retain((_, test) => test.canceled is none)
+  pending
+}
+
+// Returns the ids of the ten tests that count the most bursts, largest first. Ids sort in the order
+// that their tests were approved, which settles ties.
+fn ten_largest(tests: Map<Text, RadioTest>, bands: [Band]) -> List<Text> {
+  claim result.size == min(10, tests.size) and every id in result { tests.has(id) }
+  claim result.all_distinct(id => id)
+  claim every i, id in result {
+    every other_id, other in tests {
+      if tests.get(id) is some(test) and not result[..i].has(other_id) {
+        lead = pattern.quota_used(test.pattern, bands) - pattern.quota_used(other.pattern, bands)
+        lead > 0 or (lead == 0 and id <= other_id)
+      }
     }
   }
 
-  :over_quota(:bursts, bands) = refusal else return none
-  var sizes = List<(Int, Text)>()
-  for id, test in @tests.all_by(it => it.end).after(now.ms()).to_map() {
-    if test.canceled is none { sizes.push((test.pattern.counted_bursts(bands), id)) }
-  }
+  sizes = tests.map((id, test) => (-test.pattern.counted_bursts(bands), id))
+  sizes.sorted().first_items(10).map(size => size.1)
+}
 
-  sizes.sort_by(((bursts, id)) => (-bursts, id[..]))
-  sizes.first_items(10).map(((_, id)) => id)
+// Returns none unless the refusal is for too many bursts.
+pub fn State.tests_to_cancel(self, refusal: Refusal, now: Moment) -> List<Text>? {
+  :over_quota(:bursts, bands) = refusal else return none
+  ten_largest(@cancelable(now), bands)
 }
 
 pub spec fn State.is_permitted(self, now: Int) -> Bool {
