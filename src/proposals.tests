@@ -467,3 +467,9 @@ test "a sooner proposal is added even beside another that's later and slower" {
   expect proposals[0].start > 700 * hour_ms and proposals[0].period_ms == 100_000
   expect proposals[1..] == [Pattern { ..test, start: 60_000, period_ms: 600_000 }]
 }
+
+// A large search may settle for a later start than one at which the test fits as it is.
+test "a slower repetition is slower even where the test would fit as it is" {
+  search = Search(lab_with_limit(1000, [blip]), blip)
+  expect search.slower_repetition(hour_ms, blip.period_ms)?.period_ms == blip.period_ms + 1
+}

@@ -1,0 +1,23 @@
+// The largest test is offered a slower start today, beside another that lasts for over a year.
+import exec
+import ./lab { call, largest_test, log_in, start }
+
+fn main() {
+  server = start()
+  api = log_in()
+  _ = call(api, "PUT", "/bands/b0", `{"low_hz":0,"high_hz":1000,"limit_ms":3600}`, 200)
+  _ = call(api, "POST", "/tests", largest_test(36_000, 1).replace("1000000", "990000"), 201)
+
+  // This takes what's left of the first hour.
+  _ = call(api, "POST", "/tests", largest_test(1, 1).replace("1000000", "3500"), 201)
+
+  refused = call(api, "POST", "/tests", largest_test(1000, 1), 409)
+  sooner = refused.at("proposals").item(1)
+  if sooner.at("kind").text() != "later_and_slower"
+      or sooner.at("test").at("start").text() != "2200-01-01T01:00:00Z" {
+    panic("the test has to wait for over an hour")
+  }
+
+  _ = call(api, "POST", "/tests", sooner.at("test").json(), 201)
+  if exec.stop(server, :term, 10s) is not :exited(0) { panic("the server didn't stop cleanly") }
+}
