@@ -121,6 +121,14 @@ If approved tests have time still to run that a new calendar forbids, it gets `t
 
 ## Limits
 
+- **A search can take over half a minute.** At the quotas in NOTES.md, a check took about a second,
+  during which other changes wait, and an ordinary search took up to 4 seconds. Finding that a calendar
+  has no room in any year took up to 2.5 seconds. But for a test of a million bursts, each of the eight
+  starts that may be tried for a slower repetition can add 2.5 seconds, and the slowest search that we
+  could contrive took 37 seconds. None took more than about 250 MB.
+  - Searches run side by side, and hold up no change. A request that isn't done in 60 seconds gets
+    504, as two of eight such contrived searches did on four cores.
+  - 40 of the largest ordinary ones at once took 2.5 GB, and one that finds no memory gets 500.
 - **Canceling after the clock was set back can free bursts that did go out.** The service follows the
   clock, so it takes them as still to be sent. Their airtime can then be approved again, and a real
   hour can go over its limit. Before you cancel such a test, wait for the clock to pass those bursts.
@@ -170,6 +178,9 @@ Proved of each operation, if there's the memory and the disk space to save it:
   with it would keep rule 1 and the quotas. A band is set or removed exactly when they would keep
   those two afterward. A refusal's `error` is true, it's `site_closed` only if nothing else is wrong,
   and a refusal changes no test or band (3). A new server's calendar forbids nothing.
+- The quota that a refusal names is the first that would be exceeded. Two steps of finding the tests to
+  cancel are proved: which tests can still be canceled, and which ten of some tests count the most
+  bursts, in what order. That the reply has just those is only tested.
 - A calendar is saved exactly when no test would break it from now on. Otherwise nothing changes, and
   the tests that are found in its way are just those that would.
 - A band's busiest hour has the airtime that's found for it, counting all of the saved tests and any
@@ -213,8 +224,10 @@ Only tested:
 - The JSON of everything but a proposal's `test` is right, including how a calendar's times are read.
 - A later start is the earliest, and a slower period the shortest. That's compared with a model that
   counts each millisecond, and sampled at real sizes.
-- A search finds the first room in the hours. That's compared with a model that reads the local clock
-  each minute, around its changes in seven zones.
+- A slower repetition from a later start is added just when it should be. That's compared with the
+  same model among closures, and tried in the hours with examples.
+- A search finds the first room in the hours, and each opening. That's compared with a model that
+  reads the local clock each minute, around its changes in seven zones.
 - A test at short notice gets just the proposals that it would with two minutes' notice.
 - Of equally busy hours, the earliest is reported.
 - Accounts work as described. An officer can shut out another, who then stays out and changes
@@ -223,13 +236,10 @@ Only tested:
 - An approval outlasts crashes, power losses and retries (7).
 - A deleted test is never shown again, even after a crash, a power loss or a retry (12). Someone who's
   paging can go on past it.
+- A damaged `next`, or one from the other list, gets 400. A real one outlasts deletions and a restart.
+- A retried cancellation of a deleted test gets 404 when the memory is half full or full.
 - Deleting tests makes room in a full memory (test/full_memory.stet), and their bursts are forgotten
   once they stop counting.
 
 The whole server is also compared with a plain model, through random changes, waits and power losses.
-test/run.stet runs the largest tests and calendar through the built server.
-
-At the quotas in NOTES.md, a check took about a second, during which other changes wait, and a search
-took up to 4 seconds and 200 MB. Searches run side by side: 40 of the largest at once took 2.5 GB, and
-one that finds no memory gets 500. Finding that a calendar has no room in any year took up to 2.5
-seconds.
+test/run.stet and test/long_wait.stet run the largest tests and calendar through the built server.
