@@ -41,9 +41,7 @@ pub fn RadioTest.counted(self) -> Pattern? {
 }
 
 fn RadioTest.is_finished(self, now: Moment) -> Bool {
-  claim result == not ledger.sends_after(self, now.ms()) by {
-    ledger.counted_is_what_is_sent(self, now.ms())
-  }
+  claim result == not ledger.sends_after(self, now.ms())
 
   @counted() is not some(sent) or sent.end() <= now.ms()
 }
