@@ -13,18 +13,17 @@ None.
 5. Airtime that has been used keeps counting, even if its test is canceled or deleted.
 6. Only a compliance officer changes a limit or the site's calendar, and only an officer or its
    engineer cancels a test.
-7. An approval that was acknowledged is never lost. Its test stays until an officer deletes it.
+7. An approval that was acknowledged is never lost. Its test stays until an officer deletes it, which
+   they can do only once it has ended or been canceled, and never while one of its bursts is on the
+   air. Once that's acknowledged, the test is never shown again, not even by its id or after a crash.
 8. Once a member has been shut out, they change nothing more.
 9. At least one officer is always left who isn't shut out, however many requests arrive at once.
 10. No approved test, unless it's canceled, has time still to run that the calendar forbids it, however
     many requests arrive at once.
-11. Only an officer deletes a test, and only one that has ended or been canceled. No test is deleted
-    while one of its bursts is on the air.
-12. Once a deletion is acknowledged, the test is never shown again, not even by its id or after a crash.
 
 ## Other rules
 - Times and lengths are whole milliseconds. A fraction gets 400 and isn't rounded, so an engineer
-  rounds a shorter burst up.
+  rounds a shorter burst up. But a time's digits beyond the ninth decimal are ignored.
 - A limit is from 0 to 3,600,000 ms, and may be used in full.
 - Bands may overlap, and then each one's limit applies. A channel that only touches a band's edge
   isn't in it.

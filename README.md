@@ -167,7 +167,7 @@ Proved of the saved data, for every route, including any that's added later:
   check, and is dropped only when a test is deleted, or its bursts are later forgotten (5).
 - Only an officer changes a band or the calendar, and only an officer or its engineer cancels a test.
   An approved test changes only by being canceled, once (6). Only an officer deletes one, and only if
-  none of its bursts is on the air or still to be sent (11). These are checked as each change runs, too.
+  none of its bursts is on the air or still to be sent (7). These are checked as each change runs, too.
 - Only an officer shuts a member out, and never themselves (9). The compiler also checks that
   nothing calls the library's functions to let a member back in, change a role or remove an account.
 
@@ -189,7 +189,7 @@ Proved of each operation, if there's the memory and the disk space to save it:
   hadn't begun, and adds no airtime anywhere (5).
 - An officer can delete any test that has no burst on the air or still to be sent. That frees no
   airtime, and changes no other test, no band and nothing in the calendar. A refused deletion changes
-  nothing (5, 11).
+  nothing (5, 7).
 - If a test is unattended or the hours fill the week, `over_limit` and `site_closed` come with at least
   one proposal, unless one burst is over a limit by itself, the last resort, with two minutes' notice,
   would run into the year 10000, or the saved tests already break rule 1. Finding a test room within
@@ -234,7 +234,7 @@ Only tested:
   nothing, even by a request that was under way (8).
 - The rules hold when requests arrive together, as when officers shut each other out (9).
 - An approval outlasts crashes, power losses and retries (7).
-- A deleted test is never shown again, even after a crash, a power loss or a retry (12). Someone who's
+- A deleted test is never shown again, even after a crash, a power loss or a retry (7). Someone who's
   paging can go on past it.
 - A damaged `next`, or one from the other list, gets 400. A real one outlasts deletions and a restart.
 - A retried cancellation of a deleted test gets 404 when the memory is half full or full.
