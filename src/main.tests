@@ -5,38 +5,17 @@ import tasks
 import time
 import server/access_test { Customer }
 import server/request_search
-import server/scenarios { Reply, TestClient, anonymous, as_user, kill, move_clock, start }
+import server/scenarios { Reply, TestClient, anonymous, as_user, move_clock, start }
 import ./plain_lab { PlainBand, PlainBurst, PlainLab, PlainTest }
 import ./plain_site { PlainSite, closed, days, ms_of, open_on }
 import ./stopped_clock { Dial, StoppedDial }
+import ./scenes/steps {
+  add_engineer, all_data, cancel, credentials, delete, expect_gone, listed_ids, log_in, login_reply,
+  officer_settings, open_lab, open_site, outcome, put_band, put_site, test_ids, test_path,
+  usual_site, with_server, with_stopped_clock,
+}
 
 with Dial = StoppedDial()
-
-fn officer_settings(name: Str) -> List<Text> {
-  ["OFFICER_NAME={name}", "OFFICER_PASSWORD={name} password"]
-}
-
-// Olga is the compliance officer. The clock starts just after 2027-03-01T09:00:00Z.
-fn with_server(scene: fn()) {
-  scenarios.run(main, settings: officer_settings("olga"), scene)
-}
-
-fn credentials(name: Str) -> Text {
-  json.object().put("name", name).put("password", "{name} password").finish()
-}
-
-fn login_reply(name: Str) -> Reply { anonymous().post("/login", credentials(name)) }
-fn log_in(name: Str) -> TestClient { as_user(name).with_login(login_reply(name)) }
-
-fn add_engineer(officer: TestClient, name: Str) -> TestClient {
-  expect officer.post("/members", credentials(name)).status() == 201
-  log_in(name)
-}
-
-fn put_band(client: TestClient, name: Str, low_hz: Int, high_hz: Int, limit_ms: Int) -> Reply {
-  body = json.object().put("low_hz", low_hz).put("high_hz", high_hz).put("limit_ms", limit_ms)
-  client.put("/bands/{name}", body.finish())
-}
 
 test "an officer enters a band, and nonsense is refused" with scenarios {
   with_server(() => {
@@ -99,14 +78,6 @@ test "the officer can't shut herself out" with scenarios {
     expect olga.delete("/members/{login_reply("olga").text_at("id").upper_ascii()}").status() == 404
     expect olga.delete("/members/nobody").status() == 404
   })
-}
-
-// Sets up two neighboring bands, of 36 s and 3.6 s an hour, and returns Olga and the engineer Ann.
-fn open_lab() -> (TestClient, TestClient) {
-  olga = log_in("olga")
-  expect put_band(olga, "g1", 868_000_000, 868_600_000, 36_000).status() == 200
-  expect put_band(olga, "g2", 868_600_000, 869_200_000, 3600).status() == 200
-  (olga, add_engineer(olga, "ann"))
 }
 
 // A test of one-second bursts that starts at `time` on the first day. By default it's in g1 alone.
@@ -213,10 +184,6 @@ test "whatever fails, an approval is kept and a retry isn't counted twice" with 
     expect ann.get("/tests").int_at("tests.size") == 3
     expect ann.post("/tests", bursts("23:00:00", 1)).status() == 409
   })
-}
-
-fn cancel(client: TestClient, approved: Reply) -> Reply {
-  client.post("/tests/{approved.text_at("id")}/cancel", "")
 }
 
 test "canceling frees the bursts to come, but not those that were sent" with scenarios {
@@ -332,14 +299,6 @@ test "each proposal is approved when it's submitted as it stands" with scenarios
     approved = ann.post("/tests", refused.json_at("proposals.{chosen}.test"))
     expect approved.status() == 201 and approved.int_at("bands.0.busiest_hour.airtime_ms") == 36_000
   })
-}
-
-fn with_stopped_clock(scene: fn()) {
-  scenarios.run(
-    () => with Clock = stopped_clock.ReadsDial {} { main() },
-    settings: officer_settings("olga"),
-    scene,
-  )
 }
 
 fn expect_only_proposal(refused: Reply, kind: Str, body: Str, error: Str = "over_limit") {
@@ -571,10 +530,6 @@ test "when officers shut each other out at once, one is always left" with scenar
   })
 }
 
-fn all_data(officer: TestClient) -> List<Text> {
-  ["/bands", "/site", "/tests", "/members"].map(path => officer.get(path).body)
-}
-
 type Write =
   | set_band
   | remove_band
@@ -667,10 +622,6 @@ test "unattended is shown only if it's true, and a proposal keeps it" with scena
   })
 }
 
-fn usual_site(until: Str = "18:00") -> PlainSite {
-  PlainSite { hours: open_on(days[..5], "08:00", until) }
-}
-
 // A time in March 2040, such as "01T07:00:00". The 1st is a Thursday, when the usual site is open
 // from 07:00 until 17:00 UTC. Its clocks go forward on the 25th.
 fn march(time: Str) -> Int { ms_of("2040-03-{time}Z") }
@@ -681,14 +632,6 @@ fn march_bursts(time: Str, count: Int, period_ms: Int = 10_000) -> Text {
 
 fn usual_site_but(from: Str, until: Str) -> PlainSite {
   PlainSite { ..usual_site(), closures: [closed(march(from), march(until))] }
-}
-
-fn put_site(client: TestClient, site: PlainSite) -> Reply { client.put("/site", json.encode(site)) }
-
-fn open_site(site: PlainSite = usual_site()) -> (TestClient, TestClient) {
-  (olga, ann) = open_lab()
-  expect put_site(olga, site).status() == 200
-  (olga, ann)
 }
 
 test "the site is always open until an officer sets its calendar, which is shown as it was sent"
@@ -752,10 +695,6 @@ test "a calendar has up to 50 entries of hours and 1,000 closures" with scenario
 
     expect put_site(log_in("olga"), site).status() == status
   })
-}
-
-fn test_ids(refused: Reply) -> List<Text> {
-  json.decode<List<Text>>(refused.json_at("test_ids")).sorted()
 }
 
 fn expect_in_the_way(refused: Reply, approved: [Reply]) {
@@ -932,24 +871,6 @@ test "a proposal keeps both its notice and the hours, and is approved a minute l
     Dial.set_ms(march(sent) + 60_000)
     expect ann.post("/tests", march_bursts(proposed, 10)).status() == 201
   })
-}
-
-fn test_path(approved: Reply) -> Text { "/tests/{approved.text_at("id")}" }
-fn delete(client: TestClient, approved: Reply) -> Reply { client.delete(test_path(approved)) }
-
-fn expect_gone(officer: TestClient, approved: Reply) {
-  for path in ["/tests", "/tests?pending=true"] {
-    expect not officer.get(path).json_at("tests").contains(approved.text_at("id"))
-  }
-
-  never_was = officer.get("/tests/nothing")
-  for reply in [
-    officer.get(test_path(approved)),
-    cancel(officer, approved),
-    delete(officer, approved),
-  ] {
-    expect reply.status() == 404 and reply.text_at("message") == never_was.text_at("message")
-  }
 }
 
 test "an officer deletes a canceled test for good, and its engineer can't" with scenarios {
@@ -1303,11 +1224,6 @@ test "on every route, the tests to cancel are the ten that would count the most"
   })
 }
 
-fn listed_ids(page: Reply) -> List<Text> {
-  listed = json.parse(page.body)
-  listed.at("tests").items().map(test => test.at("id").text())
-}
-
 test "a from that isn't this list's next gets 400, and a real one outlasts a restart"
     with scenarios {
   with_server(() => {
@@ -1438,10 +1354,6 @@ fn random_site(edit rng: random.Rng, now: Int) -> PlainSite {
       + open_on(days, "{opens.zero_pad(2)}:00", "24:00"),
     closures: [closed(from, from + (1 + rng.below(6)) * 10 * minute_ms)],
   }
-}
-
-fn outcome(reply: Reply) -> Text {
-  if reply.status() < 300 { "ok" } else { reply.text_at("error") }
 }
 
 fn expect_same_bands(client: TestClient, lab: PlainLab) {
