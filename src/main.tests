@@ -17,19 +17,6 @@ import ./scenes/steps {
 
 with Dial = StoppedDial()
 
-test "an officer enters a band, and nonsense is refused" with scenarios {
-  with_server(() => {
-    olga = log_in("olga")
-    expect put_band(olga, "g1", 100, 200, 36_000).int_at("limit_ms") == 36_000
-    expect put_band(anonymous(), "g1", 100, 200, 36_000).status() == 401
-
-    expect put_band(olga, "G1", 100, 200, 36_000).status() == 400
-    expect put_band(olga, "g1", 200, 200, 36_000).status() == 400
-    expect put_band(olga, "g1", 100, 200, -1).status() == 400
-    expect put_band(olga, "g1", 100, 200, 3_600_001).status() == 400
-  })
-}
-
 test "an engineer can't change a limit or an account" with scenarios {
   with_server(() => {
     olga = log_in("olga")
@@ -98,73 +85,6 @@ fn bursts(
     .finish()
 }
 
-test "a limit holds in an hour that straddles the top of the hour" with scenarios {
-  with_server(() => {
-    (_, ann) = open_lab()
-    approved = ann.post("/tests", bursts("10:50:00", 20))
-    expect approved.status() == 201 and approved.int_at("bands.0.busiest_hour.airtime_ms") == 20_000
-    expect approved.json_at("bands.1.busiest_hour") == "null"
-    expect ann.get("/tests/{approved.text_at("id")}").json_at("test") == bursts("10:50:00", 20)
-
-    refused = ann.post("/tests", bursts("11:05:00", 17))
-    expect refused.status() == 409 and refused.text_at("error") == "over_limit"
-    expect refused.json_at("bands.0.busiest_hour")
-      == `{"start":"2027-03-01T10:07:41.000Z","end":"2027-03-01T11:07:41.000Z","airtime_ms":37000}`
-
-    expect ann.post("/tests", bursts("11:05:00", 16)).status() == 201
-    first_page = ann.get("/tests?limit=1")
-    expect first_page.int_at("tests.0.test.count") == 16
-    expect ann.get("/tests?from={first_page.text_at("next")}").int_at("tests.0.test.count") == 20
-    expect anonymous().get("/tests").status() == 401
-  })
-}
-
-test "a burst across two bands counts whole in both" with scenarios {
-  with_server(() => {
-    (_, ann) = open_lab()
-    approved = ann.post("/tests", bursts("10:00:00", 6, hops_hz: [868_300_000, 868_550_000]))
-    expect approved.int_at("bands.0.busiest_hour.airtime_ms") == 6000
-    expect approved.int_at("bands.1.busiest_hour.airtime_ms") == 3000
-
-    refused = ann.post("/tests", bursts("10:30:00", 1, hops_hz: [868_550_000]))
-    expect refused.text_at("message") == "An hour would be over the limit in g2."
-  })
-}
-
-test "a test that makes no sense, is late or has no band isn't saved" with scenarios {
-  with_server(() => {
-    (_, ann) = open_lab()
-    for body in [
-      bursts("10:00:00", 0),
-      bursts("10:00:00", 2, period_ms: 999),
-      bursts("10:00:00", 2, hops_hz: []),
-      bursts("10:00:00.0000001", 2),
-      bursts("10:00:00", 1_000_000, period_ms: 31_622_400_000),
-      bursts("10:00:00", 2).replace("2027", "1969"),
-      bursts("10:00:00", 2).replace(`"burst_ms":1000`, `"burst_ms":0.5`),
-    ] {
-      expect ann.post("/tests", body).status() == 400
-    }
-
-    expect ann.post("/tests", bursts("08:59:59", 2)).text_at("error") == "start_passed"
-    expect ann.post("/tests", bursts("10:00:00", 2, hops_hz: [868_050_000])).text_at("error")
-      == "outside_bands"
-    expect ann.get("/tests").int_at("tests.size") == 0
-  })
-}
-
-test "of tests that are submitted at once, only those that fit together are approved"
-    with scenarios {
-  with_server(() => {
-    (_, ann) = open_lab()
-    statuses = simulate(
-      only: [],
-      () => tasks.map_index(4, _ => ann.post("/tests", bursts("10:00:00", 15)).status()),
-    )
-    expect statuses.sorted() == [201, 201, 409, 409]
-  })
-}
-
 // The three just fit together, so a retry that was counted twice would be refused.
 fn submit_third(client: TestClient, i: Int) -> Reply {
   client.with_header("idempotency-key", "key-{i}").post("/tests", bursts("23:00:00", 12))
@@ -212,73 +132,6 @@ test "an officer may cancel anyone's test until it ends, and an engineer only th
     move_clock(2h)
     expect cancel(olga, second).text_at("error") == "ended"
     expect olga.post("/tests/nothing/cancel", "").status() == 404
-  })
-}
-
-test "a band can't be changed so that an approved test no longer fits" with scenarios {
-  with_server(() => {
-    (olga, ann) = open_lab()
-    approved = ann.post("/tests", bursts("10:00:00", 20))
-    expect put_band(olga, "g1", 868_000_000, 868_600_000, 19_999).text_at("error") == "over_limit"
-    expect put_band(olga, "inner", 868_290_000, 868_310_000, 19_999).text_at("error")
-      == "over_limit"
-    expect put_band(olga, "g1", 868_250_000, 868_600_000, 36_000).text_at("error")
-      == "outside_bands"
-    expect olga.delete("/bands/g1").text_at("error") == "outside_bands"
-    expect ann.get("/bands").int_at("bands.size") == 2
-      and ann.get("/bands").int_at("bands.0.limit_ms") == 36_000
-
-    expect put_band(olga, "g1", 868_000_000, 868_600_000, 20_000).int_at("busiest_hour.airtime_ms")
-      == 20_000
-    expect olga.get("/tests?pending=true").text_at("tests.0.id") == approved.text_at("id")
-    expect cancel(olga, approved).status() == 200
-    expect olga.get("/tests?pending=true").int_at("tests.size") == 0
-    expect olga.delete("/bands/g1").status() == 204
-    expect olga.delete("/bands/g1").status() == 404
-  })
-}
-
-test "what's been sent doesn't block a lower limit, but counts against it" with scenarios {
-  with_server(() => {
-    (olga, ann) = open_lab()
-    expect ann.post("/tests", bursts("09:10:00", 30)).status() == 201
-    move_clock(20m)
-
-    // Not even removing the band makes it forget.
-    expect olga.delete("/bands/g1").status() == 204
-    expect put_band(olga, "g1", 868_000_000, 868_600_000, 10_000).status() == 200
-    expect ann.post("/tests", bursts("10:00:00", 1)).int_at("bands.0.busiest_hour.airtime_ms")
-      == 31_000
-    expect ann.post("/tests", bursts("10:15:00", 1)).status() == 201
-  })
-}
-
-// The proof of rule 1 from one change to the next supposes that the clock only goes forward.
-test "when the clock is set back, a test that had ended counts again" with scenarios {
-  with_server(() => {
-    (_, ann) = open_lab()
-    expect ann.post("/tests", bursts("09:10:00", 36)).status() == 201
-    move_clock(3h)
-    expect ann.post("/tests", bursts("13:00:00", 1)).status() == 201
-
-    move_clock(-3h)
-    expect ann.post("/tests", bursts("09:30:00", 1)).text_at("error") == "over_limit"
-  })
-}
-
-test "when a limit is lowered as a test is submitted, only one of them goes through"
-    with scenarios {
-  with_server(() => {
-    (olga, ann) = open_lab()
-    statuses = simulate(only: [], () => tasks.map_index(2, i => {
-      if i == 0 {
-        put_band(olga, "g1", 868_000_000, 868_600_000, 10_000).status()
-      } else {
-        ann.post("/tests", bursts("10:00:00", 20)).status()
-      }
-    }))
-
-    expect statuses == [200, 409] or statuses == [409, 201]
   })
 }
 
@@ -432,19 +285,6 @@ test "a test may need both changes, and nothing helps a burst that's too long" w
       and refused.text_at("proposals.0.kind") == "later_and_slower"
     expect refused.json_at("proposals.0.test") == bursts("11:00:00", 50, period_ms: 100_000)
     expect ann.post("/tests", refused.json_at("proposals.0.test")).status() == 201
-  })
-}
-
-test "a check answers as a submission would, and saves nothing" with scenarios {
-  with_server(() => {
-    (_, ann) = open_lab()
-    checked = ann.post("/checks", bursts("10:00:00", 36))
-    expect checked.status() == 200 and ann.get("/tests").int_at("tests.size") == 0
-    expect checked.json_at("bands") == ann.post("/tests", bursts("10:00:00", 36)).json_at("bands")
-
-    body = bursts("10:30:00", 1)
-    expect ann.post("/checks", body).status() == 409
-    expect ann.post("/checks", body).body == ann.post("/tests", body).body
   })
 }
 

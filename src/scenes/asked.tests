@@ -1,0 +1,52 @@
+// A test as a client sends it. It's written from README.md, and shares nothing with `TestBody`.
+import json { Json }
+import server/scenarios { Reply, TestClient }
+
+// `start` is text, so that a scene says just how it's written.
+pub data Asked {
+  name: Text,
+  start: Text,
+  burst_ms: Int,
+  period_ms: Int,
+  count: Int,
+  width_hz: Int,
+  hops_hz: List<Int>,
+  unattended: Bool = false,
+}
+
+pub Asked is Json { omits_defaults = true }
+
+pub fn Asked.json(self) -> Text { json.encode(self) }
+
+// Its JSON with one field set to `value`, which is JSON too. This is for what the type can't hold.
+pub fn Asked.json_with(self, field: Str, value: Str) -> Text {
+  var body = json.decode<json.Tree>(@json())
+  expect body.put(field, json.decode<json.Tree>(value))
+  body.json()
+}
+
+// By default, its bursts last a second, and are in g1 alone.
+pub fn bursts(
+  start: Str,
+  count: Int,
+  period_ms: Int = 10_000,
+  hops_hz: List<Int> = [868_300_000],
+  burst_ms: Int = 1000,
+  unattended: Bool = false,
+) -> Asked {
+  name = "range walk"
+  Asked { name, start, burst_ms, period_ms, count, width_hz: 125_000, hops_hz, unattended }
+}
+
+// A time such as "10:00:00" on the day that a scene begins.
+pub fn today(time: Str) -> Text { "2027-03-01T{time}Z" }
+
+// A time in March 2040, such as "01T07:00:00". The 1st is a Thursday, when the usual site is open
+// from 07:00 until 17:00 UTC. Its clocks go forward on the 25th.
+pub fn march(time: Str) -> Text { "2040-03-{time}Z" }
+
+pub fn submit(client: TestClient, asked: Asked) -> Reply { client.post("/tests", asked.json()) }
+
+pub fn check_only(client: TestClient, asked: Asked) -> Reply {
+  client.post("/checks", asked.json())
+}
