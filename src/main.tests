@@ -12,7 +12,7 @@ import ./stopped_clock { Dial, StoppedDial }
 import ./scenes/steps {
   add_engineer, all_data, cancel, credentials, delete, expect_gone, listed_ids, log_in, login_reply,
   officer_settings, open_lab, open_site, outcome, put_band, put_site, test_ids, test_path,
-  usual_site, with_server, with_stopped_clock,
+  usual_site, usual_site_but, with_server, with_stopped_clock,
 }
 
 with Dial = StoppedDial()
@@ -135,25 +135,6 @@ test "an officer may cancel anyone's test until it ends, and an engineer only th
   })
 }
 
-test "each proposal is approved when it's submitted as it stands" with scenarios {
-  chosen = each(0, 1)
-  with_server(() => {
-    (_, ann) = open_lab()
-    expect ann.post("/tests", bursts("10:50:00", 20)).status() == 201
-
-    refused = ann.post("/tests", bursts("11:05:00", 17))
-    expect refused.int_at("proposals.size") == 2
-    expect refused.text_at("proposals.0.kind") == "later_start"
-    expect refused.json_at("proposals.0.test") == bursts("11:47:20", 17)
-    expect refused.text_at("proposals.1.kind") == "slower_repetition"
-    expect refused.json_at("proposals.1.test") == bursts("11:05:00", 17, period_ms: 168_750)
-
-    move_clock(2h)
-    approved = ann.post("/tests", refused.json_at("proposals.{chosen}.test"))
-    expect approved.status() == 201 and approved.int_at("bands.0.busiest_hour.airtime_ms") == 36_000
-  })
-}
-
 fn expect_only_proposal(refused: Reply, kind: Str, body: Str, error: Str = "over_limit") {
   expect refused.text_at("error") == error and refused.int_at("proposals.size") == 1
   expect refused.text_at("proposals.0.kind") == kind
@@ -250,60 +231,6 @@ test "when the clock jumps during a search, a test gets a new proposal unless it
       == ["2027-03-01T10:02:00Z", "2027-03-01T10:03:30Z"]
     expect answers_when_clock_jumps(ann, path, "10:00:02")
       == ["2027-03-01T10:02:00Z", "start_passed"]
-  })
-}
-
-test "a proposal with the longest name, the most hops and the last year can be sent back"
-    with scenarios {
-  with_server(() => {
-    olga = log_in("olga")
-    expect put_band(olga, "top", 0, 3_000_000_000_000, 1000).status() == 200
-
-    name = "\"\\\n📡".repeat(50)
-    body = bursts("10:00:00.001", 1, hops_hz: List.filled(1000, 2_999_999_000_000))
-      .replace("2027", "9999")
-      .replace(`"range walk"`, json.quote(name))
-    expect olga.post("/tests", body).status() == 201
-
-    approved = olga.post("/tests", olga.post("/tests", body).json_at("proposals.0.test"))
-    expect approved.status() == 201 and approved.text_at("test.name") == name
-    expect approved.text_at("test.start") == "9999-03-01T11:00:00.001Z"
-  })
-}
-
-test "a test may need both changes, and nothing helps a burst that's too long" with scenarios {
-  with_server(() => {
-    (_, ann) = open_lab()
-    expect ann.post("/tests", bursts("10:00:00", 36)).status() == 201
-
-    too_long =
-      bursts("10:10:00", 1, period_ms: 40_000).replace(`"burst_ms":1000`, `"burst_ms":36001`)
-    expect ann.post("/tests", too_long).json_at("proposals") == "[]"
-
-    refused = ann.post("/tests", bursts("10:10:00", 50))
-    expect refused.int_at("proposals.size") == 1
-      and refused.text_at("proposals.0.kind") == "later_and_slower"
-    expect refused.json_at("proposals.0.test") == bursts("11:00:00", 50, period_ms: 100_000)
-    expect ann.post("/tests", refused.json_at("proposals.0.test")).status() == 201
-  })
-}
-
-test "a test that's submitted as room is made is either approved or given a proposal"
-    with scenarios {
-  with_server(() => {
-    (_, ann) = open_lab()
-    first = ann.post("/tests", bursts("10:00:00", 36))
-    replies = simulate(only: [], () => tasks.map_index(2, i => {
-      if i == 0 {
-        ann.with_header("idempotency-key", "k").post("/tests", bursts("10:30:00", 1))
-      } else {
-        cancel(ann, first)
-      }
-    }))
-
-    is_approved = replies[0].status() == 201
-    expect is_approved or replies[0].int_at("proposals.size") == 1
-    expect ann.get("/tests?pending=true").int_at("tests.size") == if is_approved { 1 } else { 0 }
   })
 }
 
@@ -448,30 +375,12 @@ fn unattended(body: Str, value: Str = "true") -> Text {
   body.replace("]}", "],\"unattended\":{value}}")
 }
 
-test "unattended is shown only if it's true, and a proposal keeps it" with scenarios {
-  with_server(() => {
-    (_, ann) = open_lab()
-    body = bursts("10:00:00", 36)
-    expect ann.post("/tests", unattended(body, each("null", "1", `"true"`))).status() == 400
-    expect ann.post("/tests", unattended(body, "false")).json_at("test") == body
-
-    proposed = ann.post("/tests", unattended(body)).json_at("proposals.0.test")
-    expect proposed == unattended(bursts("11:00:00", 36))
-    expect ann.post("/tests", proposed).json_at("test") == proposed
-    expect ann.get("/tests").json_at("tests.0.test") == proposed
-  })
-}
-
 // A time in March 2040, such as "01T07:00:00". The 1st is a Thursday, when the usual site is open
 // from 07:00 until 17:00 UTC. Its clocks go forward on the 25th.
 fn march(time: Str) -> Int { ms_of("2040-03-{time}Z") }
 
 fn march_bursts(time: Str, count: Int, period_ms: Int = 10_000) -> Text {
   bursts(time, count, period_ms).replace("2027-03-01T", "2040-03-")
-}
-
-fn usual_site_but(from: Str, until: Str) -> PlainSite {
-  PlainSite { ..usual_site(), closures: [closed(march(from), march(until))] }
 }
 
 test "the site is always open until an officer sets its calendar, which is shown as it was sent"
@@ -627,55 +536,6 @@ test "when the site is closed as tests are submitted, none is left in the closur
 
     expect outcomes == ["ok", "site_closed", "site_closed"]
       or outcomes == ["tests_in_the_way", "ok", "ok"]
-  })
-}
-
-test "a test that's over a limit waits for the morning, unless it's unattended" with scenarios {
-  with_server(() => {
-    (_, ann) = open_site()
-    long = march_bursts("01T16:00:00", 1, 36_000).replace(`"burst_ms":1000`, `"burst_ms":36000`)
-    expect ann.post("/tests", long).status() == 201
-
-    body = march_bursts("01T16:10:00", 10)
-    expect_only_proposal(ann.post("/tests", body), "later_start", march_bursts("02T07:00:00", 10))
-
-    tonight = unattended(march_bursts("01T17:00:00", 10))
-    expect_only_proposal(ann.post("/tests", unattended(body)), "later_start", tonight)
-    expect ann.post("/tests", tonight).status() == 201
-  })
-}
-
-test "a slower repetition moves if it would pass closing time, and may fit no day" with scenarios {
-  with_server(() => {
-    (_, ann) = open_site()
-    for (asked, count, kind, proposed) in [
-      ("01T14:00:00", 100, "slower_repetition", "01T14:00:00"),
-      ("01T15:00:00", 100, "later_and_slower", "02T07:00:00"),
-      ("01T15:00:00", 360, "later_and_slower", "02T07:00:00"),
-    ] {
-      refused = ann.post("/checks", march_bursts(asked, count))
-      expect_only_proposal(refused, kind, march_bursts(proposed, count, 100_000))
-    }
-
-    too_long = ann.post("/checks", march_bursts("01T15:00:00", 361))
-    expect outcome(too_long) == "over_limit" and too_long.json_at("proposals") == "[]"
-  })
-}
-
-test "a proposal waits out a weekend, a change of the clocks and a closure" with scenarios {
-  with_server(() => {
-    (olga, ann) = open_site()
-    friday = march_bursts("23T17:30:00", 10)
-    expect_closed_until(ann.post("/tests", friday), march_bursts("26T06:00:00", 10))
-
-    expect put_site(olga, usual_site_but("26T00:00:00", "26T09:30:00")).status() == 200
-    expect_closed_until(ann.post("/tests", friday), march_bursts("26T09:30:00", 10))
-
-    // Neither burst is in the closure, but the gap between them is.
-    expect_closed_until(
-      ann.post("/tests", unattended(march_bursts("25T23:00:00", 2, 43_200_000))),
-      unattended(march_bursts("26T09:30:00", 2, 43_200_000)),
-    )
   })
 }
 
@@ -934,46 +794,6 @@ test "when a test is deleted twice as it's canceled, at most one deletion goes t
 
 fn lasting(body: Str, burst_ms: Int) -> Text {
   body.replace(`"burst_ms":1000`, "\"burst_ms\":{burst_ms}")
-}
-
-// It leaves 6 s of each hour in g1.
-fn year_long_test() -> Text {
-  unattended(lasting(march_bursts("01T10:00:00", 8760, 3_600_000), 30_000))
-}
-
-fn site_with_short_saturday() -> PlainSite {
-  PlainSite { time_zone: "UTC", hours: usual_site().hours + open_on(["sat"], "08:00", "09:00") }
-}
-
-fn expect_sooner_than_next_year(client: TestClient, asked: Str, proposed: Str) {
-  refused = client.post("/tests", march_bursts(asked, 10))
-  expect outcome(refused) == "over_limit"
-  expect offers(refused).map(offer => offer.kind) == ["later_start", "later_and_slower"]
-  expect refused.json_at("proposals.0.test")
-    == march_bursts("01T09:59:00", 10).replace("2040", "2041")
-  expect refused.json_at("proposals.1.test") == march_bursts(proposed, 10, 600_000)
-  expect client.post("/tests", refused.json_at("proposals.1.test")).status() == 201
-}
-
-test "beside a long test, one is slowed from the first opening that has room" with scenarios {
-  (asked, proposed) = each(("02T07:59:00", "02T08:00:00"), ("02T17:30:00", "05T08:00:00"))
-  with_server(() => {
-    (_, ann) = open_site(site_with_short_saturday())
-    early = ann.post("/tests", march_bursts("02T07:59:00", 10))
-    expect_closed_until(early, march_bursts("02T08:00:00", 10))
-
-    expect ann.post("/tests", year_long_test()).status() == 201
-    expect_sooner_than_next_year(ann, asked, proposed)
-  })
-}
-
-test "beside a long test, one is slowed from when its first burst fits" with scenarios {
-  with_server(() => {
-    (_, ann) = open_lab()
-    expect ann.post("/tests", year_long_test()).status() == 201
-    expect ann.post("/tests", lasting(march_bursts("02T08:10:00", 1), 6000)).status() == 201
-    expect_sooner_than_next_year(ann, "02T08:30:00", "02T09:10:00")
-  })
 }
 
 fn light_test(time: Str, count: Int) -> Text { lasting(march_bursts(time, count, 1000), 1) }
@@ -1425,13 +1245,4 @@ test "one engineer can't change another's tests, or use an officer's routes" wit
 test "no sequence of requests breaks a rule or causes a panic" (seed: request_search.Seed)
     with scenarios {
   request_search.run(with_server, seed, set_up_engineer)
-}
-
-// The search above found this one, which went over the route's limit on CPU time.
-test "the longest test gets a proposal" with scenarios {
-  set_time_limit(120s)
-  with_server(() => {
-    refused = open_lab().1.post("/tests", bursts("10:00:00", 1_000_000, period_ms: 20_000))
-    expect refused.status() == 409 and refused.text_at("proposals.0.kind") == "slower_repetition"
-  })
 }

@@ -50,3 +50,25 @@ pub fn submit(client: TestClient, asked: Asked) -> Reply { client.post("/tests",
 pub fn check_only(client: TestClient, asked: Asked) -> Reply {
   client.post("/checks", asked.json())
 }
+
+pub data Offer is Json { kind: Text, test: Asked }
+
+pub fn offers(refused: Reply) -> List<Offer> {
+  json.decode<List<Offer>>(refused.json_at("proposals"))
+}
+
+// Submits one of the proposals, byte for byte.
+pub fn send_back(client: TestClient, refused: Reply, index: Int) -> Reply {
+  client.post("/tests", refused.json_at("proposals.{index}.test"))
+}
+
+pub fn expect_only_proposal(refused: Reply, kind: Str, proposed: Asked, error: Str = "over_limit") {
+  expect refused.text_at("error") == error and refused.int_at("proposals.size") == 1
+  expect refused.text_at("proposals.0.kind") == kind
+  expect refused.json_at("proposals.0.test") == proposed.json()
+}
+
+pub fn expect_closed_until(refused: Reply, proposed: Asked) {
+  expect refused.status() == 409
+  expect_only_proposal(refused, "later_start", proposed, error: "site_closed")
+}

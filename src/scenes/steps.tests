@@ -2,7 +2,8 @@
 // network, disk and clock.
 import json
 import server/scenarios { Reply, TestClient, anonymous, as_user }
-import ../plain_site { PlainSite, days, open_on }
+import ../plain_site { PlainSite, closed, days, ms_of, open_on }
+import ./asked { march }
 import ../main
 import ../stopped_clock
 
@@ -61,6 +62,11 @@ pub fn open_lab() -> (TestClient, TestClient) {
 
 pub fn usual_site(until: Str = "18:00") -> PlainSite {
   PlainSite { hours: open_on(days[..5], "08:00", until) }
+}
+
+// The usual site, with one closure. Both times are as `march` takes them.
+pub fn usual_site_but(from: Str, until: Str) -> PlainSite {
+  PlainSite { ..usual_site(), closures: [closed(ms_of(march(from)), ms_of(march(until)))] }
 }
 
 pub fn put_site(client: TestClient, site: PlainSite) -> Reply {
