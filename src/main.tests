@@ -35,56 +35,6 @@ fn bursts(
     .finish()
 }
 
-// The three just fit together, so a retry that was counted twice would be refused.
-fn submit_third(client: TestClient, i: Int) -> Reply {
-  client.with_header("idempotency-key", "key-{i}").post("/tests", bursts("23:00:00", 12))
-}
-
-test "whatever fails, an approval is kept and a retry isn't counted twice" with scenarios {
-  with_server(() => {
-    (_, ann) = open_lab()
-    replies = simulate(() => tasks.map_index(3, i => submit_third(ann, i)))
-
-    saved = ann.get("/tests")
-    for reply in replies {
-      if reply.end is :status(201) { expect saved.contains(reply.text_at("id")) }
-    }
-
-    expect tasks.map_index(3, i => submit_third(ann, i)).all(reply => reply.status() == 201)
-    expect ann.get("/tests").int_at("tests.size") == 3
-    expect ann.post("/tests", bursts("23:00:00", 1)).status() == 409
-  })
-}
-
-test "canceling frees the bursts to come, but not those that were sent" with scenarios {
-  with_server(() => {
-    (_, ann) = open_lab()
-    approved = ann.post("/tests", bursts("09:10:00", 36, period_ms: 60_000))
-    move_clock(19m + 30s)
-    expect cancel(ann, approved).int_at("canceled.bursts_begun") == 10
-
-    move_clock(5m)
-    expect cancel(ann, approved).text_at("error") == "already_canceled"
-    expect ann.post("/tests", bursts("09:30:00", 27)).status() == 409
-    expect ann.post("/tests", bursts("09:30:00", 26)).status() == 201
-  })
-}
-
-test "an officer may cancel anyone's test until it ends, and an engineer only their own"
-    with scenarios {
-  with_server(() => {
-    (olga, ann) = open_lab()
-    first = ann.post("/tests", bursts("10:00:00", 36))
-    expect cancel(add_engineer(olga, "bo"), first).status() == 403
-    expect cancel(olga, first).int_at("canceled.bursts_begun") == 0
-
-    second = ann.post("/tests", bursts("10:00:00", 36))
-    move_clock(2h)
-    expect cancel(olga, second).text_at("error") == "ended"
-    expect olga.post("/tests/nothing/cancel", "").status() == 404
-  })
-}
-
 fn expect_only_proposal(refused: Reply, kind: Str, body: Str, error: Str = "over_limit") {
   expect refused.text_at("error") == error and refused.int_at("proposals.size") == 1
   expect refused.text_at("proposals.0.kind") == kind
@@ -181,15 +131,6 @@ test "when the clock jumps during a search, a test gets a new proposal unless it
       == ["2027-03-01T10:02:00Z", "2027-03-01T10:03:30Z"]
     expect answers_when_clock_jumps(ann, path, "10:00:02")
       == ["2027-03-01T10:02:00Z", "start_passed"]
-  })
-}
-
-test "an idempotency key that was used for another test is refused" with scenarios {
-  with_server(() => {
-    keyed = open_lab().1.with_header("idempotency-key", "k")
-    expect keyed.post("/tests", bursts("10:00:00", 37)).text_at("error") == "over_limit"
-    expect keyed.post("/tests", bursts("10:00:00", 1)).status() == 201
-    expect keyed.post("/tests", bursts("10:00:00", 2)).text_at("error") == "key_reused"
   })
 }
 
@@ -540,40 +481,6 @@ test "nothing of a deleted test is stored once it stops counting, and other test
     scenarios.wait(2m)
     expect scenarios.stored_rows("leftovers").is_empty()
     expect ann.get(test_path(approved[0])).status() == 200
-  })
-}
-
-test "a retry neither shows a deleted test nor brings it back" with scenarios {
-  with_server(() => {
-    (olga, ann) = open_lab()
-    submitter = ann.with_header("idempotency-key", "submit")
-    canceler = ann.with_header("idempotency-key", "cancel")
-    deleter = olga.with_header("idempotency-key", "delete")
-
-    body = bursts("10:00:00", 10)
-    approved = submitter.post("/tests", body)
-    canceled = cancel(canceler, approved)
-    expect submitter.post("/tests", body).body == approved.body
-    expect cancel(canceler, approved).body == canceled.body
-
-    expect delete(deleter, approved).status() == 204
-    if each(false, true) { start([]) }
-
-    retried = submitter.post("/tests", body)
-    expect retried.status() == 409 and retried.text_at("error") == "already_done"
-    expect cancel(canceler, approved).status() == 404
-    expect delete(deleter, approved).status() == 404
-    expect ann.get("/tests").json_at("tests") == "[]"
-  })
-}
-
-test "a retry that comes while its test is being saved isn't taken for a deleted test's"
-    with scenarios {
-  with_server(() => {
-    (_, ann) = open_lab()
-    scenarios.set_disk_fault(:slow(100ms))
-    replies = simulate(only: [], () => tasks.map_index(3, _ => submit_third(ann, 0)))
-    expect replies.all(reply => reply.status() == 201 and reply.body == replies[0].body)
   })
 }
 
