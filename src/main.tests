@@ -11,7 +11,7 @@ import ./plain_site { PlainSite, closed, days, ms_of, open_on }
 import ./stopped_clock { Dial, StoppedDial }
 import ./scenes/steps {
   add_engineer, all_data, cancel, credentials, delete, expect_gone, listed_ids, log_in, open_lab,
-  open_site, outcome, put_band, put_site, test_ids, test_path, with_server, with_stopped_clock,
+  outcome, put_band, put_site, test_ids, test_path, with_server, with_stopped_clock,
 }
 
 with Dial = StoppedDial()
@@ -34,105 +34,6 @@ fn bursts(
     .finish()
 }
 
-fn expect_only_proposal(refused: Reply, kind: Str, body: Str, error: Str = "over_limit") {
-  expect refused.text_at("error") == error and refused.int_at("proposals.size") == 1
-  expect refused.text_at("proposals.0.kind") == kind
-  expect refused.json_at("proposals.0.test") == body
-}
-
-test "a proposal for a test at short notice is approved a minute later" with scenarios {
-  with_stopped_clock(() => {
-    (_, ann) = open_lab()
-    Dial.set("10:00:00")
-    refused = ann.post("/tests", bursts("10:00:02", 100))
-
-    Dial.set("10:01:00")
-    expect outcome(ann.post("/tests", refused.json_at("proposals.0.test"))) == "ok"
-    expect_only_proposal(refused, "later_and_slower", bursts("10:02:00", 100, period_ms: 100_000))
-  })
-}
-
-test "a slower repetition keeps the test's start only if that's two minutes off" with scenarios {
-  with_stopped_clock(() => {
-    (_, ann) = open_lab()
-    slower = bursts("10:02:00", 100, period_ms: 100_000)
-    Dial.set("10:00:00")
-    expect_only_proposal(ann.post("/tests", bursts("10:02:00", 100)), "slower_repetition", slower)
-    Dial.set("10:00:00")
-    expect_only_proposal(
-      ann.post("/tests", bursts("10:01:59.999", 100)),
-      "later_and_slower",
-      slower,
-    )
-  })
-}
-
-test "a test that fits needs no notice" with scenarios {
-  begins = each("10:00:02", "10:00:00")
-  with_stopped_clock(() => {
-    (_, ann) = open_lab()
-    Dial.set("10:00:00")
-    approved = ann.post("/tests", bursts(begins, 36))
-    expect approved.status() == 201 and approved.json_at("test") == bursts(begins, 36)
-  })
-}
-
-test "a later start waits for the notice or for room, whichever comes last" with scenarios {
-  (sent, asked, proposed) =
-    each(("09:59:30", "09:59:35", "10:01:30"), ("09:50:00", "09:50:05", "10:00:10"))
-  with_stopped_clock(() => {
-    (_, ann) = open_lab()
-    long = bursts("09:00:10", 1, period_ms: 36_000).replace(`"burst_ms":1000`, `"burst_ms":36000`)
-    expect ann.post("/tests", long).status() == 201
-
-    Dial.set(sent)
-    refused = ann.post("/tests", bursts(asked, 1))
-    expect refused.int_at("bands.0.busiest_hour.airtime_ms") == 37_000
-    expect_only_proposal(refused, "later_start", bursts(proposed, 1))
-  })
-}
-
-test "a slower repetition that had to move is offered beside a later start" with scenarios {
-  with_stopped_clock(() => {
-    (_, ann) = open_lab()
-    expect ann.post("/tests", bursts("10:50:00", 20)).status() == 201
-
-    Dial.set("11:03:00")
-    refused = ann.post("/tests", bursts("11:03:01", 17))
-    expect refused.int_at("proposals.size") == 2
-    expect refused.text_at("proposals.0.kind") == "later_start"
-    expect refused.json_at("proposals.0.test") == bursts("11:47:20", 17)
-    expect refused.text_at("proposals.1.kind") == "later_and_slower"
-    expect refused.json_at("proposals.1.test") == bursts("11:05:00", 17, period_ms: 168_750)
-  })
-}
-
-// What 100 bursts from `begins` get at 10:00, if the clock jumps 90 s at each point of the request.
-fn answers_when_clock_jumps(client: TestClient, path: Str, begins: Str) -> List<Text> {
-  var answers = Set<Text>()
-  for readings in 0..20 {
-    Dial.set("10:00:00")
-    Dial.set_after(readings, "10:01:30")
-    reply = client.post(path, bursts(begins, 100))
-    is_over = outcome(reply) == "over_limit"
-    answers.add(if is_over { reply.text_at("proposals.0.test.start") } else { outcome(reply) })
-  }
-
-  answers.keys().sorted()
-}
-
-test "when the clock jumps during a search, a test gets a new proposal unless its start has passed"
-    with scenarios {
-  path = each("/tests", "/checks")
-  with_stopped_clock(() => {
-    (_, ann) = open_lab()
-    expect answers_when_clock_jumps(ann, path, "10:02:00")
-      == ["2027-03-01T10:02:00Z", "2027-03-01T10:03:30Z"]
-    expect answers_when_clock_jumps(ann, path, "10:00:02")
-      == ["2027-03-01T10:02:00Z", "start_passed"]
-  })
-}
-
 fn unattended(body: Str, value: Str = "true") -> Text {
   body.replace("]}", "],\"unattended\":{value}}")
 }
@@ -143,27 +44,6 @@ fn march(time: Str) -> Int { ms_of("2040-03-{time}Z") }
 
 fn march_bursts(time: Str, count: Int, period_ms: Int = 10_000) -> Text {
   bursts(time, count, period_ms).replace("2027-03-01T", "2040-03-")
-}
-
-fn expect_closed_until(refused: Reply, proposed: Str) {
-  expect refused.status() == 409
-  expect_only_proposal(refused, "later_start", proposed, error: "site_closed")
-}
-
-test "a proposal keeps both its notice and the hours, and is approved a minute later"
-    with scenarios {
-  (sent, asked, proposed) = each(
-    ("01T06:59:00", "01T06:59:30", "01T07:01:00"),
-    ("01T16:58:00", "01T16:59:00", "02T07:00:00"),
-  )
-  with_stopped_clock(() => {
-    Dial.set_ms(march(sent))
-    (_, ann) = open_site()
-    expect_closed_until(ann.post("/tests", march_bursts(asked, 10)), march_bursts(proposed, 10))
-
-    Dial.set_ms(march(sent) + 60_000)
-    expect ann.post("/tests", march_bursts(proposed, 10)).status() == 201
-  })
 }
 
 test "an officer deletes a canceled test for good, and its engineer can't" with scenarios {
@@ -706,56 +586,6 @@ test "a long comparison with the model meets every kind of answer" with scenario
       "submit site_closed",
       "submit start_passed",
     ]
-  })
-}
-
-data Offer is json.Json { kind: Text, test: Asked }
-
-fn offers(refused: Reply) -> List<Offer> { json.decode<List<Offer>>(refused.json_at("proposals")) }
-
-test "at any notice, the proposals are those for two minutes' notice, and last a minute" (seed: u32)
-    with scenarios {
-  with_stopped_clock(() => {
-    var rng = random.new(seed)
-    (_, ann) = open_lab()
-    expect ann.post("/tests", bursts("09:00:30", 36, period_ms: 1000 + rng.below(5000))).status()
-      == 201
-
-    Dial.set("10:00:00")
-    ten = Dial.at
-    var proposed = List<Asked>()
-    for _ in 0..10 {
-      var asked = json.decode<Asked>(bursts("10:00:00", 1 + rng.below(50), 1000 + rng.below(3000)))
-      asked.start = ten + Duration.from_ms(rng.below(150_000))
-      reply = ann.post("/checks", json.encode(asked))
-      if reply.status() == 200 { continue }
-      expect ann.post("/tests", json.encode(asked)).body == reply.body
-
-      moved = Asked { ..asked, start: max(asked.start, ten + 2m) }
-      if_moved = ann.post("/checks", json.encode(moved))
-      expected: List<Asked> = if if_moved.status() == 200 {
-        [moved]
-      } else {
-        offers(if_moved).map(offer => offer.test)
-      }
-
-      expect not expected.is_empty() and offers(reply).map(offer => offer.test) == expected
-
-      for offer in offers(reply) {
-        expect offer.test.start >= ten + 2m
-        expect offer.kind.contains("later") == (offer.test.start != asked.start)
-        expect offer.kind.contains("slower") == (offer.test.period_ms != asked.period_ms)
-        proposed.push(offer.test)
-      }
-    }
-
-    Dial.set("10:01:00")
-    for test in proposed {
-      expect ann.post("/checks", json.encode(test)).status() == 200
-    }
-
-    chosen = rng.choice(proposed) else return
-    expect ann.post("/tests", json.encode(chosen)).status() == 201
   })
 }
 

@@ -1,5 +1,6 @@
 // A test as a client sends it. It's written from README.md, and shares nothing with `TestBody`.
 import json { Json }
+import time
 import server/scenarios { Reply, TestClient }
 
 // `start` is text, so that a scene says just how it's written.
@@ -39,11 +40,14 @@ pub fn bursts(
 }
 
 // A time such as "10:00:00" on the day that a scene begins.
-pub fn today(time: Str) -> Text { "2027-03-01T{time}Z" }
+pub fn today(at: Str) -> Text { "2027-03-01T{at}Z" }
 
 // A time in March 2040, such as "01T07:00:00". The 1st is a Thursday, when the usual site is open
 // from 07:00 until 17:00 UTC. Its clocks go forward on the 25th.
-pub fn march(time: Str) -> Text { "2040-03-{time}Z" }
+pub fn march(at: Str) -> Text { "2040-03-{at}Z" }
+
+// A time as the server writes a test's start.
+pub fn written(ms: Int) -> Text { "{time.Timestamp.of(Moment.from_ms(ms))}" }
 
 pub fn submit(client: TestClient, asked: Asked) -> Reply { client.post("/tests", asked.json()) }
 
