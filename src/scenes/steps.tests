@@ -99,18 +99,3 @@ pub fn listed_ids(page: Reply) -> List<Text> {
 pub fn all_data(officer: TestClient) -> List<Text> {
   ["/bands", "/site", "/tests", "/members"].map(path => officer.get(path).body)
 }
-
-pub fn expect_gone(officer: TestClient, approved: Reply) {
-  for path in ["/tests", "/tests?pending=true"] {
-    expect not officer.get(path).json_at("tests").contains(approved.text_at("id"))
-  }
-
-  never_was = officer.get("/tests/nothing")
-  for reply in [
-    officer.get(test_path(approved)),
-    cancel(officer, approved),
-    delete(officer, approved),
-  ] {
-    expect reply.status() == 404 and reply.text_at("message") == never_was.text_at("message")
-  }
-}
