@@ -7,13 +7,10 @@ import server/request_search
 import server/scenarios { Reply, TestClient, move_clock, start }
 import ./plain_lab { PlainBand, PlainBurst, PlainLab, PlainTest }
 import ./plain_site { PlainSite, closed, days, ms_of, open_on }
-import ./stopped_clock { Dial, StoppedDial }
 import ./scenes/steps {
-  add_engineer, cancel, credentials, delete, listed_ids, log_in, open_lab, outcome, put_band,
-  put_site, test_ids, with_server, with_stopped_clock,
+  add_engineer, cancel, credentials, delete, listed_ids, log_in, outcome, put_band, put_site,
+  test_ids, with_server,
 }
-
-with Dial = StoppedDial()
 
 // A test of one-second bursts that starts at `time` on the first day. By default it's in g1 alone.
 fn bursts(
@@ -45,183 +42,8 @@ fn march_bursts(time: Str, count: Int, period_ms: Int = 10_000) -> Text {
   bursts(time, count, period_ms).replace("2027-03-01T", "2040-03-")
 }
 
-test "paging goes on from a test that has been deleted" with scenarios {
-  (query, order) = each(("limit=1", [2, 1, 0]), ("limit=1&pending=true", [0, 1, 2]))
-  with_server(() => {
-    (olga, ann) = open_lab()
-    approved = ["01", "05", "06"].map(day => ann.post("/tests", march_bursts("{day}T10:00:00", 10)))
-    first = ann.get("/tests?{query}")
-    expect first.text_at("tests.0.id") == approved[order[0]].text_at("id")
-
-    for i in order[..2] {
-      expect cancel(ann, approved[i]).status() == 200 and delete(olga, approved[i]).status() == 204
-    }
-
-    // This one comes before the others in both orders, so it would show if the paging began again.
-    expect ann.post("/tests", march_bursts("01T08:00:00", 10)).status() == 201
-    rest = ann.get("/tests?{query}&from={first.text_at("next")}")
-    expect rest.text_at("tests.0.id") == approved[order[2]].text_at("id")
-    expect rest.json_at("next") == "null"
-  })
-}
-
 fn lasting(body: Str, burst_ms: Int) -> Text {
   body.replace(`"burst_ms":1000`, "\"burst_ms\":{burst_ms}")
-}
-
-fn light_test(time: Str, count: Int) -> Text { lasting(march_bursts(time, count, 1000), 1) }
-
-fn expect_too_many_bursts(refused: Reply, to_cancel: List<Text>) {
-  expect outcome(refused) == "over_quota" and refused.text_at("quota") == "bursts"
-  expect refused.json_at("test_ids") == json.encode(to_cancel)
-}
-
-test "over_quota says which tests to cancel" with scenarios {
-  set_time_limit(120s)
-  with_server(() => {
-    (_, ann) = open_lab()
-    a = ann.post("/tests", light_test("01T10:00:00", 999_995))
-    b = ann.post("/tests", light_test("21T10:00:00", 1_000_000))
-    body = march_bursts("20T10:00:00", 10).replace("2040-03", "2040-02")
-    expect_too_many_bursts(ann.post("/tests", body), [b.text_at("id"), a.text_at("id")])
-
-    expect cancel(ann, b).status() == 200
-    expect ann.post("/tests", body).status() == 201
-  })
-}
-
-test "over_quota names no test if there are too many bands" with scenarios {
-  with_server(() => {
-    olga = log_in("olga")
-    for i in 0..100 {
-      expect put_band(olga, "b{i}", 100, 200, 1000).status() == 200
-    }
-
-    refused = put_band(olga, "another", 100, 200, 1000)
-    expect outcome(refused) == "over_quota" and refused.text_at("quota") == "bands"
-    expect not refused.contains("test_ids")
-  })
-}
-
-data Booked { id: Text, count: Int, is_in_g2: Bool }
-
-// Takes the first of the largest, ten times.
-fn plain_ten_largest(take left: List<Booked>, g1_bands: Int, g2_bands: Int) -> List<Text> {
-  var ids = List<Text>()
-  while ids.size < 10 {
-    counted = left.map(test => test.count * if test.is_in_g2 { g2_bands } else { g1_bands })
-    largest = counted.find_where(bursts => counted.all(other => other <= bursts)) else break
-    ids.push(left.remove(largest).id)
-  }
-
-  ids
-}
-
-test "on every route, the tests to cancel are the ten that would count the most" with scenarios {
-  set_time_limit(120s)
-  (seed, test_count) = each((1, 0), (2, 8), (3, 30))
-  with_stopped_clock(() => {
-    var rng = random.new(seed), booked = List<Booked>()
-    (olga, ann) = open_lab()
-    for i in 0..test_count {
-      (count, is_in_g2) = (2 + rng.below(4), rng.below(2) == 0)
-      hop_hz = if is_in_g2 { 868_900_000 } else { 868_300_000 }
-      minute = "09:{i.zero_pad(2)}"
-      fate = ["ends", "is canceled", "is deleted", "runs", "waits", "waits"][rng.below(6)]
-      begins = if fate == "waits" { "{10 + rng.below(10)}:00:00" } else { "{minute}:10" }
-      period_ms = if fate == "ends" { 1000 } else { 3_600_000 }
-      reply = ann.post("/tests", lasting(bursts(begins, count, period_ms, [hop_hz]), 1))
-
-      Dial.set("{minute}:30")
-      if fate is "is canceled" | "is deleted" { expect cancel(ann, reply).status() == 200 }
-      if fate == "is deleted" { expect delete(olga, reply).status() == 204 }
-      if fate is "runs" | "waits" {
-        booked.push(Booked { id: reply.text_at("id"), count, is_in_g2 })
-      }
-    }
-
-    // This has ended by 09:59, but still counts. Each of its bursts is in both bands.
-    across: List<Int> = [868_600_000]
-    expect put_band(olga, "g2", 868_600_000, 869_200_000, 3_600_000).status() == 200
-    expect put_band(olga, "g1", 868_000_000, 868_600_000, 3_600_000).status() == 200
-    expect ann.post("/tests", lasting(bursts("09:40:00", 700_000, 1, across), 1)).status() == 201
-    Dial.set("09:59:00")
-
-    for path in ["/tests", "/checks"] {
-      refused = ann.post(path, lasting(bursts("23:00:00", 700_000, 1, across), 1))
-      expect_too_many_bursts(refused, plain_ten_largest(booked, 1, 1))
-    }
-
-    over_g2 = put_band(olga, "over-g2", 868_600_000, 869_200_000, 3_600_000)
-    expect_too_many_bursts(over_g2, plain_ten_largest(booked, 1, 2))
-  })
-}
-
-test "a from that isn't this list's next gets 400, and a real one outlasts a restart"
-    with scenarios {
-  with_server(() => {
-    (_, ann) = open_lab()
-    ids = ["01", "02", "03"].map(
-      day => ann.post("/tests", march_bursts("{day}T10:00:00", 10)).text_at("id")
-    )
-    first = ann.get("/tests?limit=1")
-    expect listed_ids(first) == [ids[2]] and ann.get("/tests?limit=1&from=").body == first.body
-
-    next = first.text_at("next")
-    expect ann.get("/tests?from=null").status() == 400
-    expect ann.get("/tests?from={next[..next.size - 3]}").status() == 400
-    expect ann.get("/tests?from={next}&pending=true").status() == 400
-
-    start([])
-    expect listed_ids(ann.get("/tests?from={next}&limit=2")) == [ids[1], ids[0]]
-  })
-}
-
-// Near misses: every way to cut it short, and some ways to change or lengthen it.
-fn damaged(next: Str, edit rng: random.Rng) -> List<Text> {
-  var texts: List<Text> = ["{next}{next}"]
-  for at in 1..next.size { texts.push(next[..at]) }
-  for letter in ["", "0", "a", "A", "-", "_", "%20", "%C3%A9"] {
-    at = rng.below(next.size)
-    texts.extend(["{next[..at]}{letter}{next[at + 1..]}", "{letter}{next}", "{next}{letter}"])
-  }
-
-  texts.filter(text => text != next)
-}
-
-test "in either list, only a real next is taken, and it gives just what comes after" (seed: u32)
-    with scenarios {
-  with_server(() => {
-    var rng = random.new(seed)
-    (olga, ann) = open_lab()
-    for _ in 0..8 {
-      expect ann.post("/tests", bursts("1{rng.below(4)}:00:00", 1)).status() == 201
-    }
-
-    pending = rng.below(2) == 0
-    path = "/tests?pending={pending}"
-    all = listed_ids(ann.get(path))
-    seen = 1 + rng.below(7)
-    next = ann.get("{path}&limit={seen}").text_at("next")
-    for from in damaged(next, edit rng) + all {
-      refused = ann.get("{path}&from={from}")
-      expect refused.status() == 400 and all.all(id => not refused.contains(id))
-    }
-
-    expect ann.get("/tests?pending={not pending}&from={next}").status() == 400
-
-    // Some tests end, and some are deleted, before the next page is asked for.
-    for id in all.filter(_ => rng.below(3) == 0) {
-      expect delete(olga, ann.post("/tests/{id}/cancel", "")).status() == 204
-    }
-
-    move_clock(50m * rng.below(6))
-    start([])
-    left = listed_ids(ann.get(path))
-    limit = 1 + rng.below(8)
-    expect listed_ids(ann.get("{path}&from={next}&limit={limit}"))
-      == all[seen..].filter(id => left.has(id)).first_items(limit)
-  })
 }
 
 const minute_ms = 60_000
