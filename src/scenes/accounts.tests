@@ -1,10 +1,11 @@
 // Logging in, what each role may do, and shutting a member out.
+import json
 import tasks
 import server/scenarios { TestClient, anonymous, as_user, start }
 import ./asked { bursts, submit, today }
 import ./steps {
   add_engineer, all_data, cancel, credentials, delete, limit_g1, log_in, login_reply,
-  officer_settings, open_lab, put_band, put_site, usual_site, with_server,
+  officer_settings, open_g1, open_lab, put_band, put_site, usual_site, with_server,
 }
 
 fn add_officer(name: Str) -> TestClient {
@@ -48,6 +49,25 @@ test "an engineer changes their password, and is shut out when they leave" with 
     expect olga.delete("/members/{id}").status() == 204
     expect as_user("ann").with_login(changed).post("/logout", "").status() == 401
     expect anonymous().post("/login", `{"name":"ann","password":"only mine now"}`).status() == 403
+  })
+}
+
+test "logging out ends just one session, and the list shows who is shut out" with scenarios {
+  with_server(() => {
+    olga = open_g1()
+    added = olga.post("/members", credentials("erik"))
+    expect added.json_at("disabled") == "false"
+
+    (first, second) = (log_in("erik"), log_in("erik"))
+    expect first.post("/logout", "").status() == 204
+    expect first.get("/bands").status() == 401 and second.get("/bands").status() == 200
+
+    expect olga.delete("/members/{added.text_at("id")}").status() == 204
+    listed = json.parse(olga.get("/members").body)
+    flags = listed.at("members")
+      .items()
+      .map(member => (member.at("name").text(), member.at("shut").bool()))
+    expect flags.sorted() == [("erik", true), ("olga", false)]
   })
 }
 

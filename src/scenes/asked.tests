@@ -2,6 +2,7 @@
 import json { Json }
 import time
 import server/scenarios { Reply, TestClient }
+import ../plain_site { ms_of }
 
 // `start` is text, so that a scene says just how it's written.
 pub data Asked {
@@ -39,6 +40,10 @@ pub fn bursts(
   Asked { name, start, burst_ms, period_ms, count, width_hz: 125_000, hops_hz, unattended }
 }
 
+pub fn ten_bursts(start: Str = "2040-03-01T10:00:00Z") -> Asked {
+  bursts(start, 10, hops_hz: [868_100_000])
+}
+
 // A time such as "10:00:00" on the day that a scene begins.
 pub fn today(at: Str) -> Text { "2027-03-01T{at}Z" }
 
@@ -53,6 +58,15 @@ pub fn submit(client: TestClient, asked: Asked) -> Reply { client.post("/tests",
 
 pub fn check_only(client: TestClient, asked: Asked) -> Reply {
   client.post("/checks", asked.json())
+}
+
+// Approves ten bursts on each of `count` days in a row, from 2040-03-01.
+pub fn approve_daily(client: TestClient, count: Int) -> List<Reply> {
+  List.filled_by(count, day => {
+    approved = submit(client, ten_bursts(written(ms_of(march("01T10:00:00")) + day * 86_400_000)))
+    expect approved.status() == 201
+    approved
+  })
 }
 
 pub data Offer is Json { kind: Text, test: Asked }

@@ -1,8 +1,8 @@
 // Setting and removing bands.
 import tasks
 import server/scenarios { anonymous, move_clock }
-import ./asked { bursts, submit, today }
-import ./steps { cancel, limit_g1, log_in, open_lab, put_band, with_server }
+import ./asked { Asked, bursts, submit, ten_bursts, today }
+import ./steps { cancel, limit_g1, log_in, open_g1, open_lab, outcome, put_band, with_server }
 
 test "an officer enters a band, and nonsense is refused" with scenarios {
   with_server(() => {
@@ -14,6 +14,39 @@ test "an officer enters a band, and nonsense is refused" with scenarios {
     expect put_band(olga, "g1", 200, 200, 36_000).status() == 400
     expect put_band(olga, "g1", 100, 200, -1).status() == 400
     expect put_band(olga, "g1", 100, 200, 3_600_001).status() == 400
+  })
+}
+
+test "a band's name has up to 64 letters" with scenarios {
+  with_server(() => {
+    olga = open_g1()
+    expect put_band(olga, "a".repeat(64), 100, 200, 1000).status() == 200
+    expect put_band(olga, "a".repeat(65), 100, 200, 1000).status() == 400
+  })
+}
+
+test "a limit of 0 has no room for a millisecond" with scenarios {
+  with_server(() => {
+    olga = open_g1()
+    expect limit_g1(olga, 0).status() == 200
+
+    refused = submit(olga, Asked { ..ten_bursts(), count: 1, burst_ms: 1 })
+    expect outcome(refused) == "over_limit" and refused.json_at("proposals") == "[]"
+    expect refused.int_at("bands.0.busiest_hour.airtime_ms") == 1
+  })
+}
+
+test "a band that a test uses can be removed while another covers the test" with scenarios {
+  with_server(() => {
+    olga = open_g1()
+    expect put_band(olga, "wide", 867_000_000, 869_000_000, 10_000).status() == 200
+    expect submit(olga, ten_bursts()).status() == 201
+    expect olga.delete("/bands/g1").status() == 204
+    expect outcome(olga.delete("/bands/wide")) == "outside_bands"
+
+    listed = olga.get("/bands")
+    expect listed.int_at("bands.size") == 1 and listed.text_at("bands.0.name") == "wide"
+    expect listed.int_at("bands.0.busiest_hour.airtime_ms") == 10_000
   })
 }
 

@@ -1,8 +1,20 @@
 // Paging through the lists of tests.
 import random
 import server/scenarios { move_clock, start }
-import ./asked { bursts, march, submit, today }
-import ./steps { cancel, delete, listed_ids, open_lab, with_server }
+import ./asked { approve_daily, bursts, march, submit, today }
+import ./steps { cancel, delete, listed_ids, open_g1, open_lab, with_server }
+
+test "a page has 50 tests, or from 1 to 200 if it's given a limit" with scenarios {
+  set_time_limit(120s)
+  with_server(() => {
+    olga = open_g1()
+    newest_first = approve_daily(olga, 1000).map(approved => approved.text_at("id")).reversed()
+    first = olga.get("/tests")
+    expect listed_ids(first) == newest_first[..50] and first.json_at("next") != "null"
+    expect listed_ids(olga.get("/tests?limit=200")) == newest_first[..200]
+    for limit in [0, 201] { expect olga.get("/tests?limit={limit}").status() == 400 }
+  })
+}
 
 test "paging goes on from a test that has been deleted" with scenarios {
   (query, order) = each(("limit=1", [2, 1, 0]), ("limit=1&pending=true", [0, 1, 2]))

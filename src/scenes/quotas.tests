@@ -3,9 +3,10 @@ import json
 import random
 import server/scenarios { Reply }
 import ../stopped_clock { Dial, StoppedDial }
-import ./asked { Asked, bursts, march, submit, today }
+import ./asked { Asked, approve_daily, bursts, check_only, march, submit, ten_bursts, today }
 import ./steps {
-  cancel, delete, limit_g1, log_in, open_lab, outcome, put_band, with_server, with_stopped_clock,
+  cancel, delete, limit_g1, log_in, open_g1, open_lab, outcome, put_band, with_server,
+  with_stopped_clock,
 }
 
 with Dial = StoppedDial()
@@ -39,6 +40,23 @@ test "over_quota names no test if there are too many bands" with scenarios {
     refused = put_band(olga, "another", 100, 200, 1000)
     expect outcome(refused) == "over_quota" and refused.text_at("quota") == "bands"
     expect not refused.contains("test_ids")
+  })
+}
+
+test "over_quota names no test if there are too many tests, and canceling one makes room"
+    with scenarios {
+  set_time_limit(120s)
+  with_server(() => {
+    olga = open_g1()
+    approved = approve_daily(olga, 1000)
+    another = ten_bursts(march("01T12:00:00"))
+    for refused in [submit(olga, another), check_only(olga, another)] {
+      expect outcome(refused) == "over_quota" and refused.text_at("quota") == "tests"
+      expect not refused.contains("test_ids") and not refused.contains("proposals")
+    }
+
+    expect cancel(olga, approved[999]).status() == 200
+    expect submit(olga, another).status() == 201
   })
 }
 

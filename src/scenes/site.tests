@@ -6,8 +6,8 @@ import ../plain_site { PlainClosure, PlainSite, closed, days, ms_of, open_on }
 import ../stopped_clock { Dial, StoppedDial }
 import ./asked { Asked, bursts, check_only, expect_closed_until, march, submit, today }
 import ./steps {
-  cancel, log_in, open_lab, open_site, outcome, put_site, test_ids, usual_site, usual_site_but,
-  with_server, with_stopped_clock,
+  cancel, log_in, open_g1, open_lab, open_site, outcome, put_site, test_ids, usual_site,
+  usual_site_but, with_server, with_stopped_clock,
 }
 
 with Dial = StoppedDial()
@@ -60,6 +60,15 @@ test "a calendar that makes no sense changes nothing" with scenarios {
     }
 
     expect olga.get("/site").body == json.encode(usual_site())
+  })
+}
+
+test "a time zone may have one of its old names, but not in lower case" with scenarios {
+  with_server(() => {
+    olga = open_g1()
+    expect put_site(olga, PlainSite { time_zone: "US/Eastern", hours: [] }).status() == 200
+    expect put_site(olga, PlainSite { time_zone: "europe/berlin", hours: [] }).status() == 400
+    expect olga.get("/site").text_at("time_zone") == "US/Eastern"
   })
 }
 

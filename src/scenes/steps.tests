@@ -2,10 +2,10 @@
 // network, disk and clock.
 import json
 import server/scenarios { Reply, TestClient, anonymous, as_user }
-import ../plain_site { PlainSite, closed, days, ms_of, open_on }
-import ./asked { march }
 import ../main
+import ../plain_site { PlainSite, closed, days, ms_of, open_on }
 import ../stopped_clock
+import ./asked { march }
 
 pub fn officer_settings(name: Str) -> List<Text> {
   ["OFFICER_NAME={name}", "OFFICER_PASSWORD={name} password"]
@@ -52,10 +52,16 @@ pub fn limit_g1(client: TestClient, limit_ms: Int) -> Reply {
   put_band(client, "g1", 868_000_000, 868_600_000, limit_ms)
 }
 
-// Sets up two neighboring bands, of 36 s and 3.6 s an hour, and returns Olga and the engineer Ann.
-pub fn open_lab() -> (TestClient, TestClient) {
+// Sets up just the band g1, of 36 s an hour, and returns Olga.
+pub fn open_g1() -> TestClient {
   olga = log_in("olga")
   expect limit_g1(olga, 36_000).status() == 200
+  olga
+}
+
+// Sets up g1 and its neighbor g2, of 3.6 s an hour, and returns Olga and the engineer Ann.
+pub fn open_lab() -> (TestClient, TestClient) {
+  olga = open_g1()
   expect put_band(olga, "g2", 868_600_000, 869_200_000, 3600).status() == 200
   (olga, add_engineer(olga, "ann"))
 }

@@ -1,8 +1,8 @@
 // Submitting and checking a test, and what its airtime counts against.
 import tasks
 import server/scenarios { anonymous, move_clock }
-import ./asked { bursts, check_only, submit, today }
-import ./steps { open_lab, with_server }
+import ./asked { Asked, bursts, check_only, submit, ten_bursts, today }
+import ./steps { open_g1, open_lab, with_server }
 
 test "a limit holds in an hour that straddles the top of the hour" with scenarios {
   with_server(() => {
@@ -58,6 +58,27 @@ test "a test that makes no sense, is late or has no band isn't saved" with scena
     expect submit(ann, bursts(today("10:00:00"), 2, hops_hz: [868_050_000])).text_at("error")
       == "outside_bands"
     expect ann.get("/tests").int_at("tests.size") == 0
+  })
+}
+
+test "a test's name has 1 to 200 letters" with scenarios {
+  with_server(() => {
+    olga = open_g1()
+    for (letters, status) in [(0, 400), (1, 201), (200, 201), (201, 400)] {
+      expect submit(olga, Asked { ..ten_bursts(), name: "a".repeat(letters) }).status() == status
+    }
+  })
+}
+
+test "a start is shown in UTC, and its digits beyond the ninth decimal are ignored" with scenarios {
+  with_server(() => {
+    olga = open_g1()
+    for start in ["2040-03-01T11:00:00+01:00", "2040-03-01T10:00:00.0000000001Z"] {
+      approved = submit(olga, ten_bursts(start))
+      expect approved.status() == 201 and approved.text_at("test.start") == "2040-03-01T10:00:00Z"
+    }
+
+    expect submit(olga, ten_bursts("2040-03-01T10:00:00.000000001Z")).status() == 400
   })
 }
 
