@@ -32,7 +32,7 @@ fn put(caller: Staff<Text>, request: Request, name: Str, body: BandBody) -> Resp
   error.check(low_hz < high_hz, "low_hz has to be below high_hz.")
 
   database.write(request, caller, (state, tx) => {
-    match state.put_band(Band { name, low_hz, high_hz, limit_ms }, tx.now) {
+    match state.set_band(name, Band { name, low_hz, high_hz, limit_ms }, tx.now) {
       :fits(loads) => {
         load = loads.first_where(load => load.band.name == name) else panic("every band has a load")
         http.json_of(200, replies.band_view(load))
@@ -45,7 +45,7 @@ fn put(caller: Staff<Text>, request: Request, name: Str, body: BandBody) -> Resp
 fn remove(caller: Staff<Text>, request: Request, name: Str) -> Response {
   database.write(request, caller, (state, tx) => {
     if not state.bands.has(name) { fail error.not_found() }
-    match state.remove_band(name, tx.now) {
+    match state.set_band(name, none, tx.now) {
       :fits(_) => http.empty(204)
       :refused(refusal) => replies.refused(refusal, state.tests_to_cancel(refusal, tx.now))
     }

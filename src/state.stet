@@ -267,53 +267,33 @@ pub spec fn State.bands_but(self, name: Str) -> [Band] {
   @saved_bands().filter(band => band.name != name)
 }
 
-// Adds or replaces the band, if the approved tests would still fit.
-pub fn State.put_band(edit self, take band: Band, now: Moment) -> Verdict {
-  claim ledger.is_right(
-    result,
-    (old self).bands_but(old band.name) + [old band],
-    old @saved_tests(),
-    now.ms(),
-  )
-  claim if result is :fits(_) and (old self).names_its_bands() { @is_permitted(now.ms()) }
-  claim if result is :fits(_) {
-    @bands.row(old band.name) == old band and @bands.differs_only_at(old @bands, old band.name)
-  }
-
-  claim if result is :refused(_) { identical(self, old self) }
-
-  var changed = @schedule(now)
-  changed.bands.retain(other => other.name != band.name)
-  changed.bands.push(band)
-
-  verdict = changed.check()
-  proof ledger.check_is_right(changed, @saved_tests(), verdict)
-  if verdict is :fits(_) { @bands.put(band.name, band) }
-  prove if verdict is :fits(_) and (old self).names_its_bands() { @is_permitted(now.ms()) } by {
-    bands_after_change(old self, self, old band.name)
-    ledger.order_is_ignored(changed.bands, @saved_tests(), @saved_bands(), @saved_tests(), now.ms())
-  }
-
-  verdict
+// The bands as they would be with `band` in place of any that has this name.
+pub spec fn State.bands_with(self, name: Str, band: Band?) -> [Band] {
+  if band is some(added) { @bands_but(name) + [added] } else { @bands_but(name) }
 }
 
-// Removes the band, if the approved tests can do without it.
-pub fn State.remove_band(edit self, name: Str, now: Moment) -> Verdict {
-  claim ledger.is_right(result, (old self).bands_but(name), old @saved_tests(), now.ms())
+// Adds or replaces the band of this name, or removes it if `band` is none, so long as the approved
+// tests would still fit.
+pub fn State.set_band(edit self, name: Str, band: Band?, now: Moment) -> Verdict {
+  proved require band is none or band?.name == name
+  claim ledger.is_right(result, (old self).bands_with(name, band), old @saved_tests(), now.ms())
   claim if result is :fits(_) and (old self).names_its_bands() { @is_permitted(now.ms()) }
   claim if result is :fits(_) {
-    @bands.row(name) is none and @bands.differs_only_at(old @bands, name)
+    @bands.row(name) == band and @bands.differs_only_at(old @bands, name)
   }
 
   claim if result is :refused(_) { identical(self, old self) }
 
   var changed = @schedule(now)
   changed.bands.retain(other => other.name != name)
+  if band is some(added) { changed.bands.push(added) }
 
   verdict = changed.check()
   proof ledger.check_is_right(changed, @saved_tests(), verdict)
-  if verdict is :fits(_) { @bands.remove(name) }
-  prove if verdict is :fits(_) and (old self).names_its_bands() { @is_permitted(now.ms()) } by {
+  if verdict is :refused(_) { return verdict }
+
+  if band is some(added) { @bands.put(name, added) } else { @bands.remove(name) }
+  prove if (old self).names_its_bands() { @is_permitted(now.ms()) } by {
     bands_after_change(old self, self, name)
     ledger.order_is_ignored(changed.bands, @saved_tests(), @saved_bands(), @saved_tests(), now.ms())
   }

@@ -140,6 +140,6 @@ test "a burst that an earlier release deleted while it was on the air keeps coun
   state.leftovers.put("gone", ten_bursts)
 
   lowered = Band { ..band, limit_ms: 999 }
-  expect state.put_band(lowered, Moment.from_ms(10_099)) is :refused(:over_limit(_))
-  expect state.put_band(lowered, Moment.from_ms(10_100)) is :fits(_)
+  expect state.set_band(band.name, lowered, Moment.from_ms(10_099)) is :refused(:over_limit(_))
+  expect state.set_band(band.name, lowered, Moment.from_ms(10_100)) is :fits(_)
 }
