@@ -102,6 +102,14 @@ pub spec fn State.leftover_tests(self) -> [RadioTest] {
 
 pub spec fn State.saved_tests(self) -> [RadioTest] { @listed_tests() + @leftover_tests() }
 
+// The tests that have more to send, in the order that they end.
+pub fn State.pending(
+  self,
+  now: Moment,
+) -> store.Iter<Text, RadioTest, store.InMemory, store.ByIndex<Int>> {
+  @tests.all_by(it => it.end).after(now.ms())
+}
+
 // A test that ended over an hour ago shares no window with anything that's still to be sent.
 fn State.recent_listed(self, now: Moment) -> List<Pattern> {
   claim is_permutation(result, ledger.recent(@listed_tests(), now.ms()))
@@ -167,7 +175,7 @@ fn State.cancelable(self, now: Moment) -> Map<Text, RadioTest> {
           }
   }
 
-  var pending = @tests.all_by(it => it.end).after(now.ms()).to_map()
+  var pending = @pending(now).to_map()
   pending.retain((_, test) => test.canceled is none)
   pending
 }
@@ -321,7 +329,7 @@ pub fn State.put_calendar(edit self, calendar: Calendar, now: Moment) -> List<Te
       or (test.counted() is some(counted) and counted.end() > now.ms())
   }
 
-  var in_the_way = @tests.all_by(it => it.end).after(now.ms()).to_map()
+  var in_the_way = @pending(now).to_map()
   prove every id: Text {
     if @tests.row(id) is some(test) and not ledger.keeps_calendar(test, calendar, now.ms()) {
       in_the_way.get(id) == test

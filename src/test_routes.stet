@@ -167,10 +167,7 @@ fn list(_: SignedIn<Text>, request: Request, wanted: Wanted) -> TestPage {
   now = Clock.now()
   database.read(request, state => {
     page = if wanted.pending {
-      state.tests
-        .all_by(it => it.end)
-        .after(now.ms())
-        .page(cursor, wanted.limit, (id, test) => test_view(id, test))
+      state.pending(now).page(cursor, wanted.limit, (id, test) => test_view(id, test))
     } else {
       state.tests.all().reversed().page(cursor, wanted.limit, (id, test) => test_view(id, test))
     }
