@@ -37,7 +37,7 @@ fn put(caller: Staff<Text>, request: Request, name: Str, body: BandBody) -> Resp
         load = loads.first_where(load => load.band.name == name) else panic("every band has a load")
         http.json_of(200, replies.band_view(load))
       }
-      :refused(refusal) => replies.refused(refusal, state.tests_to_cancel(refusal, tx.now))
+      :refused(refusal) => replies.refused(refusal)
     }
   })
 }
@@ -47,7 +47,7 @@ fn remove(caller: Staff<Text>, request: Request, name: Str) -> Response {
     if not state.bands.has(name) { fail error.not_found() }
     match state.set_band(name, none, tx.now) {
       :fits(_) => http.empty(204)
-      :refused(refusal) => replies.refused(refusal, state.tests_to_cancel(refusal, tx.now))
+      :refused(refusal) => replies.refused(refusal)
     }
   })
 }

@@ -101,9 +101,9 @@ pub spec fn is_right(verdict: Verdict, bands: [Band], tests: [RadioTest], now: I
     :refused(:over_limit(loads)) => (any band in bands { not keeps_limit(tests, band, now) })
       and are_real(loads, bands, tests, now)
     :refused(:outside_bands(_)) => any test in tests { not stays_in_bands(test, bands, now) }
-    :refused(:over_quota(quota, counted_in)) => not keeps_quotas(bands, tests, now)
+    :refused(:over_quota(quota, ids)) => not keeps_quotas(bands, tests, now)
       and schedule.is_first_exceeded(quota, bands, recent(tests, now))
-      and counted_in == bands
+      and (ids is not none) == (quota is :bursts)
     :refused(:start_passed | :site_closed(_)) => false
   }
 }

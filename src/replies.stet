@@ -97,18 +97,17 @@ fn refusal_view(refusal: Refusal) -> RefusalView {
       error: "outside_bands",
       message: "Part of the {channel.width_hz} Hz channel at {channel.center_hz} Hz would be in no band.",
     }
-    :over_quota(quota, _) => RefusalView {
+    :over_quota(quota, test_ids) => RefusalView {
       error: "over_quota",
       message: "The schedule holds {max_bands} bands, {max_tests} tests and {max_bursts} bursts at most.",
       quota,
+      test_ids,
     }
     :start_passed => RefusalView { error: "start_passed", message: "The start is in the past." }
   }
 }
 
-pub fn refused(refusal: Refusal, to_cancel: List<Text>?) -> Response {
-  http.json(409, json.encode(RefusalView { ..refusal_view(refusal), test_ids: to_cancel }))
-}
+pub fn refused(refusal: Refusal) -> Response { http.json(409, json.encode(refusal_view(refusal))) }
 
 // Refuses a calendar that these tests would break.
 pub fn blocked(take test_ids: List<Text>) -> Response {
@@ -146,7 +145,7 @@ fn proposing_body(found: Advice, refusal: Refusal, name: TestName, now: Moment) 
 }
 
 // Advice that has lapsed would read as if nothing could help the test.
-pub fn advised(found: Advice, name: TestName, now: Moment, to_cancel: List<Text>?) -> Response {
+pub fn advised(found: Advice, name: TestName, now: Moment) -> Response {
   proved require not found.has_lapsed(now)
   claim result.status == if found.schedule.check_test(found.asked) is :fits(_) { 200 } else { 409 }
   claim if found.verdict is :refused(refusal) and refusal is :over_limit(_) | :site_closed(_) {
@@ -159,6 +158,6 @@ pub fn advised(found: Advice, name: TestName, now: Moment, to_cancel: List<Text>
     :fits(loads) => http.json_of(200, band_list(loads))
     :refused(refusal) if refusal.gets_proposals() =>
       http.json(409, proposing_body(found, refusal, name, now))
-    :refused(refusal) => refused(refusal, to_cancel)
+    :refused(refusal) => refused(refusal)
   }
 }

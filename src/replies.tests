@@ -20,7 +20,7 @@ fn answer(
   found = Advice(schedule.Schedule { bands: [band], patterns: approved, now: 0 }, pair)
   if found.has_lapsed(Moment.from_ms(now_ms)) { return ["checked again"] }
 
-  reply = advised(found, "pair", Moment.from_ms(now_ms), to_cancel: none)
+  reply = advised(found, "pair", Moment.from_ms(now_ms))
   view = json.decode<RefusalView>(reply.bytes() else panic("a refusal has a body"))
   [view.error] + (view.proposals else []).map(proposal => "{proposal.kind.name}")
 }

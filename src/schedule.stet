@@ -3,6 +3,7 @@ import ./airtime { Window, is_pending }
 import ./calendar { Calendar }
 import ./pattern { LengthMs, Pattern, TimeMs, all_in_band }
 import ./spectrum { Band, Channel, hour_ms, lies_in }
+import ./to_cancel { are_ten_largest, ten_largest }
 
 // These quotas bound the work of one check. A burst is counted once for each band that it's in.
 pub const max_bands = 100
@@ -16,6 +17,10 @@ pub data Schedule {
   bands: List<Band>,
   patterns: List<Pattern>,
   now: TimeMs,
+
+  // The tests that can still be canceled, by id. It's shared, since each check copies the schedule.
+  cancelable: Frozen<Map<Text, Pattern>> = Frozen.of(Map()),
+
   calendar: Calendar = Calendar.always_open(),
   window_ms: LengthMs = hour_ms,  // Only tests shorten it.
 }
@@ -27,7 +32,7 @@ pub type Refusal =
   | over_limit(List<Load>)
   | site_closed(List<Load>)
   | outside_bands(Channel)
-  | over_quota(Quota, List<Band>)  // with the bands as they would have been
+  | over_quota(Quota, List<Text>?)  // For `bursts`, it has the ids of the tests to cancel.
   | start_passed
 
 pub type Verdict = fits(List<Load>) | refused(Refusal)
@@ -107,8 +112,9 @@ pub spec fn Schedule.is_verdict(self, verdict: Verdict) -> Bool {
     :refused(:over_limit(loads)) =>
       @keeps_quotas() and @stays_in_bands() and not @is_permitted() and @are_loads(loads)
     :refused(:outside_bands(_)) => @keeps_quotas() and not @stays_in_bands()
-    :refused(:over_quota(quota, bands)) =>
-      bands == @bands and is_first_exceeded(quota, @bands, @patterns)
+    :refused(:over_quota(quota, ids)) => is_first_exceeded(quota, @bands, @patterns)
+      and (ids is not none) == (quota is :bursts)
+      and (ids is not some(largest) or are_ten_largest(largest, @cancelable, @bands))
     :refused(:start_passed | :site_closed(_)) => false
   }
 }
@@ -158,7 +164,11 @@ pub fn Schedule.check(self) -> Verdict {
   claim @is_verdict(result)
   claim if result is :fits(loads) | :refused(:over_limit(loads)) { loads == @loads() }
 
-  if @exceeded_quota() is some(quota) { return :refused(:over_quota(quota, @bands)) }
+  if @exceeded_quota() is some(quota) {
+    ids = if quota is :bursts { ten_largest(@cancelable, @bands) } else { none }
+    return :refused(:over_quota(quota, ids))
+  }
+
   if @channel_outside_bands() is some(channel) { return :refused(:outside_bands(channel)) }
 
   loads = @loads()

@@ -33,7 +33,7 @@ test "each quota may be reached, but not passed" {
   across = Pattern { ..pair, count: 1_000_000, hops_hz: [200] }
   expect lab.adding(across).exceeded_quota() is none
   expect lab.adding(across).check_test(Pattern { ..pair, count: 1 })
-    == :refused(:over_quota(:bursts, lab.bands))
+    == :refused(:over_quota(:bursts, some([])))
 
   crowded = Schedule { ..lab, patterns: List.filled(1000, pair) }
   expect crowded.exceeded_quota() is none and crowded.adding(pair).exceeded_quota() == :tests

@@ -8,8 +8,9 @@ import server/store
 import ./calendar { Calendar }
 import ./ledger
 import ./pattern { Pattern, TimeMs }
-import ./schedule { Load, Refusal, Schedule, Verdict }
+import ./schedule { Load, Schedule, Verdict }
 import ./spectrum { Band, hour_ms }
+import ./to_cancel
 
 // The role of a compliance officer. Every other member is an engineer.
 pub const officer_role = 1
@@ -123,7 +124,7 @@ fn State.recent_listed(self, now: Moment) -> List<Pattern> {
   }
 
   proof found_all_recent(self, recent, now.ms())
-  recent.values().filter_map(test => test.counted())
+  recent.into_list().filter_map(row => row.1.counted())
 }
 
 fn State.recent_leftovers(self, now: Moment) -> List<Pattern> {
@@ -134,10 +135,44 @@ fn State.recent_leftovers(self, now: Moment) -> List<Pattern> {
   all.filter(sent => still_counts(sent, now))
 }
 
+// `found` has just the tests that can still be canceled.
+pub spec fn State.lists_cancelable(self, found: Map<Text, Pattern>, now: Int) -> Bool {
+  every id: Text {
+    found.get(id)
+      == if @tests.row(id) is some(test) and test.canceled is none and test.pattern.end() > now {
+        some(test.pattern)
+      } else {
+        none
+      }
+  }
+}
+
+fn State.cancelable(self, now: Moment) -> Map<Text, Pattern> {
+  claim @lists_cancelable(result, now.ms())
+
+  pending = @pending(now).to_map()
+  var found = Map<Text, Pattern>()
+  for id, test in pending {
+    invariant every other: Text {
+      found.get(other)
+        == if pending.get(other) is some(seen) and seen.canceled is none and not _rest.has(other) {
+          some(seen.pattern)
+        } else {
+          none
+        }
+    }
+
+    if test.canceled is none { found[id] = test.pattern }
+  }
+
+  found
+}
+
 pub fn State.schedule(self, now: Moment) -> Schedule {
   claim result.now == now.ms() and result.window_ms == hour_ms
   claim result.bands == @saved_bands() and result.calendar == @calendar()
   claim is_permutation(result.patterns, ledger.recent(@saved_tests(), now.ms()))
+  claim @lists_cancelable(result.cancelable, now.ms())
   claim result.is_permitted() == @is_permitted(now.ms()) by {
     ledger.same_answers(result, @saved_tests())
   }
@@ -148,6 +183,7 @@ pub fn State.schedule(self, now: Moment) -> Schedule {
   Schedule {
     bands: @bands.all().values(),
     patterns: listed + left,
+    cancelable: Frozen.of(@cancelable(now)),
     now: TimeMs(now.ms()),
     calendar: @calendar(),
   }
@@ -161,47 +197,6 @@ pub fn State.loads(self, now: Moment) -> List<Load> {
   loads = loaded.loads()
   proof ledger.loads_are_real(loaded, @saved_tests(), loads)
   loads
-}
-
-fn State.cancelable(self, now: Moment) -> Map<Text, RadioTest> {
-  claim every id: Text {
-    result.get(id)
-      == if @tests.row(id) is some(test)
-          and test.canceled is none
-          and test.pattern.end() > now.ms() {
-            some(test)
-          } else {
-            none
-          }
-  }
-
-  var pending = @pending(now).to_map()
-  pending.retain((_, test) => test.canceled is none)
-  pending
-}
-
-// Returns the ids of the ten tests that count the most bursts, largest first. Ids sort in the order
-// that their tests were approved, which settles ties.
-fn ten_largest(tests: Map<Text, RadioTest>, bands: [Band]) -> List<Text> {
-  claim result.size == min(10, tests.size) and every id in result { tests.has(id) }
-  claim result.all_distinct(id => id)
-  claim every i, id in result {
-    every other_id, other in tests {
-      if tests.get(id) is some(test) and not result[..i].has(other_id) {
-        lead = pattern.quota_used(test.pattern, bands) - pattern.quota_used(other.pattern, bands)
-        lead > 0 or (lead == 0 and id <= other_id)
-      }
-    }
-  }
-
-  sizes = tests.map((id, test) => (-test.pattern.counted_bursts(bands), id))
-  sizes.sorted().first_items(10).map(size => size.1)
-}
-
-// Returns none unless the refusal is for too many bursts.
-pub fn State.tests_to_cancel(self, refusal: Refusal, now: Moment) -> List<Text>? {
-  :over_quota(:bursts, bands) = refusal else return none
-  ten_largest(@cancelable(now), bands)
 }
 
 pub spec fn State.is_permitted(self, now: Int) -> Bool {
@@ -236,6 +231,10 @@ pub fn State.approve(edit self, id: Str, take test: RadioTest) -> Verdict {
   }
 
   claim result == (old self).schedule(old test.approved_at).check_test(old test.pattern)
+  claim if result is :refused(:over_quota(_, some(ids))) {
+    to_cancel.are_ten_largest(ids, (old self).cancelable(old test.approved_at), old @saved_bands())
+  }
+
   claim if result is :fits(_) { @tests.get(id) == old test } else { identical(self, old self) }
 
   spec before = self
@@ -291,6 +290,9 @@ pub fn State.set_band(edit self, name: Str, band: Band?, now: Moment) -> Verdict
   }
 
   claim if result is :refused(_) { identical(self, old self) }
+  claim if result is :refused(:over_quota(_, some(ids))) {
+    to_cancel.are_ten_largest(ids, (old self).cancelable(now), (old self).bands_with(name, band))
+  }
 
   var changed = @schedule(now)
   changed.bands.retain(other => other.name != name)

@@ -100,7 +100,7 @@ fn approve(
         tx.rollback()  // This lets the request write again.
         fail error.conflict(code: "needs_proposals")
       }
-      :refused(refusal) => replies.refused(refusal, state.tests_to_cancel(refusal, tx.now))
+      :refused(refusal) => replies.refused(refusal)
     }
   }) catch error.Error { code: "needs_proposals", .. } {
     return none
@@ -114,7 +114,7 @@ fn check_only(_: SignedIn<Text>, request: Request, body: TestBody) -> Response {
 // Checks the test without saving it.
 fn advise(request: Request, name: TestName, pattern: Pattern) -> Response {
   // The reply is as of a time that's read after the search.
-  claim before replies.advised(_, _, now, _) {
+  claim before replies.advised(_, _, now) {
     last Clock.now returned latest
       and latest == now
       and after saved_state.Database.read returned _ { Clock.now called }
@@ -124,19 +124,9 @@ fn advise(request: Request, name: TestName, pattern: Pattern) -> Response {
   // again.
   loop {
     began = Clock.now()
-    (found, to_cancel) = database.read(request, state => {
-      advice = Advice(state.schedule(began), pattern)
-      ids = if advice.verdict is :refused(refusal) {
-        state.tests_to_cancel(refusal, began)
-      } else {
-        none
-      }
-
-      (advice, ids)
-    })
-
+    found = database.read(request, state => Advice(state.schedule(began), pattern))
     ended = Clock.now()
-    if not found.has_lapsed(ended) { return replies.advised(found, name, ended, to_cancel) }
+    if not found.has_lapsed(ended) { return replies.advised(found, name, ended) }
   }
 }
 

@@ -25,19 +25,19 @@ proof fn found_all_recent(state: State, found: Map<Text, RadioTest>, now: Int) {
   }
 
   claim is_permutation(
-    found.values().filter_map(test => test.counted()),
+    found.into_list().filter_map(row => row.1.counted()),
     ledger.recent(state.listed_tests(), now),
   )
 
-  rows = found.entry_list().map(entry => (entry.key, entry.value))
+  rows = found.into_list()
   wanted = state.tests.entries().filter(row => ledger.sends_after(row.1, now - hour_ms))
   same_rows(rows, wanted)
   permutation_map(rows, wanted, row => row.1.counted() else row.1.pattern)
-  prove every test in found.values() { test.counted() is not none } by {
-    ledger.counted_is_what_is_sent(test, now - hour_ms)
+  prove every row in rows { row.1.counted() is not none } by {
+    ledger.counted_is_what_is_sent(row.1, now - hour_ms)
   }
 
-  prove found.values().filter_map(test => test.counted())
+  prove rows.filter_map(row => row.1.counted())
     == rows.map(row => row.1.counted() else row.1.pattern)
   recent_rows(state.tests.entries(), now)
 }
