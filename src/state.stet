@@ -1,5 +1,5 @@
 // The stored data, and the rules that it follows.
-part proofs/state
+part state/forgetting, state/rules, proofs/over_time, proofs/state
 
 import error
 import server/jobs
@@ -199,18 +199,6 @@ pub fn State.loads(self, now: Moment) -> List<Load> {
   loads
 }
 
-pub spec fn State.is_permitted(self, now: Int) -> Bool {
-  ledger.is_permitted(@saved_bands(), @saved_tests(), now)
-}
-
-pub spec fn State.keeps_calendar(self, now: Int) -> Bool {
-  every id: Text {
-    if @tests.row(id) is some(test) and @calendars.row(calendar_key) is some(calendar) {
-      ledger.keeps_calendar(test, calendar, now)
-    }
-  }
-}
-
 // Saves the test if it fits.
 pub fn State.approve(edit self, id: Str, take test: RadioTest) -> Verdict {
   proved require test.canceled is none
@@ -262,12 +250,6 @@ pub fn State.approve(edit self, id: Str, take test: RadioTest) -> Verdict {
   }
 
   verdict
-}
-
-pub spec fn State.names_its_bands(self) -> Bool {
-  every name: Text {
-    if @bands.row(name) is some(band) { band.name == name }
-  }
 }
 
 pub spec fn State.bands_but(self, name: Str) -> [Band] {
@@ -417,155 +399,4 @@ pub fn State.delete(edit self, tx: Tx, id: Str) {
   if test.counted() is some(sent) and still_counts(sent, tx.now) { @leftovers.insert(id, sent) }
   proof deleting_keeps_recent(old self, self, id, test, tx.now)
   proof ledger.only_recent_tests_count(@saved_bands(), old @saved_tests(), @saved_tests(), now)
-}
-
-// Frees each leftover's memory once it stops counting. It runs until the server stops.
-pub fn forget_leftovers() {
-  jobs.when_due(
-    database,
-    state => state.leftovers.times(it => it.expires),
-    (state, tx, id) => { state.forget(id, tx.now) },
-  )
-}
-
-fn State.forget(edit self, id: Str, now: Moment) {
-  claim ledger.counts_the_same(old @saved_tests(), @saved_tests(), now.ms())
-  claim if (old self).is_permitted(now.ms()) { @is_permitted(now.ms()) }
-
-  sent = @leftovers.get(id) else panic("a leftover that's due is there")
-  if still_counts(sent, now) { return }
-
-  @leftovers.remove(id)
-  proof forgetting_keeps_recent(old self, self, id, sent, now)
-  proof ledger.only_recent_tests_count(@saved_bands(), old @saved_tests(), @saved_tests(), now.ms())
-}
-
-pub spec fn State.is_valid(self, now: Int) -> Bool { @names_its_bands() and @is_permitted(now) }
-
-// A new server is valid and keeps its calendar, and both stay true as time passes. `rules` says
-// that each change keeps them so.
-pub proof fn starts_valid(now: Int) {
-  claim State {}.is_valid(now) and State {}.keeps_calendar(now)
-}
-
-pub proof fn stays_valid(state: State, now: Int, later: Int) {
-  require state.is_valid(now), now <= later
-  claim state.is_valid(later)
-
-  ledger.time_is_harmless(state.saved_bands(), state.saved_tests(), now, later)
-}
-
-pub proof fn still_keeps_calendar(state: State, now: Int, later: Int) {
-  require state.keeps_calendar(now), now <= later
-  claim state.keeps_calendar(later)
-}
-
-// Rule 4: a test that passes the check at `now` is still approved later, up to its own start. This
-// is only here to be proved.
-pub fn still_fits(state: State, now: Moment, test: RadioTest) -> Bool {
-  require test.canceled is none, now.ms() <= test.approved_at.ms() <= test.pattern.start
-  claim result
-
-  before = state.schedule(now)
-  if before.check_test(test.pattern) is :refused(_) { return true }
-
-  after = state.schedule(test.approved_at)
-  verdict = after.check_test(test.pattern)
-  spec tests = state.saved_tests()
-  proof ledger.one_more_is_loaded(before.patterns, tests, test, before.now)
-  proof ledger.passes_later(before.adding(test.pattern), after.adding(test.pattern), tests + [test])
-  verdict is :fits(_)
-}
-
-pub State is saved_state.Stored {
-  keeps_members = true
-
-  // Each of these guards every change, and is also proved for every route.
-  fn rules(before: State, after: State, edit tx: Tx) {
-    // A new table won't compile until it's listed here.
-    State { bands, tests, calendars, leftovers } = after
-    is_officer = tx.role >= officer_role
-
-    only_officers = bands.all_changes(before.bands, (_, _, _) => is_officer)
-    kept_only_officers = tx.keeps_rule("only an officer changes a band", only_officers)
-    proved require kept_only_officers
-
-    set_by_officer = calendars.all_changes(before.calendars, (_, _, _) => is_officer)
-    kept_set_by_officer = tx.keeps_rule("only an officer changes the calendar", set_by_officer)
-    proved require kept_set_by_officer
-
-    under_own_name =
-      bands.all_changes(before.bands, (name, _, now) => now is none or now?.name == name)
-    kept_under_own_name = tx.keeps_rule("a band is stored under its own name", under_own_name)
-    proved require kept_under_own_name
-
-    truly_signed = tests.all_changes(before.tests, (_, was, now) => {
-      was is not none or (now?.engineer_id == tx.user_id and now?.approved_at == tx.now)
-    })
-
-    kept_truly_signed = tx.keeps_rule("a new test says who submitted it, and when", truly_signed)
-    proved require kept_truly_signed
-
-    only_canceled = tests.all_changes(before.tests, (_, was, now) => {
-      approved = was else return true
-      if now is none { return true }
-      approved.canceled is none
-        and now == RadioTest { ..approved, canceled: Cancellation { by: tx.user_id, at: tx.now } }
-    })
-
-    kept_only_canceled = tx.keeps_rule(
-      "an approved test changes only by being canceled, once, as of now",
-      only_canceled,
-    )
-    proved require kept_only_canceled
-
-    by_right =
-      tests.all_old_rows(before.tests, test => is_officer or test.engineer_id == tx.user_id)
-    kept_by_right = tx.keeps_rule("only an officer or its engineer cancels a test", by_right)
-    proved require kept_by_right
-
-    rightly_deleted = tests.all_changes(before.tests, (_, was, now) => {
-      now is not none or (is_officer and was is some(test) and test.is_finished(tx.now))
-    })
-
-    kept_rightly_deleted = tx.keeps_rule(
-      "only an officer deletes a test, once its last burst has ended",
-      rightly_deleted,
-    )
-    proved require kept_rightly_deleted
-
-    truly_left = leftovers.all_changes(before.leftovers, (id, was, now) => {
-      was is not none or (not tests.has(id) and now == before.tests.get(id)?.counted())
-    })
-
-    kept_truly_left = tx.keeps_rule("a leftover is what a deleted test had sent", truly_left)
-    proved require kept_truly_left
-
-    only_expired = leftovers.all_changes(before.leftovers, (_, was, now) => {
-      was is not some(sent) or (now is none and not still_counts(sent, tx.now))
-    })
-
-    kept_only_expired = tx.keeps_rule("a leftover stays as it is until it expires", only_expired)
-    proved require kept_only_expired
-
-    // Rules 1, 5 and 10 are only proved, since they'd take too long to test. The `if` leaves out
-    // the tests that break a rule on purpose.
-    if not tx.skips_proof {
-      proved require if before.is_valid(tx.now.ms()) { after.is_valid(tx.now.ms()) }
-      proved require ledger.keeps_last_hour(before.saved_tests(), after.saved_tests(), tx.now.ms())
-      proved require if tests.size() >= before.tests.size()
-          and leftovers.size() >= before.leftovers.size() {
-        ledger.keeps_past(before.saved_tests(), after.saved_tests(), tx.now.ms())
-      }
-
-      proved require if before.keeps_calendar(tx.now.ms()) { after.keeps_calendar(tx.now.ms()) }
-
-      // No test leaves the list while a burst of it is on the air, or still to come.
-      proved require every id: Text {
-        if before.tests.row(id) is some(test) and ledger.sends_after(test, tx.now.ms()) {
-          tests.row(id) is not none
-        }
-      }
-    }
-  }
 }
