@@ -1,6 +1,7 @@
 // A window's airtime as the window slides. The search for a proposal builds one curve for the
 // approved tests and one for the new test, and then moves the two against each other.
 import ./airtime { Sweep, Window }
+import ./effort { Effort }
 import ./pattern { Burst, LengthMs }
 
 // The airtime runs in a straight line from each corner to the next, and is 0 from the last one on.
@@ -50,11 +51,11 @@ fn Curve.airtime_at(self, index: Int, at: Int) -> Int {
 
 // Returns the first window after `at` that has at most `level_ms`. The one at `at` has more. Here
 // and below, each corner that's visited is taken from `effort`.
-pub fn Curve.next_at_most(self, at: Int, level_ms: Size, edit effort: Int) -> Int {
+pub fn Curve.next_at_most(self, at: Int, level_ms: Size, edit effort: Effort) -> Int {
   var index = @corner_for(at)
   while @corners[index + 1].airtime_ms > level_ms {
     index += 1
-    effort -= 1
+    effort.spend(1)
   }
 
   corner = @corners[index]
@@ -63,12 +64,12 @@ pub fn Curve.next_at_most(self, at: Int, level_ms: Size, edit effort: Int) -> In
 
 // Returns the last window before `at` that has at most `level_ms`. The one at `at` has more. A
 // window from before the curve begins is taken to be empty.
-pub fn Curve.last_at_most(self, at: Int, level_ms: Size, edit effort: Int) -> Int {
+pub fn Curve.last_at_most(self, at: Int, level_ms: Size, edit effort: Effort) -> Int {
   var index = @corner_for(at)
   while @corners[index].airtime_ms > level_ms {
     if index == 0 { return @start() - 1 }
     index -= 1
-    effort -= 1
+    effort.spend(1)
   }
 
   corner = @corners[index]
@@ -92,7 +93,7 @@ pub fn clash(
   delay_ms: Int,
   limit_ms: Size,
   part: Int,
-  edit effort: Int,
+  edit effort: Effort,
 ) -> Peak? {
   var at = part + delay_ms
   var approved_index = approved.corner_for(at), test_index = test.corner_for(part)
@@ -104,7 +105,7 @@ pub fn clash(
       test_ms: test.airtime_at(test_index, at - delay_ms),
     }
 
-    effort -= 1
+    effort.spend(1)
     since_best += 1
     if here.total_ms() > best.total_ms() {
       best = here

@@ -28,7 +28,7 @@ test "it finds the nearest quiet window on each side" (
   while last >= 0 and plain_airtime(bursts, last) > level_ms { last -= 1 }
 
   curve = Curve(bursts, 0, window_ms)
-  var effort = 0
+  var effort = Effort.unlimited()
   expect curve.next_at_most(at, level_ms, edit effort) == next
   expect curve.last_at_most(at, level_ms, edit effort) == last
 }
@@ -42,7 +42,7 @@ test "two curves clash exactly when their plain sum passes the limit" (
   (approved, test) = (bursts_of(drawn), bursts_of([burst]))
   (approved_curve, test_curve) = (Curve(approved, -10, window_ms), Curve(test, -10, window_ms))
   part = each(-10, min(later_part, test[0].end))
-  var highest = 0, effort = 0
+  var highest = 0, effort = Effort.unlimited()
   for at in part..=test[0].end {
     highest = max(highest, plain_airtime(approved, at + delay_ms) + plain_airtime(test, at))
   }

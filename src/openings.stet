@@ -1,10 +1,11 @@
 // Finds where the calendar has room for a test. Only the search for proposals uses this.
 import zone { Zone }
 import ./calendar { Calendar, in_hours_until, local_ms, steady_until }
+import ./effort { Effort }
 import ./pattern { TimeMs, last_ms }
 import ./week
 
-// Effort is counted in the corners of a curve that could be visited in the same time.
+// The effort of one look at the hours, and how many closures can be looked at for each unit of it.
 const effort_for_hours = 100
 const closures_per_effort = 8
 
@@ -27,21 +28,21 @@ pub fn Openings.never_close(self) -> Bool {
 }
 
 // Returns the earliest start from `from` on that has room for `length_ms` before the year 10000.
-pub fn Openings.next_start(self, from: Int, length_ms: Int, edit effort: Int) -> TimeMs? {
+pub fn Openings.next_start(self, from: Int, length_ms: Int, edit effort: Effort) -> TimeMs? {
   var earliest = from
   loop {
     start = try @next_in_hours(earliest, length_ms, edit effort)
-    effort -= @calendar.closures.size / closures_per_effort
+    effort.spend(@calendar.closures.size / closures_per_effort)
     closure = @calendar.closure_in(start, start + length_ms) else return start
     earliest = closure.until.ms
   }
 }
 
-fn Openings.next_in_hours(self, from: Int, length_ms: Int, edit effort: Int) -> TimeMs? {
+fn Openings.next_in_hours(self, from: Int, length_ms: Int, edit effort: Effort) -> TimeMs? {
   var start = from
   while start + length_ms <= last_ms {
     usual_ms = @usual_longest_ms else return start
-    effort -= effort_for_hours
+    effort.spend(effort_for_hours)
     closes = in_hours_until(@calendar.hours, @clock, start, start + length_ms)
     if closes == start + length_ms { return start }
 
@@ -70,13 +71,13 @@ pub fn Openings.room_at(self, start: TimeMs) -> Int {
 
 // Returns the first time after `after` at which the site goes from closed to open.
 pub fn Openings.next_opening(self, after: TimeMs) -> TimeMs? {
-  var effort = 0
+  var effort = Effort.unlimited()
   @next_start(after + @room_at(after), 1, edit effort)
 }
 
 // The most room that any start from `from` on has.
 pub fn Openings.most_room_from(self, from: TimeMs) -> Int {
-  var most_ms = 0, reached = Int(from), effort = 0
+  var most_ms = 0, reached = Int(from), effort = Effort.unlimited()
   while @next_start(reached, most_ms + 1, edit effort) is some(start) {
     most_ms = @room_at(start)
     reached = start + most_ms

@@ -5,7 +5,7 @@ const hour_ms = 60 * minute_ms
 const day_ms = 24 * hour_ms
 
 fn first_start(site: PlainSite, from: Int, length_ms: Int, unattended: Bool = false) -> TimeMs? {
-  var effort = 0
+  var effort = Effort.unlimited()
   Openings(site.calendar(), unattended).next_start(from, length_ms, edit effort)
 }
 

@@ -4,14 +4,15 @@ part proofs/proposals
 
 import ./airtime
 import ./curve { Curve, Peak }
+import ./effort { Effort }
 import ./openings { Openings }
 import ./pattern { Burst, Pattern, TimeMs, is_retiming, last_ms, max_period_ms }
 import ./schedule { Schedule }
 import ./spectrum { Band, shares_spectrum }
 import ./week
 
-// How many corners of curves a search may visit before it settles for a rougher answer.
-const usual_effort = 50_000_000
+// Each search for a start or a period gets this much.
+const usual_effort = Effort(50_000_000)
 
 // How many of the site's openings a test may wait for, to get a slower repetition.
 const openings_tried = 7
@@ -24,10 +25,10 @@ data Search {
   bands: List<Contest>,
   openings: Openings,
   window_ms: pattern.LengthMs,
-  effort: Int,
+  effort: Effort,
 }
 
-fn Search.new(schedule: Schedule, test: Pattern, effort: Int = usual_effort) -> Search {
+fn Search.new(schedule: Schedule, test: Pattern, effort: Effort = usual_effort) -> Search {
   claim result.test == test
 
   alone = [test]
@@ -50,7 +51,7 @@ fn Contest.test_corners(self) -> Int { 4 * @bursts.size }
 // How many periods the effort pays for, if each visits every corner. It's at least the seven that
 // come within one percent.
 fn Search.tries(self) -> Int {
-  max(7, @effort / (1 + @bands.sum(band => band.approved.size() + band.test_corners())))
+  max(7, @effort.left / (1 + @bands.sum(band => band.approved.size() + band.test_corners())))
 }
 
 fn Search.length_ms(self, period_ms: Int) -> Int { (@test.count - 1) * period_ms + @test.burst_ms }
@@ -74,14 +75,14 @@ fn Search.curve(self, band: Contest, period_ms: Int) -> Curve {
 
 // Returns a window that's over the limit once the test is delayed, or none if it fits this band. It
 // looks first from the test's window `part` on.
-fn Contest.clash(self, test: Curve, delay_ms: Int, part: Int, edit effort: Int) -> Peak? {
+fn Contest.clash(self, test: Curve, delay_ms: Int, part: Int, edit effort: Effort) -> Peak? {
   curve.clash(@approved, test, delay_ms, @limit_ms, part, edit effort)
     else curve.clash(@approved, test, delay_ms, @limit_ms, test.start(), edit effort)
 }
 
 // Returns a further wait, before which the test can't be rid of this clash. The test has to fit the
 // band when it has it to itself.
-fn Contest.least_wait(self, test: Curve, delay_ms: Int, peak: Peak, edit effort: Int) -> Int {
+fn Contest.least_wait(self, test: Curve, delay_ms: Int, peak: Peak, edit effort: Effort) -> Int {
   // This part of the test has to get past the approved airtime that leaves it no room.
   for_part = @approved.next_at_most(peak.start, @limit_ms - peak.test_ms, edit effort) - peak.start
   if peak.test_ms == 0 { return for_part }
@@ -101,7 +102,7 @@ fn Search.later_start(self, period_ms: Int) -> Pattern? {
 }
 
 // Once the effort is spent, the steps double, so the start still fits but may not be the earliest.
-fn Search.later_start_within(self, period_ms: Int, edit effort: Int) -> Pattern? {
+fn Search.later_start_within(self, period_ms: Int, edit effort: Effort) -> Pattern? {
   claim if result is some(later) { is_retiming(later, @test) }
 
   curves = @bands.map(band => @curve(band, period_ms))
@@ -123,7 +124,7 @@ fn Search.later_start_within(self, period_ms: Int, edit effort: Int) -> Pattern?
         part = peak.start - delay_ms
         wait = band.least_wait(curves[i], delay_ms, peak, edit effort)
         delay_ms += max(wait, min(least_step, clear_ms - delay_ms))
-        if effort <= 0 and least_step < clear_ms { least_step *= 2 }
+        if effort.is_spent() and least_step < clear_ms { least_step *= 2 }
       }
     }
 
@@ -137,9 +138,9 @@ fn Search.later_start_within(self, period_ms: Int, edit effort: Int) -> Pattern?
 fn period_where(
   least_ms: Int,
   most_ms: Int,
-  fine_effort: Int,
+  fine_effort: Effort,
   tries: Int,
-  fits: fn(Int, edit Int) -> Bool,
+  fits: fn(Int, edit Effort) -> Bool,
 ) -> Int? {
   if least_ms > most_ms { return none }
 
@@ -147,7 +148,7 @@ fn period_where(
   while not fits(enough, edit effort) {
     if enough == most_ms { return none }
     too_short = enough
-    step = if effort > 0 { max(1, enough / 100) } else { enough }
+    step = if effort.is_spent() { enough } else { max(1, enough / 100) }
     enough = min(enough + step, most_ms)
   }
 
@@ -163,12 +164,12 @@ fn period_where(
 fn Search.fits_all(
   self,
   period_ms: Int,
-  edit effort: Int,
-  fits: fn(Contest, Curve, edit Int) -> Bool,
+  edit effort: Effort,
+  fits: fn(Contest, Curve, edit Effort) -> Bool,
 ) -> Bool {
   for band in @bands {
     test = @curve(band, period_ms)
-    effort -= band.test_corners()
+    effort.spend(band.test_corners())
     if not fits(band, test, edit effort) { return false }
   }
 
@@ -183,12 +184,12 @@ fn Search.period_alone(self) -> Int? {
   // If the site ever closes, a millisecond too many may leave the test with no room at all.
   tries = if @openings.never_close() { @tries() } else { Int.max_value() }
   most_ms = @period_filling(last_ms - @test.start)
-  period_where(@test.period_ms, most_ms, 0, tries, (period_ms, effort) => {
+  period_where(@test.period_ms, most_ms, Effort.spent(), tries, (period_ms, effort) => {
     @fits_all(period_ms, edit effort, (band, test, _) => test.highest() <= band.limit_ms)
   })
 }
 
-fn Search.keeps_limits(self, start: TimeMs, period_ms: Int, edit effort: Int) -> Bool {
+fn Search.keeps_limits(self, start: TimeMs, period_ms: Int, edit effort: Effort) -> Bool {
   @fits_all(period_ms, edit effort, (band, test, effort_left) => {
     band.clash(test, start - @test.start, test.start(), edit effort_left) is none
   })
@@ -218,7 +219,7 @@ fn Search.later_and_slower(self, least_ms: Int) -> Pattern? {
 
   most_ms = @period_filling(@openings.most_room_from(@test.start))
   _ = period_where(least_ms + 1, most_ms, @effort, @tries(), (period_ms, effort) => {
-    effort -= @bands.sum(band => band.test_corners())
+    effort.spend(@bands.sum(band => band.test_corners()))
     found = @later_start_within(period_ms, edit effort) else return false
     true
   })
@@ -256,7 +257,7 @@ fn slower_after_wait(schedule: Schedule, search: Search, alone_ms: Int, to_beat:
 
   test = search.test
   first_burst = Search(schedule, Pattern { ..test, count: 1 }, search.effort)
-  var start = try first_burst.later_start(test.period_ms)?.start, effort = 0
+  var start = try first_burst.later_start(test.period_ms)?.start, effort = Effort.unlimited()
   for _ in 0..=openings_tried {
     if start + search.length_ms(alone_ms) >= to_beat { return none }
 
@@ -334,7 +335,7 @@ fn checked_last_resort(schedule: Schedule, test: Pattern) -> Pattern? {
 }
 
 // Returns alternatives to a test that was refused for being over a limit or breaking the calendar.
-pub fn propose(schedule: Schedule, test: Pattern, effort: Int = usual_effort) -> List<Pattern> {
+pub fn propose(schedule: Schedule, test: Pattern, effort: Effort = usual_effort) -> List<Pattern> {
   claim every proposal in result { schedule.check_test(proposal) is :fits(_) }
   claim every proposal in result { is_retiming(proposal, test) }
   claim if can_be_helped(schedule, test) { not result.is_empty() }

@@ -41,7 +41,7 @@ test "the later start is the earliest that fits" (dispute: Dispute) {
 
 test "with no effort to spend, it still finds a start that fits" (dispute: Dispute) {
   (lab, test) = dispute.set_up() else return
-  match Search(lab, test, effort: 0).later_start(test.period_ms) {
+  match Search(lab, test, effort: Effort.spent()).later_start(test.period_ms) {
     some(later) => expect plainly_fits(lab, later)
     none => expect not fits_alone(lab, test)
   }
@@ -63,7 +63,11 @@ test "a slower repetition fits, and wouldn't if it were any faster" (dispute: Di
 }
 
 // The last resort mustn't hide a fault in a search.
-fn without_last_resort(lab: Schedule, test: Pattern, effort: Int = usual_effort) -> List<Pattern> {
+fn without_last_resort(
+  lab: Schedule,
+  test: Pattern,
+  effort: Effort = usual_effort,
+) -> List<Pattern> {
   search = Search(lab, test, effort)
   searched(lab, search, search.period_alone() else return [])
 }
@@ -118,8 +122,8 @@ test "a rough search that would pass the end of the calendar falls back on a bur
   first = Pattern { ..blip, start: pattern.last_ms - 2 * hour_ms - 2000 }
   lab = lab_with_limit(1000, [first])
   test = Pattern { ..first, count: 2, period_ms: 1001 }  // No rough step lands on exactly an hour.
-  expect without_last_resort(lab, test, effort: 0).is_empty()
-  expect propose(lab, test, effort: 0)
+  expect without_last_resort(lab, test, effort: Effort.spent()).is_empty()
+  expect propose(lab, test, effort: Effort.spent())
     == [Pattern { ..test, start: first.end() + hour_ms, period_ms: hour_ms }]
 }
 
@@ -175,7 +179,8 @@ test "in a busy laboratory, every proposal fits and a later start is the earlies
 test "a search that runs out of effort doesn't go further than the end of the approved tests" {
   // Each of the gaps is a millisecond too short.
   comb = Pattern { ..blip, period_ms: 2 * hour_ms - 1, count: 1000 }
-  later = Search(lab_with_limit(1000, [comb]), blip, effort: 0).later_start(blip.period_ms)
+  later =
+    Search(lab_with_limit(1000, [comb]), blip, effort: Effort.spent()).later_start(blip.period_ms)
   expect later?.start == comb.end() + hour_ms - 1
 }
 
@@ -362,7 +367,7 @@ test "even with no effort to spend, it finds the one period that has room in the
   site = PlainSite { time_zone: "UTC", hours: open_on(days, "08:00", "18:01") }
   lab = Schedule { ..lab_with_limit(60_000, []), calendar: site.calendar() }
   test = Pattern { ..blip, burst_ms: 60_000, period_ms: 60_001, count: 11 }
-  expect propose(lab, test, effort: 0)
+  expect propose(lab, test, effort: Effort.spent())
     == [Pattern { ..test, start: 8 * hour_ms, period_ms: hour_ms }]
 }
 
