@@ -17,8 +17,9 @@ const usual_effort = Effort(50_000_000)
 // How many of the site's openings a test may wait for, to get a slower repetition.
 const openings_tried = 7
 
-// A band that the test uses, with the test's bursts in it as they were submitted.
-data Contest { limit_ms: Size, approved: Curve, bursts: List<Burst> }
+// A band that the test uses, with the test's bursts in it as they were submitted. The search for
+// its first burst shares the approved curve.
+data Contest { limit_ms: Size, approved: Frozen<Curve>, bursts: List<Burst> }
 
 data Search {
   test: Pattern,
@@ -38,11 +39,21 @@ fn Search.new(schedule: Schedule, test: Pattern, effort: Effort = usual_effort) 
 
     from = test.start + 1 - schedule.window_ms
     approved = Curve(pattern.bursts_in(schedule.patterns, band), from, schedule.window_ms)
-    Contest { limit_ms: band.limit_ms, approved, bursts }
+    Contest { limit_ms: band.limit_ms, approved: Frozen.of(approved), bursts }
   })
 
   openings = Openings(schedule.calendar, test.unattended)
   Search { test, bands, openings, window_ms: schedule.window_ms, effort }
+}
+
+// The same search, for the test's first burst alone.
+fn Search.first_burst(self) -> Search {
+  bands = @bands.filter_map(band => {
+    if band.bursts[0].start > @test.start { return none }
+    Contest { ..band, bursts: [band.bursts[0]] }
+  })
+
+  Search { ..self, test: Pattern { ..@test, count: 1 }, bands }
 }
 
 // A burst makes up to four corners.
@@ -200,6 +211,10 @@ fn Search.keeps_limits(self, start: TimeMs, period_ms: Int, edit effort: Effort)
 fn Search.slower_repetition(self, start: TimeMs, least_ms: Int) -> Pattern? {
   claim if result is some(slower) { is_retiming(slower, @test) }
 
+  // No period moves the first burst.
+  var uncounted = Effort.unlimited()
+  if not @first_burst().keeps_limits(start, @test.period_ms, edit uncounted) { return none }
+
   most_ms = @period_filling(@openings.room_at(start))
   period_ms = try period_where(least_ms, most_ms, @effort, @tries(), (tried_ms, effort) => {
     @keeps_limits(start, tried_ms, edit effort) and tried_ms > @test.period_ms
@@ -236,13 +251,7 @@ fn searched(schedule: Schedule, search: Search, alone_ms: Int) -> List<Pattern> 
   test = search.test
   var found = List<Pattern>()
   if search.later_start(test.period_ms) is some(later) { found.push(later) }
-
-  // No period moves the first burst.
-  first_fits = schedule.check_test(Pattern { ..test, count: 1 }) is :fits(_)
-  if first_fits and search.slower_repetition(test.start, alone_ms) is some(slower) {
-    found.push(slower)
-  }
-
+  if search.slower_repetition(test.start, alone_ms) is some(slower) { found.push(slower) }
   if found.is_empty() and search.later_and_slower(alone_ms) is some(both) { found.push(both) }
 
   found.filter(proposal => schedule.check_test(proposal) is :fits(_))
@@ -256,15 +265,12 @@ fn slower_after_wait(schedule: Schedule, search: Search, alone_ms: Int, to_beat:
   }
 
   test = search.test
-  first_burst = Search(schedule, Pattern { ..test, count: 1 }, search.effort)
-  var start = try first_burst.later_start(test.period_ms)?.start, effort = Effort.unlimited()
+  var start = try search.first_burst().later_start(test.period_ms)?.start
   for _ in 0..=openings_tried {
     if start + search.length_ms(alone_ms) >= to_beat { return none }
 
-    // The test's own start has been tried, and no period moves the first burst.
-    if start > test.start
-        and first_burst.keeps_limits(start, test.period_ms, edit effort)
-        and search.slower_repetition(start, alone_ms) is some(slower) {
+    // The test's own start has been tried.
+    if start > test.start and search.slower_repetition(start, alone_ms) is some(slower) {
       is_better = slower.end() < to_beat and schedule.check_test(slower) is :fits(_)
       return if is_better { slower } else { none }
     }
