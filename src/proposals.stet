@@ -14,7 +14,7 @@ import ./week
 // Each search for a start or a period gets this much.
 const usual_effort = Effort(50_000_000)
 
-// How many of the site's openings a test may wait for, to get a slower repetition.
+// How many of the site's openings are tried for a slower start.
 const openings_tried = 7
 
 // A band that the test uses, with the test's bursts in it as they were submitted. The search for
@@ -242,9 +242,9 @@ fn Search.later_and_slower(self, least_ms: Int) -> Pattern? {
   found
 }
 
-// Returns what the searches find. It changes both the start and the period only if it finds that
-// neither does alone.
-fn searched(schedule: Schedule, search: Search, alone_ms: Int) -> List<Pattern> {
+// Returns a later start and a slower repetition. It changes both the start and the period only if
+// it finds neither of those.
+fn later_or_slower(schedule: Schedule, search: Search, alone_ms: Int) -> List<Pattern> {
   claim every proposal in result { schedule.check_test(proposal) is :fits(_) }
   claim every proposal in result { is_retiming(proposal, search.test) }
 
@@ -255,30 +255,6 @@ fn searched(schedule: Schedule, search: Search, alone_ms: Int) -> List<Pattern> 
   if found.is_empty() and search.later_and_slower(alone_ms) is some(both) { found.push(both) }
 
   found.filter(proposal => schedule.check_test(proposal) is :fits(_))
-}
-
-// Looks for a slower repetition from when the first burst fits, and then from each of the next
-// openings. Returns the first that it finds, if that ends before `to_beat`.
-fn slower_after_wait(schedule: Schedule, search: Search, alone_ms: Int, to_beat: Int) -> Pattern? {
-  claim if result is some(slower) {
-    is_retiming(slower, search.test) and schedule.check_test(slower) is :fits(_)
-  }
-
-  test = search.test
-  var start = try search.first_burst().later_start(test.period_ms)?.start
-  for _ in 0..=openings_tried {
-    if start + search.length_ms(alone_ms) >= to_beat { return none }
-
-    // The test's own start has been tried.
-    if start > test.start and search.slower_repetition(start, alone_ms) is some(slower) {
-      is_better = slower.end() < to_beat and schedule.check_test(slower) is :fits(_)
-      return if is_better { slower } else { none }
-    }
-
-    start = try search.openings.next_opening(start)
-  }
-
-  none
 }
 
 // No burst of the test is over a limit by itself.
@@ -324,38 +300,77 @@ pub spec fn can_be_helped(schedule: Schedule, test: Pattern) -> Bool {
     and (test.unattended or every local: Int { week.is_open(schedule.calendar.hours, local) })
 }
 
-fn checked_last_resort(schedule: Schedule, test: Pattern) -> Pattern? {
-  claim if result is some(apart) {
-    is_retiming(apart, test) and schedule.check_test(apart) is :fits(_)
+// Returns what was found, or if that's nothing, the last resort if it fits.
+fn or_last_resort(schedule: Schedule, test: Pattern, take found: List<Pattern>) -> List<Pattern> {
+  claim if (old found).is_empty() {
+    every apart in result {
+      is_retiming(apart, test) and schedule.check_test(apart) is :fits(_)
+    }
+  } else {
+    result == old found
   }
 
-  claim if can_be_helped(schedule, test) { result is not none }
+  claim if can_be_helped(schedule, test) { not result.is_empty() }
 
-  apart = try last_resort(schedule, test)
+  if not found.is_empty() { return found }
+
+  apart = last_resort(schedule, test) else return []
   verdict = schedule.check_test(apart)
   prove if can_be_helped(schedule, test) { verdict is :fits(_) } by {
     apart_fits(schedule, test, apart, schedule.adding(apart))
   }
 
-  if verdict is :fits(_) { apart } else { none }
+  if verdict is :fits(_) { [apart] } else { [] }
+}
+
+// Looks for a slower repetition from when the first burst fits, and then from each of the next
+// openings. Returns the first that it finds, if that ends before all of the other proposals.
+fn slower_start(schedule: Schedule, search: Search, alone_ms: Int, others: [Pattern]) -> Pattern? {
+  claim if result is some(slower) {
+    is_retiming(slower, search.test) and schedule.check_test(slower) is :fits(_)
+  }
+
+  test = search.test
+  to_beat = others.map(other => Int(other.end())).min() else Int.max_value()
+  var start = try search.first_burst().later_start(test.period_ms)?.start
+  for _ in 0..=openings_tried {
+    if start + search.length_ms(alone_ms) >= to_beat { return none }
+
+    // The test's own start has been tried.
+    if start > test.start and search.slower_repetition(start, alone_ms) is some(slower) {
+      is_better = slower.end() < to_beat and schedule.check_test(slower) is :fits(_)
+      return if is_better { slower } else { none }
+    }
+
+    start = try search.openings.next_opening(start)
+  }
+
+  none
+}
+
+pub type Kind = later_start | slower_repetition | later_and_slower
+
+// A proposal's kind says how it differs from the test, whichever step found it.
+pub fn kind_of(proposal: Pattern, test: Pattern) -> Kind {
+  match (proposal.start > test.start, proposal.period_ms > test.period_ms) {
+    (_, false) => :later_start
+    (false, true) => :slower_repetition
+    (true, true) => :later_and_slower
+  }
 }
 
 // Returns alternatives to a test that was refused for being over a limit or breaking the calendar.
+// Its steps are those in README.md, under "Proposals".
 pub fn propose(schedule: Schedule, test: Pattern, effort: Effort = usual_effort) -> List<Pattern> {
   claim every proposal in result { schedule.check_test(proposal) is :fits(_) }
   claim every proposal in result { is_retiming(proposal, test) }
   claim if can_be_helped(schedule, test) { not result.is_empty() }
 
   search = Search(schedule, test, effort)
-  period_alone = search.period_alone()
-  var found = List<Pattern>()
-  if period_alone is some(alone_ms) { found = searched(schedule, search, alone_ms) }
-  if found.is_empty() and checked_last_resort(schedule, test) is some(apart) { found.push(apart) }
+  alone_ms = search.period_alone() else return or_last_resort(schedule, test, [])
+  found = or_last_resort(schedule, test, later_or_slower(schedule, search, alone_ms))
+  if found.any(proposal => kind_of(proposal, test) is :slower_repetition) { return found }
 
-  if period_alone is some(alone_ms) and found.all(proposal => proposal.start > test.start) {
-    to_beat = found.map(proposal => Int(proposal.end())).min() else Int.max_value()
-    if slower_after_wait(schedule, search, alone_ms, to_beat) is some(sooner) { found.push(sooner) }
-  }
-
-  found
+  added = slower_start(schedule, search, alone_ms, found) else return found
+  found + [added]
 }

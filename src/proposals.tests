@@ -69,13 +69,13 @@ fn without_last_resort(
   effort: Effort = usual_effort,
 ) -> List<Pattern> {
   search = Search(lab, test, effort)
-  searched(lab, search, search.period_alone() else return [])
+  later_or_slower(lab, search, search.period_alone() else return [])
 }
 
 test "there's a proposal unless a single burst is over a limit" (dispute: Dispute) {
   (lab, test) = dispute.set_up() else return
   proposals = propose(lab, test)
-  expect proposals == with_plain_sooner(lab, test, without_last_resort(lab, test))
+  expect proposals == with_plain_slower_start(lab, test, without_last_resort(lab, test))
   expect proposals.is_empty() == not fits_alone(lab, Pattern { ..test, period_ms: 1000 })
   expect proposals.all(proposal => plainly_fits(lab, proposal))
 }
@@ -156,7 +156,7 @@ test "in a busy laboratory, every proposal fits and a later start is the earlies
     (lab, test) = busy_dispute(edit rng).set_up() else continue
     proposals = propose(lab, test)
     expect not proposals.is_empty()
-    expect proposals == with_plain_sooner(lab, test, without_last_resort(lab, test))
+    expect proposals == with_plain_slower_start(lab, test, without_last_resort(lab, test))
     for proposal in proposals {
       expect plainly_fits(lab, proposal)
       for start in test.start..proposal.start {
@@ -326,7 +326,7 @@ fn plain_starts(lab: Schedule, test: Pattern) -> List<Int> {
 }
 
 // The first of those starts that has a slower repetition, counting from 0, and that repetition.
-fn plain_slower_after_wait(lab: Schedule, test: Pattern) -> (Int, Pattern)? {
+fn plain_slower_start(lab: Schedule, test: Pattern) -> (Int, Pattern)? {
   for i, start in plain_starts(lab, test) {
     moved = Pattern { ..test, start, period_ms: test.period_ms + 1 }
     if plain_slower(lab, moved) is some(slower) { return (i, slower) }
@@ -335,16 +335,16 @@ fn plain_slower_after_wait(lab: Schedule, test: Pattern) -> (Int, Pattern)? {
   none
 }
 
-fn with_plain_sooner(lab: Schedule, test: Pattern, usual: List<Pattern>) -> List<Pattern> {
+fn with_plain_slower_start(lab: Schedule, test: Pattern, usual: List<Pattern>) -> List<Pattern> {
   if usual.any(proposal => proposal.start == test.start) { return usual }
 
-  (openings, slower) = plain_slower_after_wait(lab, test) else return usual
+  (openings, slower) = plain_slower_start(lab, test) else return usual
   ends_first = usual.all(proposal => slower.end() < proposal.end())
   if openings <= 7 and ends_first { usual + [slower] } else { usual }
 }
 
 fn plain_proposals(lab: Schedule, test: Pattern) -> List<Pattern> {
-  with_plain_sooner(lab, test, plain_usual(lab, test))
+  with_plain_slower_start(lab, test, plain_usual(lab, test))
 }
 
 test "among closures, the proposals are those that trying each start and period finds" {
@@ -405,14 +405,14 @@ test "if the site closes for good, there's a proposal exactly when some start an
       break
     }
 
-    expect propose(lab, test) == with_plain_sooner(lab, test, expected)
+    expect propose(lab, test) == with_plain_slower_start(lab, test, expected)
     if expected.is_empty() { none_count += 1 } else { longer_count += 1 }
   }
 
   expect longer_count >= 20 and none_count >= 20
 }
 
-test "beside a long test, the first seven openings are tried for a slower repetition" {
+test "beside a long test, the first seven openings are tried for a slower start" {
   set_time_limit(120s)
   var rng = random.new(1), openings_needed = Set<Int>()
   for _ in 0..600 {
@@ -432,7 +432,7 @@ test "beside a long test, the first seven openings are tried for a slower repeti
     )
 
     expect propose(lab, test) == plain_proposals(lab, test)
-    if plain_slower_after_wait(lab, test) is some((openings, _)) { openings_needed.add(openings) }
+    if plain_slower_start(lab, test) is some((openings, _)) { openings_needed.add(openings) }
   }
 
   expect every openings in 0..=8 { openings_needed.has(openings) }
@@ -464,7 +464,7 @@ test "an unattended test counts only the ends of closures as openings" {
   expect propose(lab, test)[1..] == [Pattern { ..test, start: reopens, period_ms: 600_000 }]
 }
 
-test "a sooner proposal is added even beside another that's later and slower" {
+test "a slower start is added even beside another proposal that's later and slower" {
   month = Pattern { ..blip, burst_ms: 30_000, period_ms: hour_ms, count: 720 }
   lab = closing(lab_with_limit(36_000, [month]), [closed(0, 60_000)])
   test = Pattern { ..blip, count: 100 }

@@ -3,6 +3,7 @@ import json { Json }
 import server/http { Response }
 import ./advice { Advice }
 import ./pattern { Pattern, is_retiming }
+import ./proposals
 import ./schedule { Load, Quota, Refusal, Schedule, max_bands, max_bursts, max_tests }
 import ./spectrum { hour_ms }
 import ./state { TestName }
@@ -50,21 +51,13 @@ pub data BandList is Json { bands: List<BandView> }
 
 pub fn band_list(loads: [Load]) -> BandList { BandList { bands: loads.map(band_view) } }
 
-type ProposalKind = later_start | slower_repetition | later_and_slower
-
 // `test` can be submitted just as it is.
-data ProposalView is Json { kind: ProposalKind, test: TestBody }
+data ProposalView is Json { kind: proposals.Kind, test: TestBody }
 
 fn proposal_view(name: TestName, asked: Pattern, proposal: Pattern) -> ProposalView {
   claim result.test.name == name and sent_back(result) == proposal
 
-  kind: ProposalKind = match (proposal.start > asked.start, proposal.period_ms > asked.period_ms) {
-    (_, false) => :later_start
-    (false, true) => :slower_repetition
-    (true, true) => :later_and_slower
-  }
-
-  ProposalView { kind, test: TestBody.of(name, proposal) }
+  ProposalView { kind: proposals.kind_of(proposal, asked), test: TestBody.of(name, proposal) }
 }
 
 // It begins as the library's errors do.

@@ -12,12 +12,12 @@ fn main() {
   _ = call(api, "POST", "/tests", largest_test(1, 1).replace("1000000", "3500"), 201)
 
   refused = call(api, "POST", "/tests", largest_test(1000, 1), 409)
-  sooner = refused.at("proposals").item(1)
-  if sooner.at("kind").text() != "later_and_slower"
-      or sooner.at("test").at("start").text() != "2200-01-01T01:00:00Z" {
+  slower_start = refused.at("proposals").item(1)
+  if slower_start.at("kind").text() != "later_and_slower"
+      or slower_start.at("test").at("start").text() != "2200-01-01T01:00:00Z" {
     panic("the test has to wait for over an hour")
   }
 
-  _ = call(api, "POST", "/tests", sooner.at("test").json(), 201)
+  _ = call(api, "POST", "/tests", slower_start.at("test").json(), 201)
   if exec.stop(server, :term, 10s) is not :exited(0) { panic("the server didn't stop cleanly") }
 }
