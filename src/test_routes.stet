@@ -1,17 +1,17 @@
 // The routes for radio tests. The airtime is everyone's, so every member sees every test.
-import crc
 import error
-import format
-import json { Json }
+import json
 import server/http { Request, Response, SignedIn, Staff }
 import server/rules
 import server/saved_state
 import server/verbs { Verbs }
 import ./advice { Advice }
+import ./paging { Wanted }
 import ./pattern { Pattern }
-import ./replies { BandView }
+import ./replies
 import ./state { RadioTest, TestName, database, forget_leftovers }
 import ./test_body { TestBody }
+import ./test_views { TestPage, TestView, approval, test_view }
 
 pub fn add_routes(edit router: http.Router<Text>) {
   router.write("POST /tests", submit)
@@ -23,32 +23,6 @@ pub fn add_routes(edit router: http.Router<Text>) {
   router.background(() => forget_leftovers())
 }
 
-data TestView is Json {
-  id: Text,
-  test: TestBody,
-  end: Moment,
-  engineer_id: Text,
-  approved_at: Moment,
-  canceled: CancellationView?,
-}
-
-data CancellationView is Json { by: Text, at: Moment, bursts_begun: Int }
-
-fn test_view(id: Str, test: RadioTest) -> TestView {
-  TestView {
-    id,
-    test: TestBody.of(test.name, test.pattern),
-    end: Moment.from_ms(test.pattern.end()),
-    engineer_id: test.engineer_id,
-    approved_at: test.approved_at,
-    canceled: test.canceled.map(canceled => CancellationView {
-      by: canceled.by,
-      at: canceled.at,
-      bursts_begun: test.counted()?.count else 0,
-    }),
-  }
-}
-
 // A retry gets the reply that the store kept for its idempotency key, which can outlast the test.
 fn repeats_deleted_test(response: Response) -> Bool {
   if not response.is_repeat or response.status >= 300 { return false }
@@ -56,8 +30,6 @@ fn repeats_deleted_test(response: Response) -> Bool {
   view = json.parse(response.bytes() else panic("a kept reply has its bytes"))
   not database.state().tests.has(view.at("id").text())
 }
-
-data Approval is Json { approved: format.Flat<TestView>, bands: List<BandView> }
 
 // Checking and saving are one change, so two tests can't both take the same airtime. The search for
 // proposals can take seconds, so it's left until after the change, when no writer has to wait.
@@ -92,10 +64,7 @@ fn approve(
     id = tx.new_id()
     test = RadioTest { name, pattern, engineer_id: tx.user_id, approved_at: tx.now }
     match state.approve(id, test) {
-      :fits(loads) => http.json_of(201, Approval {
-        approved: format.Flat(test_view(id, test)),
-        bands: loads.map(replies.band_view),
-      })
+      :fits(loads) => http.json_of(201, approval(id, test, loads))
       :refused(refusal) if refusal.gets_proposals() => {
         tx.rollback()  // This lets the request write again.
         fail error.conflict(code: "needs_proposals")
@@ -129,26 +98,6 @@ fn advise(request: Request, name: TestName, pattern: Pattern) -> Response {
     if not found.has_lapsed(ended) { return replies.advised(found, name, ended) }
   }
 }
-
-type PageSize = Int where 1 <= it <= 200
-data Wanted is http.Query { from: Text = "", limit: PageSize = 50, pending: Bool = false }
-
-// The store takes a cursor that it can't read for the start of the list. So a client gets each one
-// with a checksum, which also covers which list it's for.
-fn Wanted.with_checksum(self, cursor: Str) -> Text {
-  checksum = crc.crc32(0, "{@pending} {cursor}")
-  "{checksum.hex(8)}-{cursor}"
-}
-
-// Returns the store's cursor, or fails with 400 if `from` isn't one of this list's.
-fn Wanted.cursor(self) -> Text {
-  if @from.is_empty() { return "" }
-  if @from.cut('-').1 is some(cursor) and @from == @with_checksum(cursor) { return cursor }
-  fail error.bad_request("from has to be the next of an earlier page of the same list.")
-}
-
-data TestPage { tests: List<TestView>, next: Text? }
-TestPage is Json { writes_null = true }
 
 // The newest come first. With `pending`, it's just the tests that still have something to send, in
 // the order that they end.
