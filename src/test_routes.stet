@@ -1,6 +1,5 @@
 // The routes for radio tests. The airtime is everyone's, so every member sees every test.
 import error
-import json
 import server/http { Request, Response, SignedIn, Staff }
 import server/rules
 import server/saved_state
@@ -9,6 +8,7 @@ import ./advice { Advice }
 import ./paging { Wanted }
 import ./pattern { Pattern }
 import ./replies
+import ./retries
 import ./state { RadioTest, TestName, database, forget_leftovers }
 import ./test_body { TestBody }
 import ./test_views { TestPage, TestView, approval, test_view }
@@ -23,29 +23,12 @@ pub fn add_routes(edit router: http.Router<Text>) {
   router.background(() => forget_leftovers())
 }
 
-// A retry gets the reply that the store kept for its idempotency key, which can outlast the test.
-fn repeats_deleted_test(response: Response) -> Bool {
-  if not response.is_repeat or response.status >= 300 { return false }
-
-  view = json.parse(response.bytes() else panic("a kept reply has its bytes"))
-  not database.state().tests.has(view.at("id").text())
-}
-
 // Checking and saving are one change, so two tests can't both take the same airtime. The search for
 // proposals can take seconds, so it's left until after the change, when no writer has to wait.
 fn submit(caller: SignedIn<Text>, request: Request, body: TestBody) -> Response {
   pattern = body.pattern()
   loop {
-    if approve(caller, request, body.name, pattern) is some(response) {
-      if repeats_deleted_test(response) {
-        fail error.conflict(
-          "The test was approved, and has since been deleted.",
-          code: "already_done",
-        )
-      }
-
-      return response
-    }
+    if approve(caller, request, body.name, pattern) is some(response) { return response }
 
     // If the test fits after all, then room was made just now, and it's tried again.
     advice = advise(request, body.name, pattern)
@@ -60,7 +43,9 @@ fn approve(
   name: TestName,
   pattern: Pattern,
 ) -> Response? {
-  database.write(request, caller, (state, tx) => {
+  deleted =
+    error.conflict("The test was approved, and has since been deleted.", code: "already_done")
+  retries.unless_deleted(none, deleted, () => database.write(request, caller, (state, tx) => {
     id = tx.new_id()
     test = RadioTest { name, pattern, engineer_id: tx.user_id, approved_at: tx.now }
     match state.approve(id, test) {
@@ -71,7 +56,7 @@ fn approve(
       }
       :refused(refusal) => replies.refused(refusal)
     }
-  }) catch error.Error { code: "needs_proposals", .. } {
+  })) catch error.Error { code: "needs_proposals", .. } {
     return none
   }
 }
@@ -120,18 +105,11 @@ fn show(_: SignedIn<Text>, id: Str) -> TestView {
 }
 
 fn cancel(caller: SignedIn<Text>, request: Request, id: Str) -> Response {
-  response = database.write(
-    request,
-    caller,
-    (state, tx) => http.json_of(200, test_view(id, state.cancel(tx, id))),
-  ) catch e {
-    // A retry fails like this if the store was too full to keep its reply.
-    if e.cause is :already_done and not database.state().tests.has(id) { fail error.not_found() }
-    fail e
-  }
-
-  if repeats_deleted_test(response) { fail error.not_found() }
-  response
+  retries.unless_deleted(id, error.not_found(), () => {
+    database.write(request, caller, (state, tx) => {
+      http.json_of(200, test_view(id, state.cancel(tx, id)))
+    })
+  })
 }
 
 // Saving an idempotency key could take more memory than the deletion frees, and a retry is
