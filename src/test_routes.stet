@@ -31,12 +31,13 @@ fn submit(caller: SignedIn<Text>, request: Request, body: TestBody) -> Response 
     if approve(caller, request, body.name, pattern) is some(response) { return response }
 
     // If the test fits after all, then room was made just now, and it's tried again.
-    advice = advise(request, body.name, pattern)
-    if advice.status != 200 { return advice }
+    response = check_and_propose(request, body.name, pattern)
+    if response.status != 200 { return response }
   }
 }
 
-// Returns none if the test is refused, and the reply needs proposals.
+// Returns none if the test is refused, and the reply needs proposals. A change can give back only a
+// finished reply or an error, so it says that with `needs_proposals`, which no client ever sees.
 fn approve(
   caller: SignedIn<Text>,
   request: Request,
@@ -62,11 +63,11 @@ fn approve(
 }
 
 fn check_only(_: SignedIn<Text>, request: Request, body: TestBody) -> Response {
-  advise(request, body.name, body.pattern())
+  check_and_propose(request, body.name, body.pattern())
 }
 
 // Checks the test without saving it.
-fn advise(request: Request, name: TestName, pattern: Pattern) -> Response {
+fn check_and_propose(request: Request, name: TestName, pattern: Pattern) -> Response {
   // The reply is as of a time that's read after the search.
   claim before replies.advised(_, _, now) {
     last Clock.now returned latest
