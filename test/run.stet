@@ -2,12 +2,14 @@
 import exec
 import json { Json }
 import web
-import ./lab { call, delete, largest_test, log_in, start }
+import ./lab {
+  Asked, call, cancel, delete, from_now, largest_test, log_in, start, start_of_2200, stop, submit,
+}
 
 // Only on a real server does a search take time, which comes out of the proposal's notice.
 fn submit_at_short_notice(api: web.Client, notice: Duration) {
-  soon = Moment.from_ms(Clock.now().ms() + notice.ms())
-  refused = call(api, "POST", "/tests", largest_test(1, 1, "{soon}"), 409)
+  soon = from_now(notice)
+  refused = submit(api, Asked { ..largest_test(1, 1), start: soon }, 409)
   replied = Clock.now()
   if refused.at("error").text() == "start_passed" and soon < replied { return }
 
@@ -37,7 +39,7 @@ fn largest_calendar() -> Text {
   }
 
   closures = List.filled_by(1000, day => {
-    from = Moment.from_seconds(7_258_118_400) + 24h * day  // from the start of 2200
+    from = start_of_2200 + 24h * day
     Closure { from, until: from + 1s }
   })
 
@@ -53,11 +55,11 @@ fn largest_calendar() -> Text {
 fn submit_under_largest_calendar(api: web.Client) {
   _ = call(api, "PUT", "/site", largest_calendar(), 200)
   dense = largest_test(1, 1)
-  if call(api, "POST", "/tests", dense, 409).at("proposals").json() != "[]" {
+  if submit(api, dense, 409).at("proposals").json() != "[]" {
     panic("a proposal is outside the hours")
   }
 
-  refused = call(api, "POST", "/tests", dense.replace("]}", `],"unattended":true}`), 409)
+  refused = submit(api, Asked { ..dense, unattended: true }, 409)
   _ = call(api, "POST", "/tests", refused.at("proposals").item(0).at("test").json(), 201)
 }
 
@@ -75,35 +77,34 @@ fn main() {
 
   // Hopping over every band is the slowest to expand, and staying in one makes the longest curves.
   for band_count in [100, 1] {
-    first = call(api, "POST", "/tests", largest_test(1500 / band_count, band_count), 201)
+    first = submit(api, largest_test(1500 / band_count, band_count), 201)
 
     // One like it can wait or slow down. One that's far denser still gets a proposal.
-    refused = call(api, "POST", "/tests", largest_test(1501 / band_count, band_count), 409)
+    refused = submit(api, largest_test(1501 / band_count, band_count), 409)
     if refused.at("proposals").item(1).at("kind").text() != "slower_repetition" {
       panic("a proposal is missing")
     }
 
     _ = call(api, "POST", "/checks", refused.at("proposals").item(1).at("test").json(), 200)
-    dense = call(api, "POST", "/tests", largest_test(1, band_count), 409)
+    dense = submit(api, largest_test(1, band_count), 409)
     _ = call(api, "POST", "/checks", dense.at("proposals").item(0).at("test").json(), 200)
     second = call(api, "POST", "/tests", refused.at("proposals").item(0).at("test").json(), 201)
 
     // The schedule is full now, and it's really on the disk.
     _ = exec.stop(server, :kill, 0s)
     server = start()
-    if call(api, "POST", "/tests", largest_test(10_000, 1), 409).at("error").text()
-        != "over_quota" {
+    if submit(api, largest_test(10_000, 1), 409).at("error").text() != "over_quota" {
       panic("a test is lost")
     }
 
     _ = api.get("/bands")
 
     for id in [first.at("id").text(), second.at("id").text()] {
-      _ = call(api, "POST", "/tests/{id}/cancel", "\{}", 200)
+      if cancel(api, id) != 200 { panic("it wasn't canceled") }
       delete(api, id)
     }
   }
 
   submit_under_largest_calendar(api)
-  if exec.stop(server, :term, 10s) is not :exited(0) { panic("the server didn't stop cleanly") }
+  stop(server)
 }
