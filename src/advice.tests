@@ -1,6 +1,6 @@
 import ./spectrum { Band }
 
-test "notice doesn't move a test past the end of the calendar" {
+test "notice doesn't move a test into the year 10000" {
   spare_ms = each(0, -1)
   now = pattern.TimeMs(pattern.last_ms - 121_000 - spare_ms)
   asked = Pattern {

@@ -101,7 +101,7 @@ test "a gap between approved tests is used if it's just wide enough" {
   expect Search(lab, blip).later_start(blip.period_ms)?.start == expected
 }
 
-test "nothing is proposed past the end of the calendar" {
+test "nothing is proposed that runs into the year 10000" {
   last = Pattern { ..blip, start: pattern.last_ms - 1000 }
   expect propose(lab_with_limit(1000, [last]), last).is_empty()
 }
@@ -111,14 +111,14 @@ test "a test that's too dense for any start, and can't begin on time, is both sl
   expect proposals == [Pattern { ..blip, count: 2, start: hour_ms, period_ms: hour_ms }]
 }
 
-test "a test isn't slowed past the end of the calendar" {
+test "a test isn't slowed into the year 10000" {
   spare_ms = each(0, -1)
   test = Pattern { ..blip, count: 2, start: pattern.last_ms - hour_ms - 1000 - spare_ms }
   expected: List<Int> = if spare_ms == 0 { [hour_ms] } else { [] }
   expect propose(lab_with_limit(1000, []), test).map(slower => Int(slower.period_ms)) == expected
 }
 
-test "a rough search that would pass the end of the calendar falls back on a burst an hour" {
+test "a rough search that would run into the year 10000 falls back on a burst an hour" {
   first = Pattern { ..blip, start: pattern.last_ms - 2 * hour_ms - 2000 }
   lab = lab_with_limit(1000, [first])
   test = Pattern { ..first, count: 2, period_ms: 1001 }  // No rough step lands on exactly an hour.
@@ -382,18 +382,25 @@ test "if the site closes for good, a test is slowed to fit beside one that lasts
   expect proposals.size == 1 and proposals[0].period_ms == 200_000 and fits(lab, proposals[0])
 }
 
+// A test that's refused, and a laboratory that has a soak, which is a long and light test.
+fn beside_soak(edit rng: random.Rng, longest_period_ms: Int) -> (Schedule, Pattern)? {
+  var dispute = busy_dispute(edit rng)
+  dispute.earlier.truncate(1)
+  (lab, test) = try dispute.set_up()
+
+  period_ms = 5 + rng.below(longest_period_ms - 4)
+  soaking = lab.adding(Pattern { ..blip, burst_ms: 1, period_ms, count: 30, width_hz: 20 })
+  if soaking.check() is :fits(_) { (soaking, test) } else { none }
+}
+
 test "if the site closes for good, there's a proposal exactly when some start and period fit" {
   set_time_limit(120s)
   var rng = random.new(1), longer_count = 0, none_count = 0
   for _ in 0..1500 {
-    var dispute = busy_dispute(edit rng)
-    dispute.earlier.truncate(1)
-    (open, test) = dispute.set_up() else continue
-    soak = Pattern { ..blip, burst_ms: 1, period_ms: 5 + rng.below(10), count: 30, width_hz: 20 }
-    if open.adding(soak).check() is not :fits(_) { continue }
+    (open, test) = beside_soak(edit rng, longest_period_ms: 14) else continue
 
     last_open = 80 + rng.below(60)
-    lab = closing(open.adding(soak), random_closures(edit rng) + [closed(last_open, last_ms)])
+    lab = closing(open, random_closures(edit rng) + [closed(last_open, last_ms)])
     if not plain_usual(lab, test).is_empty() {
       expect propose(lab, test) == plain_proposals(lab, test)
       continue
@@ -416,20 +423,13 @@ test "beside a long test, the first seven openings are tried for a slower start"
   set_time_limit(120s)
   var rng = random.new(1), openings_needed = Set<Int>()
   for _ in 0..600 {
-    var dispute = busy_dispute(edit rng)
-    dispute.earlier.truncate(1)
-    (open, test) = dispute.set_up() else continue
-    soak = Pattern { ..blip, burst_ms: 1, period_ms: 5 + rng.below(4), count: 30, width_hz: 20 }
-    if open.adding(soak).check() is not :fits(_) { continue }
+    (open, test) = beside_soak(edit rng, longest_period_ms: 8) else continue
 
     // Some of these touch or overlap, and some leave less room than a burst needs.
-    lab = closing(
-      open.adding(soak),
-      List.filled_by(rng.below(20), _ => {
-        from = test.start + rng.below(100)
-        closed(from, from + 1 + rng.below(4))
-      }),
-    )
+    lab = closing(open, List.filled_by(rng.below(20), _ => {
+      from = test.start + rng.below(100)
+      closed(from, from + 1 + rng.below(4))
+    }))
 
     expect propose(lab, test) == plain_proposals(lab, test)
     if plain_slower_start(lab, test) is some((openings, _)) { openings_needed.add(openings) }
