@@ -18,12 +18,13 @@ pub data Schedule {
   patterns: List<Pattern>,
   now: TimeMs,
 
-  // The tests that can still be canceled, by id. It's shared, since each check copies the schedule.
-  cancelable: Frozen<Map<Text, Pattern>> = Frozen.of(Map()),
+  // The id of each test that can still be canceled, and its position in `patterns`. It's shared,
+  // since each check copies the schedule.
+  cancelable: Frozen<Map<Text, Int>> = Frozen.of(Map()),
 
   calendar: Calendar = Calendar.always_open(),
   window_ms: LengthMs = hour_ms,  // Only tests shorten it.
-}
+} where every _, at in cancelable { 0 <= at < patterns.size }
 
 // A band has no busiest window if nothing is still to be sent in it.
 pub data Load { band: Band, busiest: Window? }
@@ -114,7 +115,7 @@ pub spec fn Schedule.is_verdict(self, verdict: Verdict) -> Bool {
     :refused(:outside_bands(_)) => @keeps_quotas() and not @stays_in_bands()
     :refused(:over_quota(quota, ids)) => is_first_exceeded(quota, @bands, @patterns)
       and (ids is not none) == (quota is :bursts)
-      and (ids is not some(largest) or are_ten_largest(largest, @cancelable, @bands))
+      and (ids is not some(largest) or are_ten_largest(largest, self))
     :refused(:start_passed | :site_closed(_)) => false
   }
 }
@@ -165,7 +166,7 @@ pub fn Schedule.check(self) -> Verdict {
   claim if result is :fits(loads) | :refused(:over_limit(loads)) { loads == @loads() }
 
   if @exceeded_quota() is some(quota) {
-    ids = if quota is :bursts { ten_largest(@cancelable, @bands) } else { none }
+    ids = if quota is :bursts { ten_largest(self) } else { none }
     return :refused(:over_quota(quota, ids))
   }
 

@@ -15,15 +15,9 @@ proof fn recent_rows(rows: [(Text, RadioTest)], now: Int) {
 }
 
 proof fn found_all_recent(state: State, found: Map<Text, RadioTest>, now: Int) {
-  require every id: Text {
-    found.get(id)
-      == if state.tests.row(id) is some(test) and ledger.sends_after(test, now - hour_ms) {
-        some(test)
-      } else {
-        none
-      }
-  }
-
+  require state.lists_recent(found, now)
+  claim found.into_list().filter_map(row => row.1.counted())
+    == found.into_list().map(row => row.1.counted() else row.1.pattern)
   claim is_permutation(
     found.into_list().filter_map(row => row.1.counted()),
     ledger.recent(state.listed_tests(), now),
@@ -40,6 +34,31 @@ proof fn found_all_recent(state: State, found: Map<Text, RadioTest>, now: Int) {
   prove rows.filter_map(row => row.1.counted())
     == rows.map(row => row.1.counted() else row.1.pattern)
   recent_rows(state.tests.entries(), now)
+}
+
+proof fn found_all_cancelable(
+  state: State,
+  found: Map<Text, RadioTest>,
+  positions: Map<Text, Int>,
+  patterns: [Pattern],
+  now: Moment,
+) {
+  require state.lists_recent(found, now.ms()), positions == cancelable(found.into_list(), now)
+  require every at, row in found.into_list() {
+    patterns.get(at) == (row.1.counted() else row.1.pattern)
+  }
+
+  claim state.lists_cancelable(positions, patterns, now.ms())
+
+  rows = found.into_list()
+  prove every row in rows { state.tests.row(row.0) == row.1 }
+  prove every id: Text {
+    if state.tests.row(id) is some(test) and test.can_be_canceled(now.ms()) { rows.has((id, test)) }
+  } by {
+    if state.tests.row(id) is some(test) {
+      ledger.counted_is_what_is_sent(test, now.ms() - hour_ms)
+    }
+  }
 }
 
 proof fn one_more_test(before: State, after: State, id: Text, test: RadioTest) {

@@ -21,10 +21,6 @@ pub fn State.approve(edit self, id: Str, take test: RadioTest) -> Verdict {
   }
 
   claim result == (old self).schedule(old test.approved_at).check_test(old test.pattern)
-  claim if result is :refused(:over_quota(_, some(ids))) {
-    to_cancel.are_ten_largest(ids, (old self).cancelable(old test.approved_at), old @saved_bands())
-  }
-
   claim if result is :fits(_) { @tests.get(id) == old test } else { identical(self, old self) }
 
   spec before = self
@@ -75,7 +71,10 @@ pub fn State.set_band(edit self, name: Str, band: Band?, now: Moment) -> Verdict
 
   claim if result is :refused(_) { identical(self, old self) }
   claim if result is :refused(:over_quota(_, some(ids))) {
-    to_cancel.are_ten_largest(ids, (old self).cancelable(now), (old self).bands_with(name, band))
+    to_cancel.are_ten_largest(ids, Schedule {
+      ..(old self).schedule(now),
+      bands: (old self).bands_with(name, band),
+    })
   }
 
   var changed = @schedule(now)

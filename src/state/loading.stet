@@ -1,11 +1,21 @@
 // Loads the saved rows into a schedule, which is what a check sees.
 part of state
 
-// A test that ended over an hour ago shares no window with anything that's still to be sent.
-fn State.recent_listed(self, now: Moment) -> List<Pattern> {
-  claim is_permutation(result, ledger.recent(@listed_tests(), now.ms()))
+spec fn State.lists_recent(self, found: Map<Text, RadioTest>, now: Int) -> Bool {
+  every id: Text {
+    found.get(id)
+      == if @tests.row(id) is some(test) and ledger.sends_after(test, now - hour_ms) {
+        some(test)
+      } else {
+        none
+      }
+  }
+}
 
-  recent = @tests.all_by(it => it.end).after(now.ms() - hour_ms).to_map()
+// A test that ended over an hour ago shares no window with anything that's still to be sent.
+fn State.recent_listed(self, now: Moment) -> Map<Text, RadioTest> {
+  claim @lists_recent(result, now.ms())
+
   prove every test: RadioTest {
     ledger.sends_after(test, now.ms() - hour_ms)
       == (test.counted() is some(counted) and counted.end() > now.ms() - hour_ms)
@@ -13,8 +23,7 @@ fn State.recent_listed(self, now: Moment) -> List<Pattern> {
     ledger.counted_is_what_is_sent(test, now.ms() - hour_ms)
   }
 
-  proof found_all_recent(self, recent, now.ms())
-  recent.into_list().filter_map(row => row.1.counted())
+  @tests.all_by(it => it.end).after(now.ms() - hour_ms).to_map()
 }
 
 fn State.recent_leftovers(self, now: Moment) -> List<Pattern> {
@@ -25,55 +34,65 @@ fn State.recent_leftovers(self, now: Moment) -> List<Pattern> {
   all.filter(sent => still_counts(sent, now))
 }
 
-// `found` has just the tests that can still be canceled.
-pub spec fn State.lists_cancelable(self, found: Map<Text, Pattern>, now: Int) -> Bool {
+// `positions` has just the tests that can still be canceled, and where each is in `patterns`.
+pub spec fn State.lists_cancelable(
+  self,
+  positions: Map<Text, Int>,
+  patterns: [Pattern],
+  now: Int,
+) -> Bool {
   every id: Text {
-    found.get(id)
-      == if @tests.row(id) is some(test) and test.canceled is none and test.pattern.end() > now {
-        some(test.pattern)
-      } else {
-        none
-      }
-  }
-}
-
-fn State.cancelable(self, now: Moment) -> Map<Text, Pattern> {
-  claim @lists_cancelable(result, now.ms())
-
-  pending = @pending(now).to_map()
-  var found = Map<Text, Pattern>()
-  for id, test in pending {
-    invariant every other: Text {
-      found.get(other)
-        == if pending.get(other) is some(seen) and seen.canceled is none and not _rest.has(other) {
-          some(seen.pattern)
-        } else {
-          none
-        }
+    if @tests.row(id) is some(test) and test.canceled is none and test.pattern.end() > now {
+      positions.get(id) is some(at) and patterns.get(at) == test.pattern
+    } else {
+      not positions.has(id)
     }
+  }
+}
 
-    if test.canceled is none { found[id] = test.pattern }
+// Returns the position of each of these that can still be canceled.
+fn cancelable(take rows: List<(Text, RadioTest)>, now: Moment) -> Map<Text, Int> {
+  claim every row in old rows {
+    if row.1.can_be_canceled(now.ms()) { result.has(row.0) }
   }
 
-  found
+  claim every id, at in result {
+    (old rows).get(at) is some(row) and row.0 == id and row.1.can_be_canceled(now.ms())
+  }
+
+  var positions = Map<Text, Int>()
+  positions.reserve(rows.size)
+  for at, (id, test) in take rows {
+    if test.can_be_canceled(now.ms()) { positions.put(id, at) }
+  }
+
+  positions
 }
+
+fn RadioTest.can_be_canceled(self, now: Int) -> Bool { @canceled is none and @pattern.end() > now }
 
 pub fn State.schedule(self, now: Moment) -> Schedule {
   claim result.now == now.ms() and result.window_ms == hour_ms
   claim result.bands == @saved_bands() and result.calendar == @calendar()
   claim is_permutation(result.patterns, ledger.recent(@saved_tests(), now.ms()))
-  claim @lists_cancelable(result.cancelable, now.ms())
+  claim @lists_cancelable(result.cancelable, result.patterns, now.ms())
   claim result.is_permitted() == @is_permitted(now.ms()) by {
     ledger.same_answers(result, @saved_tests())
   }
 
-  listed = @recent_listed(now)
+  recent = @recent_listed(now)
+  spec found = recent
+  rows = recent.into_list()
+  listed = rows.filter_map(row => row.1.counted())
   left = @recent_leftovers(now)
+  positions = cancelable(rows, now)
+  proof found_all_recent(self, found, now.ms())
   proof ledger.both_are_loaded(listed, left, @listed_tests(), @leftover_tests(), now.ms())
+  proof found_all_cancelable(self, found, positions, listed + left, now)
   Schedule {
     bands: @bands.all().values(),
     patterns: listed + left,
-    cancelable: Frozen.of(@cancelable(now)),
+    cancelable: Frozen.of(positions),
     now: TimeMs(now.ms()),
     calendar: @calendar(),
   }
