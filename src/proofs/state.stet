@@ -54,10 +54,6 @@ proof fn found_all_cancelable(
   prove every row in rows { state.tests.row(row.0) == row.1 }
   prove every id: Text {
     if state.tests.row(id) is some(test) and test.can_be_canceled(now.ms()) { rows.has((id, test)) }
-  } by {
-    if state.tests.row(id) is some(test) {
-      ledger.counted_is_what_is_sent(test, now.ms() - hour_ms)
-    }
   }
 }
 
