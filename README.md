@@ -250,10 +250,10 @@ two of eight such contrived searches did on four cores. 40 of the largest ordina
 
 ## What's proved, and what's only tested
 
-It's proved that no approved test puts an hour over a limit or runs when the calendar forbids it, and
-that a test is approved exactly when it fits. It's also proved that canceling or deleting a test frees
-no used airtime that still counts, and that only the right people make each change. Every proposal is
-checked before it's offered.
+It's proved that nothing that's still to be sent falls in an hour that's over its limit, that no test
+is left to run when the calendar forbids it, and that a test is approved exactly when it fits. It's
+also proved that canceling or deleting a test frees no used airtime that still counts, and that only
+the right people change a band, the calendar or a test. Every proposal is checked before it's offered.
 
 It's only tested that a proposal is the earliest or the fastest, that most of the JSON is right, that
 accounts work, and that the data outlasts a crash. The proofs take the libraries and the machine's
@@ -285,8 +285,8 @@ These are proved of each operation, if there's the memory and the disk space to 
   tests with it would keep rule 1 and the quotas. A band is set or removed exactly when they would keep
   those two afterward (3).
 - **Refusing.** A refusal's `error` is true, and it changes no test or band. It's `site_closed` only if
-  nothing else is wrong. An `over_quota` refusal has the first quota that would be exceeded, and the
-  tests to cancel in their order.
+  nothing else is wrong. An `over_quota` refusal has the first quota that would be exceeded, and for
+  `bursts`, the ten largest tests that can be canceled, largest first.
 - **The busiest hour** has the airtime that's found for it, counting all of the saved tests and any
   that's being checked. Of the hours in which something is still to be sent, none has more (3).
 - **A calendar** is saved exactly when no test would break it from now on. Otherwise nothing changes,
@@ -323,7 +323,8 @@ every call that each proposal fits, and is no sooner and no faster than the test
 
 - **Requests and replies.** Each route passes on what it was sent, and the time on the clock. The JSON
   of everything but a proposal's `test` is right, including `test_ids` and how a calendar's times are
-  read. Of equally busy hours, the earliest is reported.
+  read. Of equally busy hours, the earliest is reported, and of equally large tests to cancel, the one
+  that was approved first comes first.
 - **The best proposals.** A later start is the earliest, a slower period is the shortest, and a slower
   start is added just when it should be. Those are compared with a model that counts each millisecond,
   and tried at real sizes. A test at short notice gets what it would with two minutes' notice.

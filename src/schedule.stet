@@ -177,7 +177,7 @@ pub fn Schedule.check(self) -> Verdict {
 }
 
 pub fn Schedule.adding(self, test: Pattern) -> Schedule {
-  claim result.patterns == @patterns + [test]
+  claim result.patterns == @patterns + [test] and result.cancelable == @cancelable
   claim result.bands == @bands and result.now == @now and result.window_ms == @window_ms
 
   Schedule { ..self, patterns: @patterns + [test] }
